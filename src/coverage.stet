@@ -1,0 +1,56 @@
+// Counts the days that overlapping spans cover.
+import ./calendar { Day, Span }
+
+pub spec fn is_covered(spans: [Span], day: Int) -> Bool {
+  any span in spans { span.first <= day <= span.last }
+}
+
+// Looks at each day of `from..to` once, so it can't count one twice.
+pub spec fn covered_one_by_one(spans: [Span], from: Int, to: Int) -> Int {
+  decreases to - from
+
+  if to <= from { return 0 }
+  covered_one_by_one(spans, from, to - 1) + Int(is_covered(spans, to - 1))
+}
+
+// How many of the days in `from..to` lie in at least one span.
+pub fn covered_days(spans: [Span], from: Day, to: Day) -> Int {
+  proved require every j in 0..spans.size {
+    every i in 0..j { spans[i].first <= spans[j].first }
+  }
+
+  require from <= to
+  claim result == covered_one_by_one(spans, from, to)
+
+  var total = 0, done_to: Int = from
+  for at, span in spans {
+    invariant from <= done_to <= to and total == covered_one_by_one(spans, from, done_to)
+    invariant every i in 0..at { min(spans[i].last + 1, to) <= done_to }
+
+    start = min(max(span.first, done_to), to)
+    end = min(max(span.last + 1, done_to), to)
+    proof gap_adds_nothing(spans, from, done_to, start)
+    proof run_adds_its_length(spans, from, start, end)
+    total += end - start
+    done_to = end
+  }
+
+  proof gap_adds_nothing(spans, from, done_to, to)
+  total
+}
+
+proof fn gap_adds_nothing(spans: [Span], from: Int, start: Int, end: Int) {
+  require from <= start <= end, every day in start..end { not is_covered(spans, day) }
+  decreases end - start
+  claim covered_one_by_one(spans, from, end) == covered_one_by_one(spans, from, start)
+
+  if start < end { gap_adds_nothing(spans, from, start, end - 1) }
+}
+
+proof fn run_adds_its_length(spans: [Span], from: Int, start: Int, end: Int) {
+  require from <= start <= end, every day in start..end { is_covered(spans, day) }
+  decreases end - start
+  claim covered_one_by_one(spans, from, end) == covered_one_by_one(spans, from, start) + end - start
+
+  if start < end { run_adds_its_length(spans, from, start, end - 1) }
+}
