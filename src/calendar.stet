@@ -11,6 +11,8 @@ pub fn date(day: Day) -> time.Date { time.Date.from_day_number(day) }
 // Both ends are included, as they are in a contract.
 pub data Span { first: Day, last: Day } where first <= last
 
+pub Span is Ordered
+
 pub fn Span.has(self, day: Int) -> Bool { @first <= day <= @last }
 
 pub fn Span.days(self) -> Int { @last - @first + 1 }

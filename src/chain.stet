@@ -1,0 +1,153 @@
+// A chain of contracts: how much of the limits it has used, and when it first exceeds one.
+import ./calendar { Day, Period, Span }
+import ./coverage { covered_days, covered_one_by_one, is_covered }
+
+pub data Limits {
+  contracts: Size,
+  duration: Period,
+  gaps_count: Bool,  // Whether the days between a chain's contracts add to its duration.
+}
+
+pub type Limit = contracts | duration
+
+pub data Excess { day: Day, limit: Limit }
+
+pub data Link {
+  span: Span,
+  number: Size,      // Which of the person's contracts this is.
+  is_counted: Bool,  // If not, it's a pause: it holds the chain together, and adds nothing to it.
+}
+
+pub Link is Ordered
+
+pub type Chain { pub readonly links: List<Link> }
+  // The links are in order of their first days, and none is there twice.
+  claim every j in 0..@links.size {
+    every i in 0..j { @links[i] < @links[j] }
+  }
+
+// A link may be given twice, since a contract can reach a chain through several employers.
+pub fn Chain.new(take links: List<Link>) -> Chain {
+  claim every link in old links { result.links.has(link) }
+  claim every link in result.links { (old links).has(link) }
+
+  links.sort()
+  links.dedup()
+  Chain { links }
+}
+
+pub fn Chain.contracts(self) -> Int { @links.count(link => link.is_counted) }
+
+// The day that the chain's clock starts, which is none while it has only pauses.
+pub fn Chain.start(self) -> Day? {
+  claim every link in @links {
+    if link.is_counted { result is some(start) and start <= link.span.first }
+  }
+
+  claim if result is some(start) {
+    any link in @links { link.is_counted and link.span.first == start }
+  }
+
+  @links.first_where(link => link.is_counted)?.span.first
+}
+
+pub spec fn Chain.is_worked(self, day: Int) -> Bool {
+  any link in @links { link.is_counted and link.span.first <= day <= link.span.last }
+}
+
+pub spec fn Chain.is_gap(self, day: Int) -> Bool {
+  every link in @links { day < link.span.first or link.span.last < day }
+}
+
+// The duration as the rules define it: each day of `from..to` adds one or nothing.
+pub spec fn Chain.tally(self, gaps_count: Bool, from: Int, to: Int) -> Int {
+  decreases to - from
+  claim 0 <= result <= max(to - from, 0)
+
+  if to <= from { return 0 }
+  @tally(gaps_count, from, to - 1) + Int(@is_worked(to - 1) or gaps_count and @is_gap(to - 1))
+}
+
+// How many of the days in `from..to` add to the chain's duration.
+pub fn Chain.counted_days(self, gaps_count: Bool, from: Day, to: Day) -> Int {
+  require from <= to
+  claim result == @tally(gaps_count, from, to)
+  claim result <= to - from  // Overlaps never make the clock run faster than the calendar.
+
+  worked = @links.filter(link => link.is_counted).map(link => link.span)
+  all = @links.map(link => link.span)
+  proof tally_by_coverage(self, worked, all, gaps_count, from, to)
+  gap_days = if gaps_count { to - from - covered_days(all, from, to) } else { 0 }
+  covered_days(worked, from, to) + gap_days
+}
+
+pub spec fn Chain.exceeds(self, limits: Limits, limit: Limit, day: Int) -> Bool {
+  match limit {
+    :contracts => @links.count(link => link.is_counted) > limits.contracts
+    :duration => @start() is some(start)
+      and @tally(limits.gaps_count, start, day + 1) > limits.duration.days_from(start)
+  }
+}
+
+pub spec fn Chain.is_within(self, limits: Limits, day: Int) -> Bool {
+  not @exceeds(limits, :contracts, day) and not @exceeds(limits, :duration, day)
+}
+
+// Finds the first day of `work` on which the chain exceeds a limit. `work` lies within a counted
+// contract, and all of the chain's contracts have begun by then.
+pub fn Chain.first_excess(self, limits: Limits, work: Span) -> Excess? {
+  require @links.all(link => link.span.first <= work.first)
+  require @links.any(link => link.is_counted and work.last <= link.span.last)
+  claim if result is some(excess) {
+    work.has(excess.day) and @exceeds(limits, excess.limit, excess.day)
+  }
+
+  claim every day in work.first..=work.last {
+    @is_within(limits, day) == (result is not some(excess) or day < excess.day)
+  }
+
+  if @contracts() > limits.contracts { return Excess { day: work.first, limit: :contracts } }
+
+  start = @start() else panic("the chain has a counted contract")
+  used = @counted_days(limits.gaps_count, start, work.first)
+  days_left = max(limits.duration.days_from(start) - used, 0)
+  prove every day in work.first..=work.last {
+    @tally(limits.gaps_count, start, day + 1) == used + day + 1 - work.first
+  } by {
+    work_adds_its_length(self, limits.gaps_count, start, work.first, day + 1)
+  }
+
+  if work.days() <= days_left { return none }
+  Excess { day: work.first + days_left, limit: :duration }
+}
+
+proof fn tally_by_coverage(
+  chain: Chain,
+  worked: [Span],
+  all: [Span],
+  gaps_count: Bool,
+  from: Day,
+  to: Day,
+) {
+  require from <= to
+  require every day in from..to { is_covered(worked, day) == chain.is_worked(day) }
+  require every day in from..to { is_covered(all, day) != chain.is_gap(day) }
+  decreases to - from
+  claim chain.tally(gaps_count, from, to)
+    == covered_one_by_one(worked, from, to)
+      + if gaps_count { to - from - covered_one_by_one(all, from, to) } else { 0 }
+
+  if from < to {
+    tally_by_coverage(chain, worked, all, gaps_count, from, to - 1)
+  }
+}
+
+proof fn work_adds_its_length(chain: Chain, gaps_count: Bool, from: Int, start: Int, end: Int) {
+  require from <= start <= end, every day in start..end { chain.is_worked(day) }
+  decreases end - start
+  claim chain.tally(gaps_count, from, end) == chain.tally(gaps_count, from, start) + end - start
+
+  if start < end {
+    work_adds_its_length(chain, gaps_count, from, start, end - 1)
+  }
+}
