@@ -1,6 +1,7 @@
 // Short ways for tests to write their inputs.
 import time
 import ./calendar { Day, Period, Span }
+import ./policy { Policy }
 
 pub fn day(text: Str) -> Day {
   (time.Date.parse(text) else panic("not a date")).day_number()
@@ -9,3 +10,10 @@ pub fn day(text: Str) -> Day {
 pub fn span(first: Str, last: Str) -> Span { Span { first: day(first), last: day(last) } }
 
 pub fn period(text: Str) -> Period { Period.read(text) else panic("not a period") }
+
+const example_policy: [u8] = embed "../examples/policy.json"
+
+pub fn policy_text() -> Text { example_policy.utf8_lossy() }
+
+// It allows 3 contracts in 36 months, with a break of 6 months.
+pub fn office() -> Policy { Policy.parse(policy_text()) }

@@ -1,0 +1,27 @@
+import ./helpers { day, office, period, policy_text }
+
+test "a gap of exactly the break doesn't reset a chain, and one more day does" {
+  expect not office().resets(day("2023-12-31"), day("2024-07-01"))
+  expect office().resets(day("2023-12-31"), day("2024-07-02"))
+  expect not office().resets(day("2023-02-28"), day("2023-09-01"))
+  expect office().resets(day("2023-02-28"), day("2023-09-02"))
+}
+
+test "with no break allowed, only a real gap resets a chain" {
+  strict = Policy { ..office(), break_period: period(each("0 days", "0 months")) }
+  expect not strict.resets(day("2024-01-30"), day(each("2024-01-01", "2024-01-30", "2024-01-31")))
+  expect strict.resets(day("2024-01-30"), day("2024-02-01"))
+}
+
+fn refusal(right: Str, wrong: Str) -> Text {
+  _ = Policy.parse(policy_text().replace(right, wrong)) catch e { return "{e}" }
+  "accepted"
+}
+
+test "a mistake in a policy is refused" {
+  expect refusal(`["Delft"]`, `["Delf"]`).contains("succeeds one that isn't listed")
+  expect refusal("succeeds", "suceeds").contains("suceeds")
+  expect refusal("36 months", "3 years").contains("days, weeks or months")
+  expect refusal(`"contracts": 3`, `"contracts": -1`).contains("limits.contracts")
+  expect refusal(`, "gaps_count": true`, "").contains("gaps_count")
+}
