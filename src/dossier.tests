@@ -1,0 +1,46 @@
+import ./helpers { day, office, papers, span }
+
+test "terms are in the order that they begin, and treated as the policy says" {
+  terms = papers([
+    "Delft 2025-01-01 2025-12-31",
+    "Delft 2023-01-01 2023-12-31 training",
+    "Delft 2024-01-01 2024-12-31 study",
+  ]).terms(office())
+  expect terms.map(term => "{term.number} {term.contract.id} {term.treatment.name}")
+    == ["0 c2 outside", "1 c3 pause", "2 c1 counted"]
+}
+
+test "a departure cuts short only that employer's running contracts" {
+  terms = papers([
+    "Delft 2024-01-01 2024-12-31",
+    "Gouda 2024-01-01 2024-12-31",
+    "Delft left 2024-11-30",
+    "Delft left 2024-03-31",
+    "Delft 2024-04-01 2024-06-30",
+  ]).terms(office())
+  expect terms[0].span == span("2024-01-01", "2024-03-31")
+  expect terms[1].span == span("2024-01-01", "2024-12-31") and terms[1].departure is none
+  expect terms[2].span == span("2024-04-01", "2024-06-30")
+  expect terms[2].departure == day("2024-11-30")
+}
+
+test "names that the policy doesn't know are refused" {
+  expect papers(["delft 2024-01-01 2024-12-31"]).terms(office()) fails :unknown_employer("delft")
+  expect papers(["Delft 2024-01-01 2024-12-31 bbl"]).terms(office()) fails :unknown_exception("bbl")
+}
+
+test "paperwork that's doubled or has a piece missing is refused" {
+  var file = papers(["Delft 2024-01-01 2024-12-31", "Gouda 2025-01-01 2025-12-31"])
+  file.contracts[1].kind = :extension
+  expect file.terms(office()) fails :extends_nothing("c2")
+
+  file.contracts[1].employer = each("Delft", "Rijswijk")
+  expect file.terms(office()).size == 2
+
+  file.contracts[1].id = "c1"
+  expect file.terms(office()) fails :repeated_id("c1")
+
+  early =
+    papers(["Delft 2024-01-01 2024-12-31", each("Delft left 2023-12-31", "Gouda left 2024-06-30")])
+  expect early.terms(office()) fails :never_hired(_)
+}
