@@ -1,0 +1,112 @@
+// All that one person has built up with one employer.
+import ./calendar { Day, Span }
+import ./chain { Chain, Limit, Limits }
+import ./dossier { Term }
+import ./policy { Policy }
+
+pub data Permanence {
+  since: Day,
+  limit: Limit,
+  until: Day?,  // Only a departure ends it. The end date on the paperwork doesn't.
+}
+
+pub fn Permanence.last_day(self) -> Day { @until else calendar.last_day }
+
+pub fn Permanence.has(self, day: Day) -> Bool { @since <= day <= @last_day() }
+
+pub type Employment {
+  pub readonly chains: List<Chain> = [],            // The last one is the current one.
+  pub readonly permanences: List<Permanence> = [],  // A departure and a rehire can start another.
+  pub readonly counted_until: Day? = none,          // The latest end of a counted contract here.
+}
+
+pub fn Employment.new() -> Employment { Employment {} }
+
+pub spec fn Employment.is_permanent_on(self, day: Day) -> Bool {
+  any permanence in @permanences { permanence.has(day) }
+}
+
+// Returns the chain that a contract beginning on `day` would continue. Permanent work leaves no
+// gap, even after its paperwork has run out.
+pub fn Employment.open_chain(self, rules: Policy, day: Day) -> read Chain? {
+  claim if result is some(open) { @chains.last() == open }
+  claim (result is not none) == (@last_day() is some(last) and not rules.resets(last, day))
+
+  if rules.resets(try @last_day(), day) { return none }
+  @chains.last()
+}
+
+// The last day of the current chain, or of permanent work if that goes on for longer.
+pub fn Employment.last_day(self) -> Day? {
+  claim match result {
+    some(last) => @chains.last() is some(current)
+      and current.links.all(link => link.span.last <= last)
+      and @permanences.all(permanence => permanence.last_day() <= last)
+      and (current.links.any(link => link.span.last == last)
+        or @permanences.any(permanence => permanence.last_day() == last))
+    none => @chains.last() is not some(current) or current.links.is_empty()
+  }
+
+  on_paper = try (try @chains.last()).links.map(link => link.span.last).max()
+  permanent = @permanences.map(permanence => permanence.last_day()).max() else return on_paper
+  max(on_paper, permanent)
+}
+
+// Takes in a term with this employer, along with the chain that it's part of on its first day.
+pub fn Employment.begin(edit self, limits: Limits, term: Term, take current: Chain) {
+  // No paperwork takes away a day of permanence.
+  claim every day: Day {
+    if (old self).is_permanent_on(day) { @is_permanent_on(day) }
+  }
+
+  // From a day of a counted term on which a limit is exceeded, the worker is permanent until
+  // leaving.
+  claim if term.treatment is :counted {
+    every over: Day, day: Day {
+      if term.span.has(over)
+          and not (old current).is_within(limits, over)
+          and over <= day <= (term.departure else calendar.last_day) {
+        @is_permanent_on(day)
+      }
+    }
+  }
+
+  // Nobody becomes permanent before a limit is exceeded.
+  claim every day: Day {
+    if @is_permanent_on(day) and not (old self).is_permanent_on(day) {
+      any over in term.span.first..=day { not (old current).is_within(limits, over) }
+    }
+  }
+
+  if term.treatment is :counted {
+    @counted_until = max(term.span.last, @counted_until else term.span.last)
+  }
+
+  // This looks past the term's own end, since a longer contract may be running beside it.
+  if @counted_until is some(last) and term.span.first <= last {
+    if current.first_excess(limits, Span { first: term.span.first, last }) is some(excess) {
+      @make_permanent(Permanence { since: excess.day, limit: excess.limit, until: term.departure })
+    }
+  }
+
+  @make_current(current)
+}
+
+// Two permanences that end at the same departure are the same employment, so the earlier one
+// stands.
+fn Employment.make_permanent(edit self, added: Permanence) {
+  claim every day: Day {
+    @is_permanent_on(day) == ((old self).is_permanent_on(day) or added.has(day))
+  }
+
+  at = @permanences.find_where(each => each.until == added.until)
+    else return @permanences.push(added)
+  if added.since < @permanences[at].since { @permanences[at] = added }
+}
+
+// Earlier chains are kept for the record, unless they live on in the new one.
+fn Employment.make_current(edit self, take current: Chain) {
+  numbers = Set.of(current.links.map(link => link.number))
+  @chains.retain(earlier => not earlier.links.all(link => numbers.has(link.number)))
+  @chains.push(current)
+}
