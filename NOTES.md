@@ -22,4 +22,5 @@
 4. Later temporary paperwork never undoes or delays permanence while that employment continues.
 5. The longest renewal that we report stays temporary, and one more day wouldn't.
 6. A post under an exception never counts as a contract.
-7. Notice that's given by the deadline that we report leaves the whole notice period.
+7. Notice that's given by the deadline that we report leaves the whole notice period. If a contract
+   is too short for that, notice is due on its first day.

@@ -49,6 +49,20 @@ pub fn Period.days_from(self, first: Day) -> Int {
   }
 }
 
+// How many days to go back from the end of `last`, for the whole of this period to fit in them.
+pub fn Period.days_through(self, last: Day) -> Int {
+  match @unit {
+    :day | :week => @days_from(last)
+    :month => {
+      // The same date, in a year that a Date can hold.
+      after = (last + 1).floor_mod(days_per_cycle)
+      end = date(after)
+      (month_start, month_length) = month_after(end, -Int(@count))
+      after - (month_start + min(end.day, month_length) - 1)
+    }
+  }
+}
+
 const months_per_cycle = 4800  // The calendar repeats every 400 years.
 const days_per_cycle = 146_097
 
