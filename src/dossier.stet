@@ -71,7 +71,7 @@ pub fn Dossier.terms(self, rules: Policy) -> List<Term> {
   terms
 }
 
-pub fn Dossier.term(self, rules: Policy, number: Size, contract: Contract) -> Term {
+fn Dossier.term(self, rules: Policy, number: Size, contract: Contract) -> Term {
   if not rules.employers.has(contract.employer) { fail Problem.unknown_employer(contract.employer) }
 
   treatment: Treatment = match contract.exception {

@@ -26,6 +26,11 @@ pub spec fn Employment.is_permanent_on(self, day: Day) -> Bool {
   any permanence in @permanences { permanence.has(day) }
 }
 
+// The permanence that no departure has ended, even if it has yet to begin.
+pub fn Employment.lasting_permanence(self) -> Permanence? {
+  @permanences.first_where(permanence => permanence.until is none)
+}
+
 // Returns the chain that a contract beginning on `day` would continue. Permanent work leaves no
 // gap, even after its paperwork has run out.
 pub fn Employment.open_chain(self, rules: Policy, day: Day) -> read Chain? {

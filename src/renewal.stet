@@ -1,0 +1,87 @@
+// What another contract would set off. Each answer comes from replaying the history with it added.
+import ./calendar { Day, Span }
+import ./chain { Limit }
+import ./dossier { Contract, Dossier, Term }
+import ./employment { Permanence }
+import ./history { History }
+import ./policy { Policy }
+
+// A permanence that a renewal would cause or bring forward.
+pub data Effect {
+  employer: Text,
+  permanence: Permanence,
+  instead_of: Day?,  // When it would have begun anyway.
+}
+
+pub type Renewal =
+  | not_needed  // The work has no end, on the paperwork that there is.
+  | none_left(first: Day, limit: Limit)
+  | longest(Longest)
+
+pub data Longest {
+  span: Span,
+  limit: Limit?,            // What one more day would exceed. It's none if the calendar ends first.
+  elsewhere: List<Effect>,  // What it would set off in contracts that other employers have signed.
+}
+
+// Lists what signing `proposed` would set off, with any employer.
+pub fn effects(rules: Policy, file: Dossier, proposed: Contract) -> List<Effect> {
+  renewed = Dossier { ..file, contracts: file.contracts + [proposed] }
+  changes(history.replay(rules, file.terms(rules)), history.replay(rules, renewed.terms(rules)))
+}
+
+fn changes(before: History, after: History) -> List<Effect> {
+  var found = List<Effect>()
+  for employer, job in after.employments {
+    for permanence in job.permanences {
+      instead_of = before.employments.get(employer)?.permanences
+        .first_where(known => known.until == permanence.until)?.since
+      if instead_of is some(since) and since <= permanence.since { continue }
+      found.push(Effect { employer, permanence, instead_of })
+    }
+  }
+
+  found
+}
+
+// Finds the longest renewal with this employer that would stay temporary. It begins after all of
+// that employer's paperwork, and not before `today`. `past` is the replay of `terms`.
+internal fn longest(
+  rules: Policy,
+  terms: [Term],
+  past: History,
+  employer: Str,
+  today: Day,
+) -> Renewal {
+  if past.employments[employer].lasting_permanence() is not none { return :not_needed }
+  first = first_free_day(terms, employer, today) else return :not_needed
+
+  // A renewal without an end shows on which day a limit would be exceeded.
+  var span = Span { first, last: calendar.last_day }
+  reached = with_renewal(rules, terms, employer, span).employments[employer].lasting_permanence()
+  if reached is some(permanence) {
+    if permanence.since == first { return :none_left(first, permanence.limit) }
+    span = Span { first, last: permanence.since - 1 }
+  }
+
+  elsewhere = changes(past, with_renewal(rules, terms, employer, span))
+  :longest(Longest { span, limit: reached?.limit, elsewhere })
+}
+
+// It's none if the paperwork runs to the end of the calendar.
+fn first_free_day(terms: [Term], employer: Str, today: Day) -> Day? {
+  var first: Int = today
+  for term in terms {
+    if term.contract.employer == employer {
+      first = max(first, (term.departure else term.span.last) + 1)
+    }
+  }
+
+  Day.of(first)
+}
+
+fn with_renewal(rules: Policy, terms: [Term], employer: Str, span: Span) -> History {
+  contract = Contract { id: "renewal", employer, span }
+  added = Term { number: terms.size, contract, treatment: :counted, span, departure: none }
+  history.replay(rules, terms + [added])
+}
