@@ -45,16 +45,14 @@ fn changes(before: History, after: History) -> List<Effect> {
 }
 
 // Finds the longest renewal with this employer that would stay temporary. It begins after all of
-// that employer's paperwork, and not before `today`. `past` is the replay of `terms`.
-internal fn longest(
-  rules: Policy,
-  terms: [Term],
-  past: History,
-  employer: Str,
-  today: Day,
-) -> Renewal {
-  if past.employments[employer].lasting_permanence() is not none { return :not_needed }
-  first = first_free_day(terms, employer, today) else return :not_needed
+// that employer's paperwork, and not before `today`.
+pub fn longest(rules: Policy, file: Dossier, employer: Str, today: Day) -> Renewal {
+  if not rules.employers.has(employer) { fail dossier.Problem.unknown_employer(employer) }
+
+  terms = file.terms(rules)
+  past = history.replay(rules, terms)
+  if past.employments.get(employer)?.lasting_permanence() is not none { return :not_needed }
+  first = first_free_day(file, terms, employer, today) else return :not_needed
 
   // A renewal without an end shows on which day a limit would be exceeded.
   var span = Span { first, last: calendar.last_day }
@@ -69,12 +67,14 @@ internal fn longest(
 }
 
 // It's none if the paperwork runs to the end of the calendar.
-fn first_free_day(terms: [Term], employer: Str, today: Day) -> Day? {
+fn first_free_day(file: Dossier, terms: [Term], employer: Str, today: Day) -> Day? {
   var first: Int = today
   for term in terms {
-    if term.contract.employer == employer {
-      first = max(first, (term.departure else term.span.last) + 1)
-    }
+    if term.contract.employer == employer { first = max(first, term.span.last + 1) }
+  }
+
+  for left in file.departures {
+    if left.employer == employer { first = max(first, left.last_day + 1) }
   }
 
   Day.of(first)

@@ -1,8 +1,7 @@
 import ./helpers { day, office, papers, span }
 
 fn advice(today: Str, lines: [Str]) -> Renewal {
-  terms = papers(lines).terms(office())
-  longest(office(), terms, history.replay(office(), terms), "Delft", day(today))
+  longest(office(), papers(lines), "Delft", day(today))
 }
 
 fn up_to(first: Str, last: Str) -> Renewal {
@@ -67,4 +66,14 @@ test "the calendar may end before the limit does" {
   expect advice("9999-01-01", ["Delft 9999-01-01 9999-12-31"]) == :not_needed
   expect advice("9999-01-01", ["Delft 9999-01-01 9999-06-30"])
     == :longest(Longest { span: span("9999-07-01", "9999-12-31"), limit: none, elsewhere: [] })
+}
+
+test "a renewal begins after every recorded departure" {
+  lines = two_years + ["Delft left 2025-01-31", "Delft left 2025-02-28"]
+  expect advice("2025-01-01", lines) == up_to("2025-03-01", "2025-12-31")
+}
+
+test "an employer can ask before its first contract" {
+  expect advice("2024-01-01", two_years[..1]) == up_to("2024-01-01", "2025-12-31")
+  expect longest(office(), Dossier {}, "Ede", 0) fails :unknown_employer("Ede")
 }

@@ -50,7 +50,7 @@ pub fn assess(rules: Policy, file: Dossier, today: Day) -> List<Standing> {
         .filter(term => today <= term.span.last)
         .filter_map(term => notice.notice_for(rules.notice, job, term))
         .sorted_by(due => due.deadline),
-      renewal: renewal.longest(rules, terms, past, employer, today),
+      renewal: renewal.longest(rules, file, employer, today),
     }
   })
 }
