@@ -1,0 +1,72 @@
+// Reads the office's paperwork from CSV, with a row for each contract or departure.
+import csv
+import time
+import unicode
+import ./calendar { Span }
+import ./dossier { Contract, Departure, Dossier, Kind }
+
+pub data Person { name: Text, file: Dossier = Dossier {} }
+
+pub data BadRow { line: Int, flaw: Flaw }
+
+pub BadRow is Shown {
+  fn text(self) -> Text { "line {@line}: {@flaw.message}" }
+}
+
+pub table Flaw         | message: Str {
+  no_person            | "the person is missing"
+  no_id                | "a contract needs an id"
+  no_start             | "a contract needs a start"
+  backward             | "the end is before the start"
+  unknown_kind         | "the kind must be contract, extension, placement or departure"
+  overfilled_departure | "a departure has an end, but no start or exception"
+}
+
+data Row {
+  person: Text,
+  id: Text?,
+  kind: Text,
+  employer: Text,
+  start: time.Date?,
+  end: time.Date,
+  exception: Text?,
+}
+
+Row is csv.Csv
+
+// Returns the people in the order that they first appear.
+pub fn parse(text: Str) -> List<Person> {
+  var people = Map<Text, Person>()
+  var reader = csv.named_reader(text, csv.guess_separator(text))
+  while reader.next() {
+    row = reader.decode<Row>(csv.RecordOptions { trim_cells: true })
+
+    // A stray capital or space mustn't split one person's chain in two.
+    edit person = people.get_or_insert(unicode.name_key(row.person), Person { name: row.person })
+    add_row(edit person.file, row) catch flaw { fail BadRow { line: reader.line, flaw } }
+  }
+
+  people.values()
+}
+
+pub fn Person.is_named(self, name: Str) -> Bool {
+  unicode.name_key(@name) == unicode.name_key(name)
+}
+
+fn add_row(edit file: Dossier, row: Row) {
+  if unicode.trim(row.person).is_empty() { fail Flaw.no_person }
+
+  last = row.end.day_number()
+  if row.kind == "departure" {
+    // Such a row may be a contract whose kind was overwritten, which would drop it from the count.
+    if row.start is not none or row.exception is not none { fail Flaw.overfilled_departure }
+    return file.departures.push(Departure { employer: row.employer, last_day: last })
+  }
+
+  kind = Kind.from_name(row.kind) else fail Flaw.unknown_kind
+  id = row.id else fail Flaw.no_id
+  first = row.start?.day_number() else fail Flaw.no_start
+  if last < first { fail Flaw.backward }
+  span = Span { first, last }
+  file.contracts.push(Contract { id, kind, employer: row.employer, span, exception: row.exception })
+}

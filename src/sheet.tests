@@ -1,0 +1,39 @@
+import ./helpers { papers }
+
+const header = "person,id,kind,employer,department,start,end,exception\n"
+
+test "rows are gathered by person, however the name is capitalized" {
+  text = header + """
+    Anouk,c1,contract,Delft,Parks,2024-01-01,2024-12-31,training
+    Bram,c1,placement,Flexwerk,,2024-01-01,2024-01-01,
+     ANOUK ,,departure,Delft,,,2024-06-30,
+    """
+  [anouk, bram] = parse(text.replace(",", each(",", ";"))) else panic("there are two people")
+  expect anouk.name == "Anouk" and anouk.is_named("anouk") and not bram.is_named("anouk")
+  expect anouk.file == papers(["Delft 2024-01-01 2024-12-31 training", "Delft left 2024-06-30"])
+  expect bram.file.contracts[0].kind == :placement
+}
+
+test "a bad row is refused, with its line" {
+  (row, flaw) = each(
+    (" ,c1,contract,Delft,,2024-01-01,2024-12-31,", Flaw.no_person),
+    ("Anouk, ,contract,Delft,,2024-01-01,2024-12-31,", Flaw.no_id),
+    ("Anouk,c1,contract,Delft,,,2024-12-31,", Flaw.no_start),
+    ("Anouk,c1,contract,Delft,,2024-01-02,2024-01-01,", Flaw.backward),
+    ("Anouk,c1,loan,Delft,,2024-01-01,2024-12-31,", Flaw.unknown_kind),
+    ("Anouk,c1,departure,Delft,,2024-01-01,2024-12-31,", Flaw.overfilled_departure),
+  )
+  expect parse(header + row) fails BadRow { line: 2, flaw: found } and found == flaw
+}
+
+test "a date that doesn't exist, or a missing column, is refused" {
+  expect parse(header + "Anouk,c1,contract,Delft,,2023-02-29,2023-12-31,") fails csv.RecordError {
+    column: "start",
+    line: 2,
+    ..,
+  }
+
+  expect parse(
+    header.replace("exception", "exeption") + "Anouk,c1,contract,Delft,,2023-01-01,2023-12-31,"
+  ) fails csv.RecordError { column: "exception", .. }
+}
