@@ -1,0 +1,83 @@
+// Puts the library's answers into words.
+import ./calendar { Day, Span, date }
+import ./chain { Limit, Limits }
+import ./dossier { Term }
+import ./employment { Permanence }
+import ./renewal { Effect, Renewal }
+import ./report { ChainSummary, Standing, Status }
+
+pub fn standing_lines(limits: Limits, name: Str, standing: Standing, today: Day) -> List<Text> {
+  var details = standing.chains.flat_map(summary => chain_lines(limits, summary))
+  for term in standing.outside { details.push("outside any chain: {term_text(term)}") }
+  for permanence in standing.permanences { details.push(permanence_text(permanence)) }
+  for due in standing.notices {
+    tense = if due.deadline < today { "was" } else { "is" }
+    details.push("notice for {due.contract} {tense} due by {date(due.deadline)}")
+  }
+
+  details += renewal_lines(standing.renewal)
+  section("{name} at {standing.employer}: {status_text(standing.status)}", details)
+}
+
+fn section(heading: Str, lines: [Text]) -> List<Text> {
+  [Text(heading)] + lines.map(line => "  {line}")
+}
+
+fn status_text(status: Status) -> Text {
+  match status {
+    :permanent(since) => "permanent since {date(since)}"
+    :temporary(until) => "temporary, on a contract to {date(until)}"
+    :excepted(until) => "under an exception, on a contract to {date(until)}"
+    :not_employed => "not employed"
+  }
+}
+
+fn chain_lines(limits: Limits, summary: ChainSummary) -> List<Text> {
+  var heading = "chain: {summary.contracts} of {limits.contracts} contracts"
+  if summary.duration is some(used) { heading += ", {used.days} of {used.allowed} days" }
+  section(heading, summary.terms.map(term_text))
+}
+
+fn term_text(term: Term) -> Text {
+  contract = term.contract
+  var text = "{contract.id} {contract.kind.name} with {contract.employer}, {span_text(term.span)}"
+  if contract.exception is some(name) { text += " ({name})" }
+  if term.span != contract.span { text += " (left early)" }
+  text
+}
+
+fn renewal_lines(advice: Renewal) -> List<Text> {
+  match advice {
+    :not_needed => []
+    :none_left(first, limit) => [
+      "any renewal from {date(first)} is permanent at once, by {limit_text(limit)}",
+    ]
+    :longest(found) => {
+      var details = found.elsewhere.map(effect_text)
+      if found.limit is some(limit) {
+        details.push("a longer one turns permanent, by {limit_text(limit)}")
+      }
+
+      section("longest temporary renewal: {span_text(found.span)}", details)
+    }
+  }
+}
+
+fn effect_text(effect: Effect) -> Text {
+  var text = "sets off at {effect.employer}: {permanence_text(effect.permanence)}"
+  if effect.instead_of is some(later) { text += " (instead of from {date(later)})" }
+  text
+}
+
+fn permanence_text(permanence: Permanence) -> Text {
+  var text = "permanent from {date(permanence.since)}, by {limit_text(permanence.limit)}"
+  if permanence.until is some(last) { text += ", until leaving on {date(last)}" }
+  text
+}
+
+table limit_text(limit: Limit) -> Str {
+  :contracts => "the number of contracts"
+  :duration  => "total duration"
+}
+
+fn span_text(span: Span) -> Text { "{date(span.first)} to {date(span.last)}" }
