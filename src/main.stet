@@ -5,8 +5,10 @@ import printf
 import system
 import time
 import zone
-import ./calendar { Day }
+import ./calendar { Day, Span }
+import ./dossier { Contract }
 import ./policy { Policy }
+import ./renewal
 import ./report
 import ./sheet { Person }
 import ./wording
@@ -14,17 +16,31 @@ import ./wording
 // Links temporary contracts into chains, and shows when a worker becomes permanent.
 type Command =
   | report(policy: cli.File, contracts: cli.File, Report)  // show status, notices and renewals
+  // show what one more contract would set off
+  | renew(policy: cli.File, contracts: cli.File, Renew)
 
 data Report {
   on: time.Date?,  // the day to report on, which is today if it's left out
   person: Text?,   // report on just this person
 }
 
-Command is cli.Cli
+data Renew {
+  person: Text,
+  employer: Text,
+  start: time.Date,  // the contract's first day
+  end: time.Date,    // its last day
+  exception: Text?,  // one of the policy's exceptions
+} where start <= end, "--end is before --start"
 
-Report is cli.Cli {
-  on as "--on DATE"
-  person as "--person NAME"
+Command is cli.Cli
+Report is cli.Cli { on as "--on DATE", person as "--person NAME" }
+
+Renew is cli.Cli {
+  person as "--person NAME",
+  employer as "--employer NAME",
+  start as "--start DATE",
+  end as "--end DATE",
+  exception as "--exception NAME"
 }
 
 type BadInput { message: Text }
@@ -68,10 +84,28 @@ fn run_report(rules: Policy, take people: List<Person>, options: Report) -> List
   lines
 }
 
+fn run_renew(rules: Policy, people: [Person], options: Renew) -> List<Text> {
+  person = find_person(people, options.person)
+  proposed = Contract {
+    id: "",  // No contract in a sheet can have this id.
+    employer: options.employer,
+    span: Span { first: options.start.day_number(), last: options.end.day_number() },
+    exception: options.exception,
+  }
+
+  outlook = renewal.forecast(rules, person.file, proposed) catch e {
+    fail BadInput { message: "{person.name}: {e}" }
+  }
+
+  wording.forecast_lines(person.name, proposed, outlook)
+}
+
 fn run(command: Command) -> List<Text> {
   match command {
     :report(rules, contracts, options) =>
       run_report(read_policy(rules), read_people(contracts), options)
+    :renew(rules, contracts, options) =>
+      run_renew(read_policy(rules), read_people(contracts), options)
   }
 }
 

@@ -44,6 +44,23 @@ test "a report warns of what a renewal would set off" with scenarios {
   })
 }
 
+test "renew says what a contract would set off" with scenarios {
+  with_tool(() => {
+    anouk = "renew policy staff --person Anouk --employer Delft --start 2027-03-01"
+    expect run_command("{anouk} --end 2027-12-31").stdout.lines()
+      == ["Anouk at Delft, 2027-03-01 to 2027-12-31: stays temporary", "  sets off nothing new"]
+    expect run_command("{anouk} --end 2028-01-01").stdout.lines() == [
+      "Anouk at Delft, 2027-03-01 to 2028-01-01: permanent from 2028-01-01",
+      "  sets off at Delft: permanent from 2028-01-01, by total duration",
+    ]
+    expect run_command("{anouk} --end 2029-01-01 --exception training").stdout
+      .contains("stays temporary")
+    expect run_command("{anouk} --end 2029-01-01 --exception x")
+      == refused("Anouk: the policy has no exception \"x\"")
+    expect run_command("{anouk} --end 2027-02-28").stderr.contains("--end is before --start")
+  })
+}
+
 test "bad input is named, and gives no report" with scenarios {
   with_tool(() => {
     expect run_command("report policy x") == refused("\"x\": no such file or folder")

@@ -164,7 +164,7 @@ test "chains, permanence and status agree with the model" (world: World, today: 
 // What an extra contract would set off with its own employer.
 fn World.renewed(self, employer: Str, first: Day, last: Day) -> List<Day> {
   proposed = Contract { id: "new", employer, span: Span { first, last } }
-  renewal.effects(@rules(), @papers(), proposed)
+  renewal.forecast(@rules(), @papers(), proposed).effects
     .filter(effect => effect.employer == employer)
     .map(effect => effect.permanence.since)
 }

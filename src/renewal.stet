@@ -24,10 +24,24 @@ pub data Longest {
   elsewhere: List<Effect>,  // What it would set off in contracts that other employers have signed.
 }
 
-// Lists what signing `proposed` would set off, with any employer.
-pub fn effects(rules: Policy, file: Dossier, proposed: Contract) -> List<Effect> {
-  renewed = Dossier { ..file, contracts: file.contracts + [proposed] }
-  changes(history.replay(rules, file.terms(rules)), history.replay(rules, renewed.terms(rules)))
+pub data Forecast {
+  permanence: Permanence?,  // It's none if the worker would be temporary throughout the contract.
+  effects: List<Effect>,    // These may be with any employer.
+}
+
+// Works out what signing `proposed` would do.
+pub fn forecast(rules: Policy, file: Dossier, proposed: Contract) -> Forecast {
+  before = history.replay(rules, file.terms(rules))
+  terms = Dossier { ..file, contracts: file.contracts + [proposed] }.terms(rules)
+  after = history.replay(rules, terms)
+  served = terms.first_where(term => term.contract.id == proposed.id)?.span
+    else panic("every contract has a term")
+  Forecast {
+    permanence: after.employments[proposed.employer].permanences.first_where(
+      each => each.has(served.last)
+    ),
+    effects: changes(before, after),
+  }
 }
 
 fn changes(before: History, after: History) -> List<Effect> {

@@ -8,13 +8,12 @@ fn up_to(first: Str, last: Str) -> Renewal {
   :longest(Longest { span: span(first, last), limit: :duration, elsewhere: [] })
 }
 
-fn set_off(lines: [Str], first: Str, last: Str) -> List<Effect> {
-  effects(office(), papers(lines), Contract {
-    id: "new",
-    employer: "Delft",
-    span: span(first, last),
-  })
+fn sign(lines: [Str], first: Str, last: Str) -> Forecast {
+  proposed = Contract { id: "new", employer: "Delft", span: span(first, last) }
+  forecast(office(), papers(lines), proposed)
 }
+
+fn set_off(lines: [Str], first: Str, last: Str) -> List<Effect> { sign(lines, first, last).effects }
 
 fn effect(employer: Str, since: Str, limit: Limit, instead_of: Day? = none) -> Effect {
   Effect { employer, permanence: Permanence { since: day(since), limit, until: none }, instead_of }
@@ -76,4 +75,9 @@ test "a renewal begins after every recorded departure" {
 test "an employer can ask before its first contract" {
   expect advice("2024-01-01", two_years[..1]) == up_to("2024-01-01", "2025-12-31")
   expect longest(office(), Dossier {}, "Ede", 0) fails :unknown_employer("Ede")
+}
+
+test "a contract for a permanent worker sets off nothing, and isn't temporary either" {
+  found = sign(["Delft 2020-01-01 2023-12-31"], "2025-01-01", "2025-01-31")
+  expect found.effects.is_empty() and found.permanence?.since == day("2023-01-01")
 }

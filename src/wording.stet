@@ -1,9 +1,9 @@
 // Puts the library's answers into words.
 import ./calendar { Day, Span, date }
 import ./chain { Limit, Limits }
-import ./dossier { Term }
+import ./dossier { Contract, Term }
 import ./employment { Permanence }
-import ./renewal { Effect, Renewal }
+import ./renewal { Effect, Forecast, Renewal }
 import ./report { ChainSummary, Standing, Status }
 
 pub fn standing_lines(limits: Limits, name: Str, standing: Standing, today: Day) -> List<Text> {
@@ -17,6 +17,14 @@ pub fn standing_lines(limits: Limits, name: Str, standing: Standing, today: Day)
 
   details += renewal_lines(standing.renewal)
   section("{name} at {standing.employer}: {status_text(standing.status)}", details)
+}
+
+pub fn forecast_lines(name: Str, proposed: Contract, outlook: Forecast) -> List<Text> {
+  verdict =
+    outlook.permanence.map(each => "permanent from {date(each.since)}") else "stays temporary"
+  var details = outlook.effects.map(effect_text)
+  if details.is_empty() { details.push("sets off nothing new") }
+  section("{name} at {proposed.employer}, {span_text(proposed.span)}: {verdict}", details)
 }
 
 fn section(heading: Str, lines: [Text]) -> List<Text> {
