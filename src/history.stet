@@ -23,26 +23,45 @@ pub fn replay(rules: Policy, terms: [Term]) -> History {
   past
 }
 
-// `starting` is all the terms that begin on this one's first day. They join the chain together, so
-// their order makes no difference.
 fn History.begin(edit self, rules: Policy, term: Term, starting: [Term]) {
   // A contract with one employer undoes no permanence, with that employer or any other.
   claim every name: Text, day: Day {
     if (old self).is_permanent_on(name, day) { @is_permanent_on(name, day) }
   }
 
-  var links = List<Link>()
-  for source in sources(rules, term.contract.employer, starting) {
-    if @employments.get(source)?.open_chain(rules, term.span.first) is some(open) {
-      links.extend(open.links)
-    }
+  employer = term.contract.employer
+  joined = @join(rules, sources(rules, employer, starting), term.span.first, starting)
+  @employments[employer].begin(rules.limits, term, joined)
+}
 
-    for each in starting {
-      if each.contract.employer == source { links.push(link_of(each)) }
+spec fn History.carries(self, rules: Policy, employer: Text, day: Day, link: Link) -> Bool {
+  @employments.get(employer) is some(job)
+    and job.open_chain(rules, day) is some(open)
+    and open.links.has(link)
+}
+
+// Joins these employers' open chains, and their terms among `starting`, which is all that begin on
+// `day`. Those join together, so their order makes no difference.
+fn History.join(self, rules: Policy, employers: [Text], day: Day, starting: [Term]) -> Chain {
+  // No contract is dropped from a chain that no gap has reset.
+  claim every name in employers {
+    every link: Link {
+      if @carries(rules, name, day, link) { result.links.has(link) }
     }
   }
 
-  @employments[term.contract.employer].begin(rules.limits, term, Chain(links))
+  // Nothing comes from a chain that was reset, or from another employer.
+  claim every link in result.links {
+    employers.any(name => @carries(rules, name, day, link))
+      or starting.any(term => employers.has(term.contract.employer) and link == link_of(term))
+  }
+
+  var links = starting.filter(term => employers.has(term.contract.employer)).map(link_of)
+  for name in employers {
+    if @employments.get(name)?.open_chain(rules, day) is some(open) { links.extend(open.links) }
+  }
+
+  Chain(links)
 }
 
 fn link_of(term: Term) -> Link {
