@@ -13,6 +13,7 @@
    as a gap, and `pause` holds the chain together and stops its clock.
 5. **Does succession go both ways?** Here it doesn't, unless the policy lists both. So two
    municipalities that hire from one agency don't share their chains.
+   To catch a worker who is sent out through an agency and then hired back, list both ways.
 
 ## Rules that must always hold
 
@@ -24,3 +25,42 @@
 6. A post under an exception never counts as a contract.
 7. Notice that's given by the deadline that we report leaves the whole notice period. If a contract
    is too short for that, notice is due on its first day.
+
+## Other rules
+
+Counting
+- A contract's first and last days are both worked. A gap is the days strictly between two.
+- Every contract, extension and placement counts as one, even if it overlaps another.
+- A period in months ends the day before its date comes round, or with the month if that lacks the
+  date. Six months from 31 August end on the last day of February.
+- The duration limit becomes a number of days, measured from the chain's first counted contract.
+  Each day that isn't counted moves the limit one day later.
+- If the duration runs out in a gap, permanence begins when the next counted contract does.
+- An exception covers only the row that names it, and not that contract's extensions.
+
+Employers
+- Each time an employer's contract begins, it takes over the open chains of those that it succeeds,
+  with all that they took over themselves. That includes their contracts that begin on the same day.
+- A contract that a predecessor starts later is taken over only with the employer's next contract.
+- Permanence is with one employer. Moving to a successor doesn't end it, unless a departure is recorded.
+- A placement's employer is the agency. Departments play no part.
+
+Departures
+- A departure cuts short that employer's running contracts, and ends permanence. A contract that
+  begins after it is a rehire, which continues the chain unless the break has passed.
+- A departure doesn't lengthen a temporary contract that had already run out.
+
+Reports
+- Contracts that haven't begun are replayed too, so a permanence may lie in the future.
+- A notice is listed until its contract ends, even for an excepted post or a contract that's already
+  renewed. There's none if the worker leaves early or is permanent by the end. Whether notice was
+  given isn't recorded.
+- The longest renewal begins after that employer's last contract or departure, and not before the
+  report's date. What it would set off with other employers is listed, and doesn't shorten it.
+
+Input
+- People's names ignore case and surrounding spaces. Employers and exceptions match the policy exactly.
+- These are refused: an id that one person has twice, an extension with no earlier contract at its
+  employer or a predecessor, and a departure with no contract before it.
+- A row that can't be read, or a problem in the paperwork of anyone who's asked about, stops the run
+  with no report.
