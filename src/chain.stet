@@ -113,8 +113,6 @@ pub fn Chain.first_excess(self, limits: Limits, work: Span) -> Excess? {
   days_left = max(limits.duration.days_from(start) - used, 0)
   prove every day in work.first..=work.last {
     @tally(limits.gaps_count, start, day + 1) == used + day + 1 - work.first
-  } by {
-    work_adds_its_length(self, limits.gaps_count, start, work.first, day + 1)
   }
 
   if work.days() <= days_left { return none }
@@ -139,15 +137,5 @@ proof fn tally_by_coverage(
 
   if from < to {
     tally_by_coverage(chain, worked, all, gaps_count, from, to - 1)
-  }
-}
-
-proof fn work_adds_its_length(chain: Chain, gaps_count: Bool, from: Int, start: Int, end: Int) {
-  require from <= start <= end, every day in start..end { chain.is_worked(day) }
-  decreases end - start
-  claim chain.tally(gaps_count, from, end) == chain.tally(gaps_count, from, start) + end - start
-
-  if start < end {
-    work_adds_its_length(chain, gaps_count, from, start, end - 1)
   }
 }

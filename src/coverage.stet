@@ -30,12 +30,10 @@ pub fn covered_days(spans: [Span], from: Day, to: Day) -> Int {
     start = min(max(span.first, done_to), to)
     end = min(max(span.last + 1, done_to), to)
     proof gap_adds_nothing(spans, from, done_to, start)
-    proof run_adds_its_length(spans, from, start, end)
     total += end - start
     done_to = end
   }
 
-  proof gap_adds_nothing(spans, from, done_to, to)
   total
 }
 
@@ -45,12 +43,4 @@ proof fn gap_adds_nothing(spans: [Span], from: Int, start: Int, end: Int) {
   claim covered_one_by_one(spans, from, end) == covered_one_by_one(spans, from, start)
 
   if start < end { gap_adds_nothing(spans, from, start, end - 1) }
-}
-
-proof fn run_adds_its_length(spans: [Span], from: Int, start: Int, end: Int) {
-  require from <= start <= end, every day in start..end { is_covered(spans, day) }
-  decreases end - start
-  claim covered_one_by_one(spans, from, end) == covered_one_by_one(spans, from, start) + end - start
-
-  if start < end { run_adds_its_length(spans, from, start, end - 1) }
 }
