@@ -7,6 +7,12 @@ import ./dossier { Contract, Departure, Dossier, Kind }
 
 pub data Person { name: Text, file: Dossier = Dossier {} }
 
+pub data MissingColumn { name: Text }
+
+pub MissingColumn is Shown {
+  fn text(self) -> Text { "the first row has no column \"{@name}\"" }
+}
+
 pub data BadRow { line: Int, flaw: Flaw }
 
 pub BadRow is Shown {
@@ -38,7 +44,13 @@ Row is csv.Csv
 pub fn parse(text: Str) -> List<Person> {
   var people = Map<Text, Person>()
   var reader = csv.named_reader(text, csv.guess_separator(text))
+  for name in csv.column_names<Row>() {
+    if not reader.names.has(name) { fail MissingColumn { name } }
+  }
+
   while reader.next() {
+    // Spreadsheets export their empty rows.
+    if reader.row.all(cell => cell.is_blank()) { continue }
     row = reader.decode<Row>(csv.RecordOptions { trim_cells: true })
 
     // A stray capital or space mustn't split one person's chain in two.

@@ -35,5 +35,13 @@ test "a date that doesn't exist, or a missing column, is refused" {
 
   expect parse(
     header.replace("exception", "exeption") + "Anouk,c1,contract,Delft,,2023-01-01,2023-12-31,"
-  ) fails csv.RecordError { column: "exception", .. }
+  ) fails MissingColumn { name: "exception" }
+}
+
+test "a sheet needs its header, and may have empty rows" {
+  expect parse(each("", "Anouk,c1,contract,Delft,2023-01-01,2023-12-31,")) fails MissingColumn {
+    name: "person",
+  }
+
+  expect parse(header + ",,,,,,,\n").is_empty()
 }
