@@ -72,8 +72,9 @@ an employer that hasn't hired the person yet, and `sheet.parse` reads dossiers f
 ## What's proved, and what's tested
 
 These are proved of each step of the replay, for calls that return:
-- A chain is reset exactly when the gap after its last day has more days than the break. Joining
-  chains loses no contract from an open one, and takes none from one that was reset.
+- A chain is reset exactly when the gap after its contracts, and after any permanent work, has more
+  days than the break. Joining chains loses no contract from an open one, and takes none from one
+  that was reset.
 - A chain's duration equals a count that looks at each day once, however contracts overlap.
 - A worker is permanent from the first day of a counted contract on which its chain exceeds either
   limit, until that contract's departure. Nobody becomes permanent before a limit is exceeded.

@@ -59,6 +59,8 @@ pub fn Employment.last_day(self) -> Day? {
 
 // Takes in a term with this employer, along with the chain that it's part of on its first day.
 pub fn Employment.begin(edit self, limits: Limits, term: Term, take current: Chain) {
+  claim @chains.last() == old current
+
   // No paperwork takes away a day of permanence.
   claim every day: Day {
     if (old self).is_permanent_on(day) { @is_permanent_on(day) }
