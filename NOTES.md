@@ -36,6 +36,7 @@ Counting
 - The duration limit becomes a number of days, measured from the chain's first counted contract.
   Each day that isn't counted moves the limit one day later.
 - If the duration runs out in a gap, permanence begins when the next counted contract does.
+- If both limits are exceeded on the day that permanence begins, the number of contracts is named.
 - An exception covers only the row that names it, and not that contract's extensions.
 
 Employers

@@ -102,6 +102,9 @@ pub fn Chain.first_excess(self, limits: Limits, work: Span) -> Excess? {
     work.has(excess.day) and @exceeds(limits, excess.limit, excess.day)
   }
 
+  // If both limits are exceeded, the number of contracts is named.
+  claim if @exceeds(limits, :contracts, work.first) { result?.limit == :contracts }
+
   claim every day in work.first..=work.last {
     @is_within(limits, day) == (result is not some(excess) or day < excess.day)
   }

@@ -100,7 +100,7 @@ pub fn Employment.begin(edit self, limits: Limits, term: Term, take current: Cha
 }
 
 // Two permanences that end at the same departure are the same employment, so the earlier one
-// stands.
+// stands. If they begin on the same day, the number of contracts is the limit that's named.
 fn Employment.make_permanent(edit self, added: Permanence) {
   claim every day: Day {
     @is_permanent_on(day) == ((old self).is_permanent_on(day) or added.has(day))
@@ -108,7 +108,10 @@ fn Employment.make_permanent(edit self, added: Permanence) {
 
   at = @permanences.find_where(each => each.until == added.until)
     else return @permanences.push(added)
-  if added.since < @permanences[at].since { @permanences[at] = added }
+  since = @permanences[at].since
+  if added.since < since or added.since == since and added.limit is :contracts {
+    @permanences[at] = added
+  }
 }
 
 // Earlier chains are kept for the record, unless they live on in the new one.

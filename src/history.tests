@@ -83,6 +83,16 @@ test "the limit that's exceeded first decides" {
   expect outcome("Delft", four_months + [long]) == "c5 c1 c2 c3 c4, contracts 2024-03-01"
 }
 
+test "when both limits are first exceeded on one day, the number of contracts is named" {
+  lines = [
+    "Delft 2023-01-01 2023-12-31",
+    "Delft 2024-01-01 2024-12-31",
+    each("Delft 2025-01-01 2025-12-31", "Delft 2025-01-01 2026-06-30"),
+    "Delft 2026-01-01 2026-12-31",
+  ]
+  expect outcome("Delft", lines) == "c1 c2 c3 c4, contracts 2026-01-01"
+}
+
 test "later paperwork leaves permanence alone, however late it comes" {
   later = each(
     "Delft 2024-05-01 2024-05-31",
