@@ -1,5 +1,6 @@
 // A slow model of the rules, which lives through one person's paperwork a day at a time. It uses
 // the library's records, and calls none of its code.
+import time
 import ./calendar { Period }
 import ./dossier { Contract, Dossier }
 import ./employment { Permanence }
@@ -25,7 +26,26 @@ pub fn Books.permanence_on(self, day: Int) -> Permanence? {
 }
 
 // The last day of a period that begins on `first`.
-fn end_of(length: Period, first: Int) -> Int { first + length.count - 1 }
+fn end_of(length: Period, first: Int) -> Int {
+  match length.unit {
+    :day => first + length.count - 1
+    :week => first + 7 * Int(length.count) - 1
+    :month => end_of_months(length.count, first)
+  }
+}
+
+// Walks on until the date has come round, or has been skipped.
+fn end_of_months(count: Int, first: Int) -> Int {
+  due = (count, Int(time.Date.from_day_number(first).day))
+  var day = first, months = 0, date = due.1
+  while (months, date) < due {
+    day += 1
+    date = time.Date.from_day_number(day).day
+    if date == 1 { months += 1 }
+  }
+
+  day - 1
+}
 
 pub fn Model.treatment(self, contract: Contract) -> Treatment {
   @rules.exceptions[contract.exception else return :counted]

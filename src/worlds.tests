@@ -1,5 +1,7 @@
 // Generates small worlds, and compares the library's answers in them with the model's.
-import ./calendar { Day, Period, Span }
+import random { Rng }
+import time
+import ./calendar { Day, Period, Span, Unit }
 import ./chain { Limits }
 import ./dossier { Contract, Departure, Dossier }
 import ./model { Model }
@@ -7,36 +9,59 @@ import ./policy { Employer, NoticeRule, Policy }
 import ./renewal
 import ./report
 
-const horizon = 70  // All generated paperwork has ended by this day.
+// A world's times are marks, which its scale turns into days.
+const horizon = 61  // All generated paperwork has ended by this mark.
+
+type Scale = days | weeks | months | leap_months
 
 type Small = Int where 0 <= it <= 5
 type Length = Int where 0 <= it <= 20
 type Start = Int where 0 <= it <= 40
 type Town = a | b | c
 type Post = ordinary | seasonal | study | training
-data Job { town: Town, first: Start, extra_days: Length, post: Post }
+data Job { town: Town, first: Start, extra_marks: Length, post: Post }
 
 data World {
+  scale: Scale,
   max_contracts: Small,
-  max_days: Length,
-  break_days: Small,
+  max_marks: Length,
+  break_marks: Length,
   gaps_count: Bool,
   successions: List<(Town, Town)>,  // The first succeeds the second.
   jobs: List<Job>,
   leavings: List<(Town, Start)>,
 }
 
-fn days(count: Length) -> Period { Period { count: u32(count), unit: :day } }
+// Marks crowd around the ends of weeks and months, so that dates often just meet or miss a limit.
+fn World.day(self, mark: Int) -> Day {
+  match @scale {
+    :days => mark
+    :weeks => mark / 3 * 7 + mark % 3
+    :months | :leap_months => {
+      year = if @scale is :leap_months { 2023 } else { 2022 }
+      month = time.Date { year, month: 12, day: 1 }.plus_months(mark / 6) else panic("too late")
+      month.day_number() + mark % 6 - 4
+    }
+  }
+}
+
+fn World.period(self, marks: Length) -> Period {
+  match @scale {
+    :days => Period { count: u32(marks), unit: :day }
+    :weeks => Period { count: u32(marks / 3), unit: :week }
+    :months | :leap_months => Period { count: u32(marks.ceil_div(6)), unit: :month }
+  }
+}
 
 fn World.rules(self) -> Policy {
   Policy {
     limits: Limits {
       contracts: @max_contracts,
-      duration: days(@max_days),
+      duration: @period(@max_marks),
       gaps_count: @gaps_count,
     },
-    break_period: days(@break_days),
-    notice: NoticeRule { period: days(2), min_contract: days(5) },
+    break_period: @period(@break_marks),
+    notice: NoticeRule { period: @period(4), min_contract: @period(7) },
     employers: Map.of(
       Town.all,
       town => (
@@ -56,15 +81,15 @@ fn World.papers(self) -> Dossier {
     file.contracts.push(Contract {
       id: "{at}",
       employer: job.town.name,
-      span: Span { first: job.first, last: job.first + job.extra_days },
+      span: Span { first: @day(job.first), last: @day(job.first + job.extra_marks) },
       exception: if job.post is :ordinary { none } else { job.post.name },
     })
   }
 
   // A departure before any contract is refused, and changes nothing in the model.
-  for (town, last_day) in @leavings {
-    if @jobs.any(job => job.town == town and job.first <= last_day) {
-      file.departures.push(Departure { employer: town.name, last_day })
+  for (town, left) in @leavings {
+    if @jobs.any(job => job.town == town and job.first <= left) {
+      file.departures.push(Departure { employer: town.name, last_day: @day(left) })
     }
   }
 
@@ -72,6 +97,31 @@ fn World.papers(self) -> Dossier {
 }
 
 fn World.model(self) -> Model { Model { rules: @rules(), file: @papers() } }
+
+// Most generated worlds are sparse, or over a limit at once. These have long chains that interlock.
+fn crowded_world(edit rng: Rng) -> World {
+  posts = Post.all[..] + [Post.ordinary, :ordinary]
+  World {
+    scale: pick(edit rng, Scale.all),
+    max_contracts: rng.between(2, 5),
+    max_marks: rng.between(4, 20),
+    break_marks: rng.below(9),
+    gaps_count: rng.chance(0.5),
+    successions: List.filled_by(
+      rng.below(6),
+      _ => (pick(edit rng, Town.all), pick(edit rng, Town.all)),
+    ),
+    jobs: List.filled_by(rng.between(2, 8), _ => Job {
+      town: pick(edit rng, Town.all),
+      first: rng.below(30),
+      extra_marks: rng.below(pick(edit rng, [3, 7, 20])),
+      post: pick(edit rng, posts),
+    }),
+    leavings: List.filled_by(rng.below(4), _ => (pick(edit rng, Town.all), rng.below(35))),
+  }
+}
+
+fn pick<T: Copy>(edit rng: Rng, choices: [T]) -> T { choices[rng.below(choices.size)] }
 
 fn check_standings(slow: Model, today: Day) {
   office = slow.live()
@@ -97,7 +147,15 @@ fn check_standings(slow: Model, today: Day) {
 }
 
 test "chains, permanence and status agree with the model" (world: World, today: Start) {
-  check_standings(world.model(), today)
+  check_standings(world.model(), world.day(today))
+}
+
+test "they agree in crowded worlds too" (seed: u32) {
+  var rng = random.new(seed)
+  for _ in 0..10 {
+    world = crowded_world(edit rng)
+    check_standings(world.model(), world.day(rng.below(35)))
+  }
 }
 
 // What an extra contract would set off with its own employer.
@@ -109,9 +167,9 @@ fn World.renewed(self, employer: Str, first: Day, last: Day) -> List<Day> {
 }
 
 test "the longest renewal stays temporary, and one more day wouldn't" (world: World, today: Start) {
-  for standing in report.assess(world.rules(), world.papers(), today) {
+  for standing in report.assess(world.rules(), world.papers(), world.day(today)) {
     match standing.renewal {
-      :not_needed => expect standing.permanences.any(each => each.has(horizon))
+      :not_needed => expect standing.permanences.any(each => each.has(world.day(horizon)))
       :none_left(first, _) => expect world.renewed(standing.employer, first, first) == [first]
       :longest(found) => {
         Span { first, last } = found.span
@@ -128,7 +186,7 @@ test "the longest renewal stays temporary, and one more day wouldn't" (world: Wo
 fn World.permanent_days(self) -> Set<(Text, Int)> {
   var found = Set<(Text, Int)>()
   for standing in report.assess(@rules(), @papers(), 0) {
-    for day in 0..horizon {
+    for day in @day(0)..=@day(horizon) {
       if standing.permanences.any(each => each.has(day)) { _ = found.add((standing.employer, day)) }
     }
   }
