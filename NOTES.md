@@ -14,6 +14,10 @@
 5. **Does succession go both ways?** Here it doesn't, unless the policy lists both. So two
    municipalities that hire from one agency don't share their chains.
    To catch a worker who is sent out through an agency and then hired back, list both ways.
+6. **Can a chain that's taken over late put permanence off?** It can hold a pause that fills what
+   had counted as a gap, so that the duration runs out later. Rules 3 and 4 then disagree. Here rule 4
+   wins, since that's safer for the worker: a date that a running contract had fixed stands. So a
+   report can say "permanent, by total duration" beside a chain that's within its days.
 
 ## Rules that must always hold
 

@@ -149,8 +149,16 @@ fn Model.hire(self, edit office: Map<Text, Books>, today: Int) {
     edit books = office[name]
     books.chains.retain(earlier => not open[name].has_all(earlier))
     books.chains.push(open[name])
-    books.runs_out = @runs_out(open[name])
+    due = [@runs_out(open[name]), @fixed_day(name, books, today)]
+    books.runs_out = due.filter_map(day => day).min()
   }
+}
+
+// The day that the duration runs out, if an earlier contract reaches it. Nothing may delay that.
+fn Model.fixed_day(self, employer: Str, books: Books, today: Int) -> Int? {
+  day = try books.runs_out
+  earlier = @file.contracts.filter(each => each.employer == employer and each.span.first < today)
+  if today <= day and earlier.any(each => @counts(each) and @runs(each, day)) { day } else { none }
 }
 
 fn Model.work(self, employer: Str, edit books: Books, today: Int) {

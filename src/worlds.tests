@@ -4,6 +4,7 @@ import time
 import ./calendar { Day, Period, Span, Unit }
 import ./chain { Limits }
 import ./dossier { Contract, Departure, Dossier }
+import ./helpers
 import ./model { Model }
 import ./policy { Employer, NoticeRule, Policy }
 import ./renewal
@@ -156,6 +157,22 @@ test "they agree in crowded worlds too" (seed: u32) {
     world = crowded_world(edit rng)
     check_standings(world.model(), world.day(rng.below(35)))
   }
+}
+
+// NOTES.md asks about this case. Generated worlds don't reach it.
+test "a pause that's taken over late doesn't delay the permanence that a contract had fixed" {
+  file = helpers.papers([
+    "Rijswijk 2023-01-01 2023-06-30",
+    "Flexwerk 2023-07-01 2023-12-31 study",
+    "Rijswijk 2024-01-01 2026-03-31",
+    "Delft 2024-02-01 2024-02-29 study",
+    "Rijswijk 2024-03-01 2024-03-31",
+  ])
+  today = helpers.day("2026-01-01")
+  rijswijk = report.assess(helpers.office(), file, today)[0]
+  expect rijswijk.status == :permanent(today)
+  expect rijswijk.chains[0].duration == report.Usage { days: 1002, allowed: 1096 }
+  check_standings(Model { rules: helpers.office(), file }, today)
 }
 
 // What an extra contract would set off with its own employer.
