@@ -5,6 +5,7 @@ import ./calendar { Period }
 import ./dossier { Contract, Dossier }
 import ./employment { Permanence }
 import ./policy { Policy, Treatment }
+import ./renewal { Effect }
 import ./report { Status, Usage }
 
 pub data Model { rules: Policy, file: Dossier }
@@ -201,4 +202,44 @@ pub fn Model.status(self, employer: Str, books: Books, today: Int) -> Status {
   }
 
   :not_employed
+}
+
+pub fn Model.with_contract(self, added: Contract) -> Model {
+  Model { rules: @rules, file: Dossier { ..@file, contracts: @file.contracts + [added] } }
+}
+
+pub fn Model.permanence_during(self, contract: Contract, books: Books) -> Permanence? {
+  for day in contract.span.first..=contract.span.last {
+    if @runs(contract, day) and books.permanence_on(day) is some(permanence) { return permanence }
+  }
+
+  none
+}
+
+// The first day, from `today` on, that comes after all of this employer's paperwork.
+pub fn Model.first_free_day(self, employer: Str, today: Int) -> Int {
+  for day in reverse today..=@last_day() {
+    if @file.contracts.any(each => @runs(each, day) and each.employer == employer)
+        or @file.departures.any(left => left.last_day == day and left.employer == employer) {
+      return day + 1
+    }
+  }
+
+  today
+}
+
+// The permanences that begin on a day when the worker wouldn't otherwise have been permanent.
+pub fn effects(before: Map<Text, Books>, after: Map<Text, Books>) -> List<Effect> {
+  var found = List<Effect>()
+  for employer, books in after {
+    for permanence in books.permanences {
+      if before[employer].permanence_on(permanence.since) is not none { continue }
+      instead_of = before[employer].permanences.first_where(
+        known => books.permanence_on(known.since) == permanence
+      )?.since
+      found.push(Effect { employer, permanence, instead_of })
+    }
+  }
+
+  found
 }

@@ -7,7 +7,7 @@ import ./dossier { Contract, Departure, Dossier }
 import ./helpers
 import ./model { Model }
 import ./policy { Employer, NoticeRule, Policy }
-import ./renewal
+import ./renewal { Effect }
 import ./report
 
 // A world's times are marks, which its scale turns into days.
@@ -76,16 +76,18 @@ fn World.rules(self) -> Policy {
   }
 }
 
+fn World.contract(self, id: Str, job: Job) -> Contract {
+  Contract {
+    id,
+    employer: job.town.name,
+    span: Span { first: @day(job.first), last: @day(job.first + job.extra_marks) },
+    exception: if job.post is :ordinary { none } else { job.post.name },
+  }
+}
+
 fn World.papers(self) -> Dossier {
   var file = Dossier {}
-  for at, job in @jobs {
-    file.contracts.push(Contract {
-      id: "{at}",
-      employer: job.town.name,
-      span: Span { first: @day(job.first), last: @day(job.first + job.extra_marks) },
-      exception: if job.post is :ordinary { none } else { job.post.name },
-    })
-  }
+  for at, job in @jobs { file.contracts.push(@contract("{at}", job)) }
 
   // A departure before any contract is refused, and changes nothing in the model.
   for (town, left) in @leavings {
@@ -101,7 +103,6 @@ fn World.model(self) -> Model { Model { rules: @rules(), file: @papers() } }
 
 // Most generated worlds are sparse, or over a limit at once. These have long chains that interlock.
 fn crowded_world(edit rng: Rng) -> World {
-  posts = Post.all[..] + [Post.ordinary, :ordinary]
   World {
     scale: pick(edit rng, Scale.all),
     max_contracts: rng.between(2, 5),
@@ -112,13 +113,17 @@ fn crowded_world(edit rng: Rng) -> World {
       rng.below(6),
       _ => (pick(edit rng, Town.all), pick(edit rng, Town.all)),
     ),
-    jobs: List.filled_by(rng.between(2, 8), _ => Job {
-      town: pick(edit rng, Town.all),
-      first: rng.below(30),
-      extra_marks: rng.below(pick(edit rng, [3, 7, 20])),
-      post: pick(edit rng, posts),
-    }),
+    jobs: List.filled_by(rng.between(2, 8), _ => crowded_job(edit rng)),
     leavings: List.filled_by(rng.below(4), _ => (pick(edit rng, Town.all), rng.below(35))),
+  }
+}
+
+fn crowded_job(edit rng: Rng) -> Job {
+  Job {
+    town: pick(edit rng, Town.all),
+    first: rng.below(30),
+    extra_marks: rng.below(pick(edit rng, [3, 7, 20])),
+    post: if rng.chance(0.3) { :ordinary } else { pick(edit rng, Post.all) },
   }
 }
 
@@ -175,10 +180,68 @@ test "a pause that's taken over late doesn't delay the permanence that a contrac
   check_standings(Model { rules: helpers.office(), file }, today)
 }
 
+fn offer(employer: Str, first: Day, last: Day) -> Contract {
+  Contract { id: "new", employer, span: Span { first, last } }
+}
+
+fn by_employer(effects: [Effect]) -> List<Effect> { effects.sorted_by(each => each.employer[..]) }
+
+fn check_longest(slow: Model, employer: Str, today: Day) {
+  before = slow.live()
+  first = slow.first_free_day(employer, today)
+  advice = renewal.longest(slow.rules, slow.file, employer, today)
+  expect (advice is :not_needed) == before[employer].permanences.any(each => each.until is none)
+  match advice {
+    :not_needed => {}
+    :none_left(day, limit) => {
+      after = slow.with_contract(offer(employer, first, first)).live()
+      expect day == first and after[employer].permanence_on(first)?.limit == limit
+    }
+    :longest(found) => {
+      last = found.span.last
+      after = slow.with_contract(offer(employer, first, last)).live()
+      expect found.span.first == first
+      expect after[employer].permanences == before[employer].permanences
+      expect by_employer(found.elsewhere) == model.effects(before, after)
+
+      longer = slow.with_contract(offer(employer, first, last + 1)).live()
+      expect longer[employer].permanence_on(last + 1) is some(reached)
+        and found.limit == reached.limit
+    }
+  }
+}
+
+fn check_forecast(slow: Model, proposed: Contract) {
+  signed = slow.with_contract(proposed)
+  after = signed.live()
+  outlook = renewal.forecast(slow.rules, slow.file, proposed)
+  expect by_employer(outlook.effects) == model.effects(slow.live(), after)
+  expect outlook.permanence == signed.permanence_during(proposed, after[proposed.employer])
+}
+
+fn check_renewals(world: World, proposed: Job, today: Start) {
+  check_longest(world.model(), proposed.town.name, world.day(today))
+  check_forecast(world.model(), world.contract("new", proposed))
+}
+
+test "renewals, and all that they set off, agree with the model" (
+  world: World,
+  proposed: Job,
+  today: Start,
+) {
+  check_renewals(world, proposed, today)
+}
+
+test "renewals agree in crowded worlds too" (seed: u32) {
+  var rng = random.new(seed)
+  for _ in 0..10 {
+    check_renewals(crowded_world(edit rng), crowded_job(edit rng), rng.below(20))
+  }
+}
+
 // What an extra contract would set off with its own employer.
 fn World.renewed(self, employer: Str, first: Day, last: Day) -> List<Day> {
-  proposed = Contract { id: "new", employer, span: Span { first, last } }
-  renewal.forecast(@rules(), @papers(), proposed).effects
+  renewal.forecast(@rules(), @papers(), offer(employer, first, last)).effects
     .filter(effect => effect.employer == employer)
     .map(effect => effect.permanence.since)
 }
