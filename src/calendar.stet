@@ -1,6 +1,8 @@
 // Days, spans of days, and periods such as "36 months".
 import time
 
+part proofs/calendar
+
 // The rules count days, so a date is kept as its number. Get one from `date.day_number()`.
 pub type Day = time.DayNumber
 
@@ -35,22 +37,42 @@ pub Period is FromText {
   }
 }
 
+spec fn month_index(when: time.Date) -> Int { when.year * 12 + when.month - 1 }
+
 // The length of this period if it begins on `first`. Months end on the day before the same date
 // comes round, or with the last month if that's too short to have the date.
 pub fn Period.days_from(self, first: Day) -> Int {
+  claim never panics
+  claim result >= 0
+
   match @unit {
     :day => @count
     :week => Int(@count) * 7
     :month => {
       start = date(first)
       (month_start, month_length) = month_after(start, @count)
+      proof compare_months(first, 0, month_index(start) + @count)
       month_start + min(start.day - 1, month_length) - first
     }
   }
 }
 
+// A period in months holds just the days that come before its date has come round.
+pub proof fn months_end_before_their_date(length: Period, first: Day, day: Day) {
+  require length.unit is :month
+
+  spec months = month_index(date(day)) - month_index(date(first))
+  claim (day < first + length.days_from(first))
+    == (months < length.count or months == length.count and date(day).day < date(first).day)
+
+  compare_months(day, 0, month_index(date(first)) + length.count)
+}
+
 // How many days to go back from the end of `last`, for the whole of this period to fit in them.
 pub fn Period.days_through(self, last: Day) -> Int {
+  claim never panics
+  claim result >= 0
+
   match @unit {
     :day | :week => @days_from(last)
     :month => {
@@ -58,8 +80,28 @@ pub fn Period.days_through(self, last: Day) -> Int {
       after = (last + 1).floor_mod(days_per_cycle)
       end = date(after)
       (month_start, month_length) = month_after(end, -Int(@count))
+      proof compare_months(after, 0, month_index(end) - @count)
       after - (month_start + min(end.day, month_length) - 1)
     }
+  }
+}
+
+// Counting back agrees with counting forward.
+pub proof fn period_fits(length: Period, first: Day, last: Day) {
+  claim (first + length.days_from(first) <= last + 1)
+    == (first <= last + 1 - length.days_through(last))
+
+  if length.unit is :month {
+    cycles = (last + 1).floor_div(days_per_cycle)
+    after = (last + 1).floor_mod(days_per_cycle)
+    end = month_index(date(after))
+    lies_in_its_month(after)
+    cycles_repeat(end, cycles)
+    cycles_repeat(end + 1, cycles)
+    cycles_repeat(end - length.count, cycles)
+    cycles_repeat(end - length.count + 1, cycles)
+    compare_months(first, 0, end - length.count + cycles * months_per_cycle)
+    compare_months(first, length.count, end + cycles * months_per_cycle)
   }
 }
 
@@ -69,7 +111,11 @@ const days_per_cycle = 146_097
 // Returns the first day and the length of the month that's `months` after this date's. It counts in
 // cycles, because a period may reach past the years that a Date can hold.
 fn month_after(start: time.Date, months: Int) -> (Int, Int) {
+  claim result.0 == first_of_month(month_index(start) + months)
+  claim result.0 + result.1 == first_of_month(month_index(start) + months + 1)
+
   index = start.year * 12 + start.month - 1 + months
+  proof next_month(index)
   year = index.floor_mod(months_per_cycle) / 12
   month = index.floor_mod(12) + 1
   first = time.Date { year, month, day: 1 }.day_number()
