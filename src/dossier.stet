@@ -47,10 +47,92 @@ pub Problem is Shown {
   }
 }
 
+// Whether this paperwork is fit to replay.
+pub spec fn Dossier.is_valid(self, rules: Policy) -> Bool {
+  opaque
+
+  @contracts.all_distinct(each => each.id)
+    and (every contract in @contracts { @accepts(rules, contract) })
+    and every left in @departures {
+      any each in @contracts {
+        each.employer == left.employer and each.span.first <= left.last_day
+      }
+    }
+}
+
+spec fn Dossier.accepts(self, rules: Policy, contract: Contract) -> Bool {
+  rules.employers.get(contract.employer) is some(employer)
+    and (contract.exception is not some(name) or rules.exceptions.has(name))
+    and (contract.kind is not :extension or any earlier in @contracts {
+      earlier.span.first < contract.span.first
+        and (earlier.employer == contract.employer or employer.succeeds.has(earlier.employer))
+    })
+}
+
+pub spec fn Contract.treatment(self, rules: Policy) -> Treatment? {
+  if @exception is some(name) { rules.exceptions.get(name) } else { :counted }
+}
+
+spec fn Departure.ends(self, contract: Contract) -> Bool {
+  @employer == contract.employer and contract.span.first <= @last_day
+}
+
+// The last day of the employment that this term is part of.
+pub spec fn Term.employed_until(self) -> Day { @departure else calendar.last_day }
+
+// The term is treated as the policy says, and is cut short by the first departure that applies.
+pub spec fn Dossier.serves(self, rules: Policy, term: Term) -> Bool {
+  agreed = term.contract
+  agreed.treatment(rules) == term.treatment
+    and term.span.first == agreed.span.first
+    and term.span.last == min(agreed.span.last, term.employed_until())
+    and (every left in @departures {
+      if left.ends(agreed) { term.departure is some(day) and day <= left.last_day }
+    })
+    and (term.departure is none
+      or any left in @departures { left.ends(agreed) and term.departure == left.last_day })
+}
+
+// What a replay relies on: no term outlasts its departure, and one employment has one departure.
+pub spec fn departures_agree(terms: [Term]) -> Bool {
+  every term in terms {
+    term.span.last <= term.employed_until() and every later in terms {
+      if later.contract.employer == term.contract.employer
+          and term.span.first <= later.span.first <= term.employed_until() {
+        later.departure == term.departure
+      }
+    }
+  }
+}
+
 // Checks the paperwork, and numbers its terms from 0 in the order that they begin.
 pub fn Dossier.terms(self, rules: Policy) -> List<Term> {
+  claim succeeds == @is_valid(rules)
+
+  // Each contract has one term, and no term is made up.
+  claim if succeeds {
+    is_permutation(result.map(term => term.contract), @contracts)
+  }
+
+  claim if succeeds {
+    every at, term in result { term.number == at and @serves(rules, term) }
+  }
+
+  claim if succeeds { departures_agree(result) }
+
   var terms = List<Term>(), ids = Set<Text>()
-  for number, contract in @contracts.sorted_by(each => (each.span.first, each.id[..])) {
+  in_order = @contracts.sorted_by(each => (each.span.first, each.id[..]))
+  prove in_order.all_distinct(each => each.id) == @contracts.all_distinct(each => each.id)
+  for number, contract in in_order {
+    invariant terms.map(term => term.contract) == in_order[..number]
+    invariant every at, term in terms { term.number == at and @serves(rules, term) }
+    invariant every at in 0..number { @accepts(rules, in_order[at]) and ids.has(in_order[at].id) }
+    invariant every id in ids {
+      any at in 0..number { in_order[at].id == id }
+    }
+
+    invariant in_order[..number].all_distinct(each => each.id)
+
     terms.push(@term(rules, number, contract))
 
     // A row that was entered twice, or a lost original, would make the count wrong.
@@ -72,6 +154,12 @@ pub fn Dossier.terms(self, rules: Policy) -> List<Term> {
 }
 
 fn Dossier.term(self, rules: Policy, number: Size, contract: Contract) -> Term {
+  claim succeeds
+    == (rules.employers.has(contract.employer) and contract.treatment(rules) is not none)
+  claim if succeeds {
+    result.number == number and result.contract == contract and @serves(rules, result)
+  }
+
   if not rules.employers.has(contract.employer) { fail Problem.unknown_employer(contract.employer) }
 
   treatment: Treatment = match contract.exception {
