@@ -4,6 +4,7 @@ import ./chain { Chain, Link }
 import ./dossier { Term }
 import ./employment { Employment }
 import ./policy { Policy }
+import ./rulebook { inherits, takes_over }
 
 pub type History { pub readonly employments: Map<Text, Employment> = Map() }
 
@@ -71,10 +72,29 @@ fn link_of(term: Term) -> Link {
 // Lists the employers whose chains pass to this one: itself, and those that it succeeds. A
 // predecessor that hires on the same day also passes on what it's taking over.
 fn sources(rules: Policy, employer: Str, starting: [Term]) -> List<Text> {
+  claim every source: Text {
+    result.has(source) == inherits(rules, starting, employer, source)
+  }
+
   var found: List<Text> = [employer], next = 0
   while next < found.size {
+    invariant 0 <= next <= found.size and found.has(employer)
+    invariant every source in found { inherits(rules, starting, employer, source) }
+    invariant every at in 0..next {
+      every source: Text {
+        if takes_over(rules, starting, found[at], source) { found.has(source) }
+      }
+    }
+
+    spec known = found
     if starting.any(term => term.contract.employer == found[next]) {
-      for predecessor in rules.employers[found[next]].succeeds {
+      predecessors = rules.employers[found[next]].succeeds
+      prove every source in predecessors { takes_over(rules, starting, found[next], source) }
+      prove every source in predecessors { inherits(rules, starting, employer, source) }
+      for at, predecessor in predecessors {
+        invariant known.is_prefix_of(found) and every i in 0..at { found.has(predecessors[i]) }
+        invariant every source in found { inherits(rules, starting, employer, source) }
+
         _ = found.push_unique(predecessor)
       }
     }
@@ -82,5 +102,6 @@ fn sources(rules: Policy, employer: Str, starting: [Term]) -> List<Text> {
     next += 1
   }
 
+  prove rulebook.is_closed(rules, starting, found)
   found
 }
