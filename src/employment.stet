@@ -14,11 +14,20 @@ pub fn Permanence.last_day(self) -> Day { @until else calendar.last_day }
 
 pub fn Permanence.has(self, day: Day) -> Bool { @since <= day <= @last_day() }
 
+// Of two grounds for one employment's permanence, the earlier stands, and on a tie the count does.
+pub spec fn Permanence.prevails_over(self, other: Permanence) -> Bool {
+  @until == other.until
+    and (@since < other.since
+      or @since == other.since and (@limit is :contracts or other.limit is :duration))
+}
+
 pub type Employment {
   pub readonly chains: List<Chain> = [],            // The last one is the current one.
   pub readonly permanences: List<Permanence> = [],  // A departure and a rehire can start another.
   pub readonly counted_until: Day? = none,          // The latest end of a counted contract here.
 }
+  // An employment becomes permanent only once before each departure.
+  claim @permanences.all_distinct(permanence => permanence.until)
 
 pub fn Employment.new() -> Employment { Employment {} }
 
@@ -57,6 +66,20 @@ pub fn Employment.last_day(self) -> Day? {
   max(on_paper, permanent)
 }
 
+// Whether the chain that `term` begins with exceeds that limit on that day, during counted work.
+pub spec fn Employment.is_set_off(
+  self,
+  limits: Limits,
+  term: Term,
+  current: Chain,
+  ground: Permanence,
+) -> Bool {
+  @counted_until is some(last)
+    and term.span.first <= ground.since <= last
+    and ground.until == term.departure
+    and current.exceeds(limits, ground.limit, ground.since)
+}
+
 // Takes in a term with this employer, along with the chain that it's part of on its first day.
 pub fn Employment.begin(edit self, limits: Limits, term: Term, take current: Chain) {
   claim @chains.last() == old current
@@ -85,6 +108,25 @@ pub fn Employment.begin(edit self, limits: Limits, term: Term, take current: Cha
     }
   }
 
+  // Each permanence names a limit that's exceeded on its first day, and the best ground is kept.
+  claim every kept in @permanences {
+    (old @permanences).has(kept) or @is_set_off(limits, term, old current, kept)
+  }
+
+  claim every ground: Permanence {
+    if (old @permanences).has(ground) or @is_set_off(limits, term, old current, ground) {
+      any kept in @permanences { kept.prevails_over(ground) }
+    }
+  }
+
+  // A post under an exception is never counted work.
+  claim @counted_until
+    == if term.treatment is :counted {
+      some(max(term.span.last, (old @counted_until) else term.span.last))
+    } else {
+      old @counted_until
+    }
+
   if term.treatment is :counted {
     @counted_until = max(term.span.last, @counted_until else term.span.last)
   }
@@ -104,6 +146,12 @@ pub fn Employment.begin(edit self, limits: Limits, term: Term, take current: Cha
 fn Employment.make_permanent(edit self, added: Permanence) {
   claim every day: Day {
     @is_permanent_on(day) == ((old self).is_permanent_on(day) or added.has(day))
+  }
+
+  claim every kept in @permanences { kept == added or (old @permanences).has(kept) }
+  claim any kept in @permanences { kept.prevails_over(added) }
+  claim every ground in old @permanences {
+    any kept in @permanences { kept.prevails_over(ground) }
   }
 
   at = @permanences.find_where(each => each.until == added.until)
