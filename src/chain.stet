@@ -122,6 +122,13 @@ pub fn Chain.first_excess(self, limits: Limits, work: Span) -> Excess? {
   Excess { day: work.first + days_left, limit: :duration }
 }
 
+pub proof fn same_links_same_chain(a: Chain, b: Chain) {
+  require every link: Link { a.links.has(link) == b.links.has(link) }
+  claim a == b
+
+  same_members_sorted(a.links, b.links, (x, y) => x < y)
+}
+
 proof fn tally_by_coverage(
   chain: Chain,
   worked: [Span],

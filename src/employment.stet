@@ -50,14 +50,18 @@ pub fn Employment.open_chain(self, rules: Policy, day: Day) -> read Chain? {
   @chains.last()
 }
 
+pub spec fn Employment.ends_on(self, last: Day) -> Bool {
+  @chains.last() is some(current)
+    and current.links.all(link => link.span.last <= last)
+    and @permanences.all(permanence => permanence.last_day() <= last)
+    and (current.links.any(link => link.span.last == last)
+      or @permanences.any(permanence => permanence.last_day() == last))
+}
+
 // The last day of the current chain, or of permanent work if that goes on for longer.
 pub fn Employment.last_day(self) -> Day? {
   claim match result {
-    some(last) => @chains.last() is some(current)
-      and current.links.all(link => link.span.last <= last)
-      and @permanences.all(permanence => permanence.last_day() <= last)
-      and (current.links.any(link => link.span.last == last)
-        or @permanences.any(permanence => permanence.last_day() == last))
+    some(last) => @ends_on(last)
     none => @chains.last() is not some(current) or current.links.is_empty()
   }
 
@@ -80,9 +84,37 @@ pub spec fn Employment.is_set_off(
     and current.exceeds(limits, ground.limit, ground.since)
 }
 
+// How an employment that `was` changes with a term. Each permanence names a limit that's exceeded
+// on its first day, the best ground is kept, and a post under an exception is never counted work.
+pub spec fn Employment.takes_in(
+  self,
+  was: Employment,
+  limits: Limits,
+  term: Term,
+  current: Chain,
+) -> Bool {
+  @chains.last() == current
+    and (every kept in @chains { kept == current or was.chains.has(kept) })
+    and (every kept in @permanences {
+      was.permanences.has(kept) or @is_set_off(limits, term, current, kept)
+    })
+    and (every ground: Permanence {
+      if was.permanences.has(ground) or @is_set_off(limits, term, current, ground) {
+        any kept in @permanences { kept.prevails_over(ground) }
+      }
+    })
+    and @counted_until
+      == if term.treatment is :counted {
+        some(max(term.span.last, was.counted_until else term.span.last))
+      } else {
+        was.counted_until
+      }
+}
+
 // Takes in a term with this employer, along with the chain that it's part of on its first day.
 pub fn Employment.begin(edit self, limits: Limits, term: Term, take current: Chain) {
   claim @chains.last() == old current
+  claim @takes_in(old self, limits, term, old current)
 
   // No paperwork takes away a day of permanence.
   claim every day: Day {
@@ -107,25 +139,6 @@ pub fn Employment.begin(edit self, limits: Limits, term: Term, take current: Cha
       any over in term.span.first..=day { not (old current).is_within(limits, over) }
     }
   }
-
-  // Each permanence names a limit that's exceeded on its first day, and the best ground is kept.
-  claim every kept in @permanences {
-    (old @permanences).has(kept) or @is_set_off(limits, term, old current, kept)
-  }
-
-  claim every ground: Permanence {
-    if (old @permanences).has(ground) or @is_set_off(limits, term, old current, ground) {
-      any kept in @permanences { kept.prevails_over(ground) }
-    }
-  }
-
-  // A post under an exception is never counted work.
-  claim @counted_until
-    == if term.treatment is :counted {
-      some(max(term.span.last, (old @counted_until) else term.span.last))
-    } else {
-      old @counted_until
-    }
 
   if term.treatment is :counted {
     @counted_until = max(term.span.last, @counted_until else term.span.last)

@@ -80,8 +80,25 @@ pub fn longest(rules: Policy, file: Dossier, employer: Str, today: Day) -> Renew
   :longest(Longest { span, limit: reached?.limit, elsewhere })
 }
 
+// Whether all of this employer's contracts and departures are over by `first`.
+spec fn is_free(terms: [Term], employer: Text, first: Int) -> Bool {
+  every term in terms {
+    if term.contract.employer == employer {
+      term.span.last < first and (term.departure is not some(left) or left < first)
+    }
+  }
+}
+
 // It's none if the paperwork runs to the end of the calendar.
 fn first_free_day(file: Dossier, terms: [Term], employer: Str, today: Day) -> Day? {
+  claim if result is some(first) and every term in terms {
+    term.departure is none or any left in file.departures {
+      left.employer == term.contract.employer and term.departure == left.last_day
+    }
+  } {
+    today <= first and is_free(terms, employer, first)
+  }
+
   var first: Int = today
   for term in terms {
     if term.contract.employer == employer { first = max(first, term.span.last + 1) }
@@ -95,6 +112,8 @@ fn first_free_day(file: Dossier, terms: [Term], employer: Str, today: Day) -> Da
 }
 
 fn with_renewal(rules: Policy, terms: [Term], employer: Str, span: Span) -> History {
+  proved require dossier.departures_agree(terms) and is_free(terms, employer, span.first)
+
   contract = Contract { id: "renewal", employer, span }
   added = Term { number: terms.size, contract, treatment: :counted, span, departure: none }
   history.replay(rules, terms + [added])

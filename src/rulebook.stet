@@ -1,8 +1,155 @@
 // The rules for a whole history, as definitions for claims to use. None of this is built.
+// Read `is_history` and `is_permanent` first. The rest are the words that they use.
+import ./calendar { Day }
+import ./chain { Chain, Limits, Link }
 import ./dossier { Term }
+import ./employment { Permanence }
 import ./policy { Policy }
 
-// `starting` is the terms that begin on one day, here and below.
+part proofs/rulebook
+
+// A term, and the chain that it's part of on its first day.
+pub spec data Hire { term: Term, chain: Chain }
+
+pub spec fn Hire.employer(self) -> Text { @term.contract.employer }
+pub spec fn Hire.day(self) -> Day { @term.span.first }
+
+// Each term that isn't kept outside has a hire, whose chain has just the links that belong in it.
+pub spec fn is_history(rules: Policy, terms: [Term], hires: [Hire]) -> Bool {
+  (every term in terms {
+    term.treatment is :outside or any hire in hires { hire.term == term }
+  }) and every hire in hires { is_hired(rules, terms, hires, hire) }
+}
+
+pub spec fn is_hired(rules: Policy, terms: [Term], hires: [Hire], hire: Hire) -> Bool {
+  terms.has(hire.term)
+    and hire.term.treatment is not :outside
+    and is_joined(rules, hired_before(hires, hire.day()), starting_on(terms, hire.day()), hire)
+}
+
+pub spec fn hired_before(hires: [Hire], day: Int) -> [Hire] {
+  hires.filter(hire => hire.day() < day)
+}
+
+pub spec fn starting_on(terms: [Term], day: Int) -> [Term] {
+  terms.filter(term => term.span.first == day and term.treatment is not :outside)
+}
+
+pub spec fn is_joined(rules: Policy, earlier: [Hire], starting: [Term], hire: Hire) -> Bool {
+  opaque
+
+  every link: Link {
+    hire.chain.links.has(link)
+      == belongs(rules, earlier, starting, hire.employer(), hire.day(), link)
+  }
+}
+
+// A link belongs in an employer's chain if that employer inherits from one that offers it.
+pub spec fn belongs(
+  rules: Policy,
+  earlier: [Hire],
+  starting: [Term],
+  employer: Text,
+  day: Day,
+  link: Link,
+) -> Bool {
+  any source: Text {
+    inherits(rules, starting, employer, source)
+      and (starts(starting, source, link) or carries(rules, earlier, source, day, link))
+  }
+}
+
+pub spec fn starts(starting: [Term], employer: Text, link: Link) -> Bool {
+  any term in starting {
+    term.contract.employer == employer and stands_for(link, term)
+  }
+}
+
+// Rule 6. A link counts only if its term does.
+pub spec fn stands_for(link: Link, term: Term) -> Bool {
+  link.number == term.number
+    and link.span == term.span
+    and link.is_counted == (term.treatment is :counted)
+}
+
+// The link is in the employer's latest chain, and no gap has reset that chain by `day`.
+pub spec fn carries(rules: Policy, hires: [Hire], employer: Text, day: Day, link: Link) -> Bool {
+  opaque
+
+  any hire in hires {
+    is_latest(hires, employer, hire)
+      and hire.chain.links.has(link)
+      and is_unbroken(rules, hires, hire, day)
+  }
+}
+
+pub spec fn is_latest(hires: [Hire], employer: Text, hire: Hire) -> Bool {
+  hire.employer() == employer
+    and every other in hires { other.employer() != employer or other.day() <= hire.day() }
+}
+
+// Rule 1. The gap between the last day of work and `day` is no longer than the break.
+pub spec fn is_unbroken(rules: Policy, hires: [Hire], hire: Hire, day: Day) -> Bool {
+  any last: Day {
+    is_last_at_work(rules.limits, hires, hire, last)
+      and (day <= last or day - last - 1 <= rules.break_period.days_from(last + 1))
+  }
+}
+
+pub spec fn is_last_at_work(limits: Limits, hires: [Hire], hire: Hire, last: Day) -> Bool {
+  is_at_work(limits, hires, hire, last)
+    and every day: Day { day <= last or not is_at_work(limits, hires, hire, day) }
+}
+
+pub spec fn is_at_work(limits: Limits, hires: [Hire], hire: Hire, day: Day) -> Bool {
+  not hire.chain.is_gap(day) or is_permanent(limits, hires, hire.employer(), day)
+}
+
+// Rule 3. A worker is permanent from any day that's a ground for it, until leaving.
+pub spec fn is_permanent(limits: Limits, hires: [Hire], employer: Text, day: Day) -> Bool {
+  any ground: Permanence {
+    is_ground(limits, hires, employer, ground) and ground.has(day)
+  }
+}
+
+// On `ground.since`, a hire's chain exceeds that limit, during a counted contract with the same
+// employer that had begun by the time of that hire. Rule 2 is in `Chain.exceeds`.
+pub spec fn is_ground(limits: Limits, hires: [Hire], employer: Text, ground: Permanence) -> Bool {
+  opaque
+
+  any hire in hires {
+    hire.employer() == employer
+      and hire.day() <= ground.since
+      and hire.chain.exceeds(limits, ground.limit, ground.since)
+      and hire.term.departure == ground.until
+      and any work in hires {
+        counts_at(employer, work)
+          and work.day() <= hire.day()
+          and ground.since <= work.term.span.last
+      }
+  }
+}
+
+pub spec fn counts_at(employer: Text, hire: Hire) -> Bool {
+  hire.employer() == employer and hire.term.treatment is :counted
+}
+
+// These are just the grounds that prevail, one for each employment that has any.
+pub spec fn are_permanences(
+  limits: Limits,
+  hires: [Hire],
+  employer: Text,
+  listed: [Permanence],
+) -> Bool {
+  listed.all_distinct(each => each.until)
+    and (every each in listed { is_ground(limits, hires, employer, each) })
+    and every ground: Permanence {
+      if is_ground(limits, hires, employer, ground) {
+        any each in listed { each.prevails_over(ground) }
+      }
+    }
+}
+
 pub spec fn is_hiring(starting: [Term], employer: Text) -> Bool {
   any term in starting { term.contract.employer == employer }
 }
