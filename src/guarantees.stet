@@ -1,0 +1,111 @@
+// What follows from the rulebook, in a worker's terms. A slip in its definitions would show here.
+import ./calendar { Day }
+import ./chain { Link }
+import ./dossier { Term }
+import ./policy { Policy }
+import ./rulebook {
+  Hire, belongs, carries, hired_before, is_at_work, is_history, is_last_at_work, is_latest,
+  is_permanent, stands_for, starting_on,
+}
+
+part proofs/guarantees
+
+// Rule 1. Whoever returns to an employer within the break keeps all of the chain that they had.
+pub proof fn short_gap_loses_nothing(
+  rules: Policy,
+  terms: [Term],
+  hires: [Hire],
+  first: Hire,
+  next: Hire,
+) {
+  require is_history(rules, terms, hires), hires.has(first), hires.has(next)
+  require first.employer() == next.employer(), first.day() <= next.day()
+  require not rules.resets(first.term.span.last, next.day())
+  decreases next.day() - first.day()
+  claim every link in first.chain.links { next.chain.links.has(link) }
+
+  earlier = hired_before(hires, next.day())
+  rulebook.has_a_latest(earlier, next.employer())
+  if first.day() == next.day() {
+    rulebook.same_day_same_chain(rules, terms, hires, first, next)
+  } else if earlier.first_where(hire => is_latest(earlier, next.employer(), hire)) is some(latest) {
+    prove earlier.has(first)
+    short_gap_loses_nothing(rules, terms, hires, first, latest)
+    rulebook.has_own_link(rules, terms, hires, first)
+    stays_unbroken(rules, earlier, latest, first.term.span.last, next.day())
+    rulebook.inherits_in_turn(
+      rules,
+      starting_on(terms, next.day()),
+      next.employer(),
+      next.employer(),
+    )
+    prove every link in latest.chain.links {
+      carries(rules, earlier, next.employer(), next.day(), link)
+    }
+
+    prove every link in latest.chain.links {
+      belongs(rules, earlier, starting_on(terms, next.day()), next.employer(), next.day(), link)
+    }
+  }
+}
+
+// Rule 1. After more than the break with no work anywhere, a chain starts afresh.
+pub proof fn long_gap_starts_afresh(
+  rules: Policy,
+  terms: [Term],
+  hires: [Hire],
+  last: Day,
+  next: Hire,
+) {
+  require is_history(rules, terms, hires), hires.has(next), rules.resets(last, next.day())
+  require every term in terms {
+    term.treatment is :outside or term.span.last <= last or next.day() <= term.span.first
+  }
+
+  require every name: Text, day: Day {
+    day <= last or not is_permanent(rules.limits, hired_before(hires, next.day()), name, day)
+  }
+
+  claim every link in next.chain.links { link.span.first == next.day() }
+
+  earlier = hired_before(hires, next.day())
+  prove every hire in earlier { not rulebook.is_unbroken(rules, earlier, hire, next.day()) } by {
+    links_are_real(rules, terms, hires, hire)
+    prove every day: Day {
+      if is_at_work(rules.limits, earlier, hire, day) { day <= last }
+    }
+
+    prove every day: Day {
+      if day <= last { rules.resets(day, next.day()) }
+    } by {
+      longer_gap_resets(rules, day, last, next.day())
+    }
+  }
+
+  prove every name: Text, link: Link { not carries(rules, earlier, name, next.day(), link) }
+}
+
+// Rule 6. Each link is one of the person's own terms, which has begun. A post that's kept outside
+// is in no chain, and a pause isn't counted.
+pub proof fn links_are_real(rules: Policy, terms: [Term], hires: [Hire], hire: Hire) {
+  require is_history(rules, terms, hires), hires.has(hire)
+  decreases hire.day() + calendar.last_day
+  claim every link in hire.chain.links { is_real(terms, link) and link.span.first <= hire.day() }
+
+  earlier = hired_before(hires, hire.day())
+  prove every each in earlier {
+    every link in each.chain.links { is_real(terms, link) and link.span.first <= each.day() }
+  } by {
+    links_are_real(rules, terms, hires, each)
+  }
+
+  prove every name: Text, link: Link {
+    if carries(rules, earlier, name, hire.day(), link) {
+      is_real(terms, link) and link.span.first < hire.day()
+    }
+  }
+}
+
+pub spec fn is_real(terms: [Term], link: Link) -> Bool {
+  any term in terms { term.treatment is not :outside and stands_for(link, term) }
+}
