@@ -93,6 +93,23 @@ pub spec fn Dossier.serves(self, rules: Policy, term: Term) -> Bool {
       or any left in @departures { left.ends(agreed) and term.departure == left.last_day })
 }
 
+pub spec fn Contract.comes_before(self, other: Contract) -> Bool {
+  (@span.first, @id) < (other.span.first, other.id)
+}
+
+pub spec fn Dossier.rank(self, contract: Contract) -> Int {
+  opaque
+
+  @contracts.count(each => each.comes_before(contract))
+}
+
+// Each contract has one term, and no term is made up. The order of the rows makes no difference.
+pub spec fn Dossier.has_terms(self, rules: Policy, terms: [Term]) -> Bool {
+  is_permutation(terms.map(term => term.contract), @contracts) and every at, term in terms {
+    term.number == at and @serves(rules, term) and at == @rank(term.contract)
+  }
+}
+
 // What a replay relies on: no term outlasts its departure, and one employment has one departure.
 pub spec fn departures_agree(terms: [Term]) -> Bool {
   every term in terms {
@@ -108,16 +125,7 @@ pub spec fn departures_agree(terms: [Term]) -> Bool {
 // Checks the paperwork, and numbers its terms from 0 in the order that they begin.
 pub fn Dossier.terms(self, rules: Policy) -> List<Term> {
   claim succeeds == @is_valid(rules)
-
-  // Each contract has one term, and no term is made up.
-  claim if succeeds {
-    is_permutation(result.map(term => term.contract), @contracts)
-  }
-
-  claim if succeeds {
-    every at, term in result { term.number == at and @serves(rules, term) }
-  }
-
+  claim if succeeds { @has_terms(rules, result) }
   claim if succeeds { departures_agree(result) }
 
   var terms = List<Term>(), ids = Set<Text>()
@@ -148,6 +156,10 @@ pub fn Dossier.terms(self, rules: Policy) -> List<Term> {
     ) {
       fail Problem.never_hired(left)
     }
+  }
+
+  prove every at in 0..in_order.size { at == @rank(in_order[at]) } by {
+    place_is_rank(in_order, at)
   }
 
   terms
@@ -185,4 +197,18 @@ fn Dossier.has_original(self, rules: Policy, extension: Contract) -> Bool {
     earlier => earlier.span.first < extension.span.first
       and (earlier.employer == extension.employer or predecessors.has(earlier.employer))
   )
+}
+
+proof fn place_is_rank(in_order: [Contract], at: Int) {
+  require 0 <= at < in_order.size
+  require every j in 0..in_order.size {
+    every i in 0..j { in_order[i].comes_before(in_order[j]) }
+  }
+
+  claim at == in_order.count(each => each.comes_before(in_order[at]))
+
+  prove every i in 0..in_order.size { in_order[i].comes_before(in_order[at]) == (i < at) }
+  prove every n in 0..=in_order.size {
+    in_order[..n].count(each => each.comes_before(in_order[at])) == min(n, at)
+  }
 }

@@ -1,7 +1,8 @@
 // What follows from the rulebook, in a worker's terms. A slip in its definitions would show here.
 import ./calendar { Day }
 import ./chain { Link }
-import ./dossier { Term }
+import ./dossier { Contract, Departure, Dossier, Term }
+import ./history { History }
 import ./policy { Policy }
 import ./rulebook {
   Hire, belongs, carries, hired_before, is_at_work, is_history, is_last_at_work, is_latest,
@@ -83,6 +84,46 @@ pub proof fn long_gap_starts_afresh(
   }
 
   prove every name: Text, link: Link { not carries(rules, earlier, name, next.day(), link) }
+}
+
+// Rule 4. Contracts that begin after all of `before`'s take away no day of permanence, whatever
+// their employers and exceptions, and wherever their rows are put.
+pub proof fn later_paperwork_undoes_nothing(
+  rules: Policy,
+  before: Replayed,
+  after: Replayed,
+  cutoff: Int,
+) {
+  require before.is_by(rules), after.is_by(rules)
+  require is_permutation(
+    before.file.contracts,
+    after.file.contracts.filter(each => each.span.first < cutoff),
+  )
+  require every left: Departure {
+    before.file.departures.has(left) == after.file.departures.has(left)
+  }
+
+  claim every employer: Text, day: Day {
+    if before.past.is_permanent_on(employer, day) { after.past.is_permanent_on(employer, day) }
+  }
+
+  same_early_terms(rules, before.file, before.terms, after.file, after.terms, cutoff)
+  same_past(rules, before.terms, before.past.hires, after.terms, after.past.hires, cutoff)
+  prove every hire in before.past.hires { hire.day() < cutoff }
+  prove every employer: Text, day: Day {
+    if is_permanent(rules.limits, before.past.hires, employer, day) {
+      is_permanent(rules.limits, after.past.hires, employer, day)
+    }
+  } by {
+    rulebook.grounds_remain(rules.limits, before.past.hires, after.past.hires, employer)
+  }
+}
+
+// A dossier, and what the library makes of it.
+pub spec data Replayed { file: Dossier, terms: List<Term>, past: History }
+
+pub spec fn Replayed.is_by(self, rules: Policy) -> Bool {
+  @file.has_terms(rules, @terms) and @past.replays(rules, @terms)
 }
 
 // Rule 6. Each link is one of the person's own terms, which has begun. A post that's kept outside

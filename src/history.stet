@@ -41,15 +41,21 @@ pub spec fn records(limits: Limits, hires: [Hire], employer: Text, job: Employme
     })
 }
 
+// The chains are those of the rulebook, and so are the permanences. No employer is left out.
+pub spec fn History.replays(self, rules: Policy, terms: [Term]) -> Bool {
+  is_history(rules, terms, @hires)
+    and (every name, job in @employments { records(rules.limits, @hires, name, job) })
+    and (every name: Text {
+      @employments.has(name) == any term in terms { term.contract.employer == name }
+    })
+    and every name: Text, day: Day {
+      @is_permanent_on(name, day) == is_permanent(rules.limits, @hires, name, day)
+    }
+}
+
 pub fn replay(rules: Policy, terms: [Term]) -> History {
   proved require departures_agree(terms)
-
-  // The chains are those of the rulebook, and so are the permanences.
-  claim is_history(rules, terms, result.hires)
-  claim every name, job in result.employments { records(rules.limits, result.hires, name, job) }
-  claim every name: Text {
-    result.employments.has(name) == any term in terms { term.contract.employer == name }
-  }
+  claim result.replays(rules, terms)
 
   var past = History.blank(terms)
   linked = terms.filter(term => term.treatment is not :outside).sorted_by(term => term.span.first)
@@ -67,6 +73,7 @@ pub fn replay(rules: Policy, terms: [Term]) -> History {
     past.begin_day(rules, starting, proof_only(terms))
   }
 
+  proof replay_is_complete(rules, terms, past)
   past
 }
 

@@ -28,3 +28,160 @@ proof fn stays_unbroken(rules: Policy, hires: [Hire], hire: Hire, worked: Day, n
   prove rulebook.is_unbroken(rules, hires, hire, next)
     or is_last_at_work(rules.limits, hires, hire, worked)
 }
+
+proof fn same_early_terms(
+  rules: Policy,
+  before: Dossier,
+  fewer: [Term],
+  after: Dossier,
+  more: [Term],
+  cutoff: Int,
+) {
+  require before.has_terms(rules, fewer), after.has_terms(rules, more)
+  require is_permutation(before.contracts, after.contracts.filter(each => each.span.first < cutoff))
+  require every left: Departure { before.departures.has(left) == after.departures.has(left) }
+  claim every term: Term {
+    fewer.has(term) == (more.has(term) and term.span.first < cutoff)
+  }
+
+  prove every contract: Contract {
+    before.contracts.has(contract)
+      == (after.contracts.has(contract) and contract.span.first < cutoff)
+  }
+
+  prove every contract: Contract {
+    before.contracts.has(contract) == any term in fewer { term.contract == contract }
+  }
+
+  prove every contract: Contract {
+    after.contracts.has(contract) == any term in more { term.contract == contract }
+  }
+
+  prove every contract in before.contracts { before.rank(contract) == after.rank(contract) } by {
+    same_rank(before.contracts, after.contracts, cutoff, contract)
+  }
+
+  prove every a: Term, b: Term {
+    if fewer.has(a) and more.has(b) and a.contract == b.contract { a == b }
+  } by {
+    prove a.number == before.rank(a.contract) and b.number == after.rank(a.contract)
+    served_alike(rules, before, a, after, b)
+  }
+}
+
+proof fn served_alike(rules: Policy, before: Dossier, a: Term, after: Dossier, b: Term) {
+  require before.serves(rules, a), after.serves(rules, b), a.contract == b.contract
+  require every left: Departure { before.departures.has(left) == after.departures.has(left) }
+  claim a.departure == b.departure and a.span == b.span and a.treatment == b.treatment
+}
+
+proof fn same_rank(fewer: [Contract], more: [Contract], cutoff: Int, contract: Contract) {
+  require contract.span.first < cutoff
+  require is_permutation(fewer, more.filter(each => each.span.first < cutoff))
+  claim fewer.count(each => each.comes_before(contract))
+    == more.count(each => each.comes_before(contract))
+}
+
+// The rulebook allows only one history, and what it says before a day depends on no later term.
+pub proof fn same_past(
+  rules: Policy,
+  terms_a: [Term],
+  a: [Hire],
+  terms_b: [Term],
+  b: [Hire],
+  cutoff: Int,
+) {
+  require is_history(rules, terms_a, a), is_history(rules, terms_b, b)
+  require every term: Term {
+    if term.span.first < cutoff { terms_a.has(term) == terms_b.has(term) }
+  }
+
+  claim every hire: Hire {
+    if hire.day() < cutoff { a.has(hire) == b.has(hire) }
+  } by {
+    same_hire(rules, terms_a, a, terms_b, b, hire)
+  }
+}
+
+proof fn same_hire(
+  rules: Policy,
+  terms_a: [Term],
+  a: [Hire],
+  terms_b: [Term],
+  b: [Hire],
+  hire: Hire,
+) {
+  require is_history(rules, terms_a, a), is_history(rules, terms_b, b)
+  require every term: Term {
+    if term.span.first <= hire.day() { terms_a.has(term) == terms_b.has(term) }
+  }
+
+  decreases hire.day() + calendar.last_day
+  claim a.has(hire) == b.has(hire)
+
+  prove every each: Hire {
+    if each.day() < hire.day() { a.has(each) == b.has(each) }
+  } by {
+    same_hire(rules, terms_a, a, terms_b, b, each)
+  }
+
+  if a.has(hire) { is_hired_again(rules, terms_a, a, terms_b, b, hire) }
+  if b.has(hire) { is_hired_again(rules, terms_b, b, terms_a, a, hire) }
+}
+
+proof fn is_hired_again(
+  rules: Policy,
+  terms_a: [Term],
+  a: [Hire],
+  terms_b: [Term],
+  b: [Hire],
+  hire: Hire,
+) {
+  spec day = hire.day()
+
+  require is_history(rules, terms_a, a), is_history(rules, terms_b, b), a.has(hire)
+  require every term: Term {
+    if term.span.first == day { terms_a.has(term) == terms_b.has(term) }
+  }
+
+  require every each: Hire {
+    if each.day() < day { a.has(each) == b.has(each) }
+  }
+
+  claim b.has(hire)
+
+  prove every term: Term {
+    starting_on(terms_a, day).has(term) == starting_on(terms_b, day).has(term)
+  }
+
+  rulebook.inherits_alike(rules, starting_on(terms_a, day), starting_on(terms_b, day))
+  prove every name: Text, link: Link {
+    rulebook.starts(starting_on(terms_a, day), name, link)
+      == rulebook.starts(starting_on(terms_b, day), name, link)
+  }
+
+  prove every name: Text, link: Link {
+    carries(rules, hired_before(a, day), name, day, link)
+      == carries(rules, hired_before(b, day), name, day, link)
+  } by {
+    rulebook.carries_alike(rules, hired_before(a, day), hired_before(b, day), name, day, link)
+  }
+
+  if b.first_where(each => each.term == hire.term) is some(twin) {
+    prove every link: Link {
+      belongs(rules, hired_before(a, day), starting_on(terms_a, day), hire.employer(), day, link)
+        == belongs(
+          rules,
+          hired_before(b, day),
+          starting_on(terms_b, day),
+          hire.employer(),
+          day,
+          link,
+        )
+    }
+
+    rulebook.has_what_belongs(rules, terms_a, a, hire)
+    rulebook.has_what_belongs(rules, terms_b, b, twin)
+    chain.same_links_same_chain(hire.chain, twin.chain)
+  }
+}

@@ -279,3 +279,20 @@ proof fn records_own_hire(
   prove are_permanences(rules.limits, hires, name, was.permanences)
   prove are_permanences(rules.limits, all, name, job.permanences)
 }
+
+proof fn replay_is_complete(rules: Policy, terms: [Term], past: History) {
+  require past.follows(rules, terms)
+  require every term in terms {
+    term.treatment is :outside or any hire in past.hires { hire.term == term }
+  }
+
+  claim past.replays(rules, terms)
+
+  prove every name: Text, day: Day {
+    past.is_permanent_on(name, day) == is_permanent(rules.limits, past.hires, name, day)
+  } by {
+    if past.employments.get(name) is some(job) {
+      permanent_days(rules.limits, past.hires, name, job)
+    }
+  }
+}

@@ -72,6 +72,22 @@ proof fn unbroken_alike(rules: Policy, a: [Hire], b: [Hire], hire: Hire, day: Da
   }
 }
 
+pub proof fn has_what_belongs(rules: Policy, terms: [Term], hires: [Hire], hire: Hire) {
+  require is_hired(rules, terms, hires, hire)
+
+  spec day = hire.day()
+  claim every link: Link {
+    hire.chain.links.has(link) == belongs(
+      rules,
+      hired_before(hires, day),
+      starting_on(terms, day),
+      hire.employer(),
+      day,
+      link,
+    )
+  }
+}
+
 // One employer's hires of one day share a chain.
 pub proof fn same_day_same_chain(rules: Policy, terms: [Term], hires: [Hire], a: Hire, b: Hire) {
   require is_hired(rules, terms, hires, a), is_hired(rules, terms, hires, b)
