@@ -129,6 +129,55 @@ pub proof fn same_links_same_chain(a: Chain, b: Chain) {
   same_members_sorted(a.links, b.links, (x, y) => x < y)
 }
 
+// Up to `day`, it makes no difference how much longer a contract goes on.
+pub proof fn end_is_ignored(limits: Limits, a: Chain, in_a: Link, b: Chain, in_b: Link, day: Day) {
+  require a.links.has(in_a), b.links.has(in_b), in_a.is_counted, in_b.is_counted
+  require in_a.span.first == in_b.span.first, day <= min(in_a.span.last, in_b.span.last)
+  require every link: Link {
+    (a.links.has(link) and link != in_a) == (b.links.has(link) and link != in_b)
+  }
+
+  claim every limit: Limit {
+    a.exceeds(limits, limit, day) == b.exceeds(limits, limit, day)
+  }
+
+  counts_no_more(a, in_a, b, in_b)
+  counts_no_more(b, in_b, a, in_a)
+  prove a.start() == b.start()
+  if a.start() is some(start) {
+    prove every each in start..=day {
+      a.is_worked(each) == b.is_worked(each) and a.is_gap(each) == b.is_gap(each)
+    }
+
+    tallies_alike(a, b, limits.gaps_count, start, day + 1)
+  }
+}
+
+proof fn counts_no_more(a: Chain, in_a: Link, b: Chain, in_b: Link) {
+  require b.links.has(in_b), in_b.is_counted
+  require every link in a.links { link == in_a or link != in_b and b.links.has(link) }
+  claim a.links.count(link => link.is_counted) <= b.links.count(link => link.is_counted)
+
+  counted = a.links.filter(link => link.is_counted)
+  prove counted.all_distinct(link => link)
+  pigeonhole(
+    counted,
+    link => if link == in_a { in_b } else { link },
+    b.links.filter(link => link.is_counted),
+  )
+}
+
+proof fn tallies_alike(a: Chain, b: Chain, gaps_count: Bool, from: Int, to: Int) {
+  require every day in from..to {
+    a.is_worked(day) == b.is_worked(day) and a.is_gap(day) == b.is_gap(day)
+  }
+
+  decreases to - from
+  claim a.tally(gaps_count, from, to) == b.tally(gaps_count, from, to)
+
+  if from < to { tallies_alike(a, b, gaps_count, from, to - 1) }
+}
+
 proof fn tally_by_coverage(
   chain: Chain,
   worked: [Span],

@@ -1,10 +1,14 @@
 // What another contract would set off. Each answer comes from replaying the history with it added.
 import ./calendar { Day, Span }
-import ./chain { Limit }
+import ./chain { Limit, Link }
 import ./dossier { Contract, Dossier, Term }
 import ./employment { Permanence }
+import ./guarantees
 import ./history { History }
 import ./policy { Policy }
+import ./rulebook { Hire, belongs, hired_before, is_ground, is_history, is_permanent, starting_on }
+
+part proofs/renewal
 
 // A permanence that a renewal would cause or bring forward.
 pub data Effect {
@@ -58,9 +62,60 @@ fn changes(before: History, after: History) -> List<Effect> {
   found
 }
 
+// With a renewal for `span`, the worker isn't permanent here on its first day or any later one.
+spec fn stays_temporary(rules: Policy, terms: [Term], employer: Text, span: Span) -> Bool {
+  opaque
+
+  every hires: List<Hire>, day: Day {
+    if is_history(rules, renewed(terms, employer, span), hires) and span.first <= day {
+      not is_permanent(rules.limits, hires, employer, day)
+    }
+  }
+}
+
+// With a renewal for `span`, this limit makes the worker permanent on its last day.
+spec fn turns_permanent(
+  rules: Policy,
+  terms: [Term],
+  employer: Text,
+  span: Span,
+  limit: Limit,
+) -> Bool {
+  opaque
+
+  every hires: List<Hire> {
+    if is_history(rules, renewed(terms, employer, span), hires) {
+      is_ground(rules.limits, hires, employer, Permanence { since: span.last, limit, until: none })
+    }
+  }
+}
+
+// Rule 5. The renewal stays temporary, and one more day wouldn't.
+pub spec fn is_longest(rules: Policy, terms: [Term], employer: Text, advice: Renewal) -> Bool {
+  match advice {
+    :not_needed => true
+    :none_left(first, limit) =>
+      turns_permanent(rules, terms, employer, Span { first, last: first }, limit)
+    :longest(found) => stays_temporary(rules, terms, employer, found.span) and match found.limit {
+      some(limit) => found.span.last < calendar.last_day
+        and turns_permanent(
+          rules,
+          terms,
+          employer,
+          Span { ..found.span, last: found.span.last + 1 },
+          limit,
+        )
+      none => found.span.last == calendar.last_day
+    }
+  }
+}
+
 // Finds the longest renewal with this employer that would stay temporary. It begins after all of
 // that employer's paperwork, and not before `today`.
 pub fn longest(rules: Policy, file: Dossier, employer: Str, today: Day) -> Renewal {
+  claim succeeds == (rules.employers.has(employer) and file.is_valid(rules))
+  claim if succeeds { is_longest(rules, file.terms(rules), employer, result) }
+
   if not rules.employers.has(employer) { fail dossier.Problem.unknown_employer(employer) }
 
   terms = file.terms(rules)
@@ -70,7 +125,9 @@ pub fn longest(rules: Policy, file: Dossier, employer: Str, today: Day) -> Renew
 
   // A renewal without an end shows on which day a limit would be exceeded.
   var span = Span { first, last: calendar.last_day }
-  reached = with_renewal(rules, terms, employer, span).employments[employer].lasting_permanence()
+  endless = with_renewal(rules, terms, employer, span)
+  reached = endless.employments[employer].lasting_permanence()
+  proof endless_renewal_decides(rules, terms, past, employer, span, endless, reached)
   if reached is some(permanence) {
     if permanence.since == first { return :none_left(first, permanence.limit) }
     span = Span { first, last: permanence.since - 1 }
@@ -113,8 +170,19 @@ fn first_free_day(file: Dossier, terms: [Term], employer: Str, today: Day) -> Da
 
 fn with_renewal(rules: Policy, terms: [Term], employer: Str, span: Span) -> History {
   proved require dossier.departures_agree(terms) and is_free(terms, employer, span.first)
+  claim result.replays(rules, renewed(terms, employer, span))
+
+  history.replay(rules, terms + [renewal_term(terms.size, employer, span)])
+}
+
+spec fn renewed(terms: [Term], employer: Text, span: Span) -> [Term] {
+  terms + [renewal_term(terms.size, employer, span)]
+}
+
+fn renewal_term(number: Size, employer: Str, span: Span) -> Term {
+  claim result.contract.employer == employer and result.span == span
+  claim result.treatment is :counted and result.departure is none
 
   contract = Contract { id: "renewal", employer, span }
-  added = Term { number: terms.size, contract, treatment: :counted, span, departure: none }
-  history.replay(rules, terms + [added])
+  Term { number, contract, treatment: :counted, span, departure: none }
 }

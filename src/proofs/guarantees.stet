@@ -150,36 +150,26 @@ proof fn is_hired_again(
 
   claim b.has(hire)
 
-  prove every term: Term {
-    starting_on(terms_a, day).has(term) == starting_on(terms_b, day).has(term)
-  }
-
-  rulebook.inherits_alike(rules, starting_on(terms_a, day), starting_on(terms_b, day))
-  prove every name: Text, link: Link {
-    rulebook.starts(starting_on(terms_a, day), name, link)
-      == rulebook.starts(starting_on(terms_b, day), name, link)
-  }
-
-  prove every name: Text, link: Link {
-    carries(rules, hired_before(a, day), name, day, link)
-      == carries(rules, hired_before(b, day), name, day, link)
+  (earlier_a, starting_a) = (hired_before(a, day), starting_on(terms_a, day))
+  (earlier_b, starting_b) = (hired_before(b, day), starting_on(terms_b, day))
+  prove every term: Term { starting_a.has(term) == starting_b.has(term) }
+  prove every link: Link {
+    belongs(rules, earlier_a, starting_a, hire.employer(), day, link)
+      == belongs(rules, earlier_b, starting_b, hire.employer(), day, link)
   } by {
-    rulebook.carries_alike(rules, hired_before(a, day), hired_before(b, day), name, day, link)
+    rulebook.belongs_alike(
+      rules,
+      earlier_a,
+      starting_a,
+      earlier_b,
+      starting_b,
+      hire.employer(),
+      day,
+      link,
+    )
   }
 
   if b.first_where(each => each.term == hire.term) is some(twin) {
-    prove every link: Link {
-      belongs(rules, hired_before(a, day), starting_on(terms_a, day), hire.employer(), day, link)
-        == belongs(
-          rules,
-          hired_before(b, day),
-          starting_on(terms_b, day),
-          hire.employer(),
-          day,
-          link,
-        )
-    }
-
     rulebook.has_what_belongs(rules, terms_a, a, hire)
     rulebook.has_what_belongs(rules, terms_b, b, twin)
     chain.same_links_same_chain(hire.chain, twin.chain)

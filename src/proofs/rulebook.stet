@@ -72,6 +72,33 @@ proof fn unbroken_alike(rules: Policy, a: [Hire], b: [Hire], hire: Hire, day: Da
   }
 }
 
+pub proof fn belongs_alike(
+  rules: Policy,
+  a: [Hire],
+  starting_a: [Term],
+  b: [Hire],
+  starting_b: [Term],
+  employer: Text,
+  day: Day,
+  link: Link,
+) {
+  require every hire: Hire { a.has(hire) == b.has(hire) }
+  require every name: Text { is_hiring(starting_a, name) == is_hiring(starting_b, name) }
+  require every name: Text {
+    starts(starting_a, name, link) == starts(starting_b, name, link)
+  }
+
+  claim belongs(rules, a, starting_a, employer, day, link)
+    == belongs(rules, b, starting_b, employer, day, link)
+
+  inherits_alike(rules, starting_a, starting_b)
+  prove every name: Text {
+    carries(rules, a, name, day, link) == carries(rules, b, name, day, link)
+  } by {
+    carries_alike(rules, a, b, name, day, link)
+  }
+}
+
 pub proof fn has_what_belongs(rules: Policy, terms: [Term], hires: [Hire], hire: Hire) {
   require is_hired(rules, terms, hires, hire)
 
