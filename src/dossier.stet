@@ -212,3 +212,11 @@ proof fn place_is_rank(in_order: [Contract], at: Int) {
     in_order[..n].count(each => each.comes_before(in_order[at])) == min(n, at)
   }
 }
+
+pub proof fn ids_differ(rules: Policy, file: Dossier, terms: [Term]) {
+  require file.is_valid(rules), file.has_terms(rules, terms)
+  claim terms.all_distinct(term => term.contract.id)
+
+  prove file.contracts.all_distinct(each => each.id)
+  prove terms.map(term => term.contract).all_distinct(each => each.id)
+}

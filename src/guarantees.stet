@@ -2,6 +2,7 @@
 import ./calendar { Day }
 import ./chain { Link }
 import ./dossier { Contract, Departure, Dossier, Term }
+import ./employment { Permanence }
 import ./history { History }
 import ./policy { Policy }
 import ./rulebook {
@@ -84,6 +85,27 @@ pub proof fn long_gap_starts_afresh(
   }
 
   prove every name: Text, link: Link { not carries(rules, earlier, name, next.day(), link) }
+}
+
+// Rule 4. Whoever is permanent once a contract has begun stays so until their next departure.
+pub proof fn only_leaving_ends_permanence(rules: Policy, terms: [Term], hires: [Hire], term: Term) {
+  require is_history(rules, terms, hires), dossier.departures_agree(terms), terms.has(term)
+
+  spec employer = term.contract.employer
+  claim every day: Day, later: Day {
+    if term.span.first <= day <= later <= term.employed_until()
+        and is_permanent(rules.limits, hires, employer, day) {
+      is_permanent(rules.limits, hires, employer, later)
+    }
+  }
+
+  prove every ground: Permanence {
+    if rulebook.is_ground(rules.limits, hires, employer, ground)
+        and term.span.first <= ground.last_day()
+        and ground.since <= term.employed_until() {
+      ground.until == term.departure
+    }
+  }
 }
 
 // Rule 4. Contracts that begin after all of `before`'s take away no day of permanence, whatever

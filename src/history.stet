@@ -20,6 +20,10 @@ pub spec fn History.is_permanent_on(self, employer: Text, day: Day) -> Bool {
   @employments.get(employer) is some(job) and job.is_permanent_on(day)
 }
 
+pub spec fn History.permanences(self, employer: Text) -> [Permanence] {
+  if @employments.get(employer) is some(job) { job.permanences } else { [] }
+}
+
 // Whether `job` is what these hires have built up with this employer.
 pub spec fn records(limits: Limits, hires: [Hire], employer: Text, job: Employment) -> Bool {
   opaque

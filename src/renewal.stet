@@ -22,6 +22,14 @@ pub type Renewal =
   | none_left(first: Day, limit: Limit)
   | longest(Longest)
 
+spec fn Renewal.first_day(self) -> Day? {
+  match self {
+    :not_needed => none
+    :none_left(first, _) => first
+    :longest(found) => found.span.first
+  }
+}
+
 pub data Longest {
   span: Span,
   limit: Limit?,            // What one more day would exceed. It's none if the calendar ends first.
@@ -33,13 +41,88 @@ pub data Forecast {
   effects: List<Effect>,    // These may be with any employer.
 }
 
+// The permanence is in `after`, and in `before` that employment had none, or a later one.
+spec fn is_effect(before: History, after: History, effect: Effect) -> Bool {
+  after.permanences(effect.employer).has(effect.permanence) and match effect.instead_of {
+    some(later) => effect.permanence.since < later
+      and any known in before.permanences(effect.employer) {
+        known.until == effect.permanence.until and known.since == later
+      }
+    none => every known in before.permanences(effect.employer) {
+      known.until != effect.permanence.until
+    }
+  }
+}
+
+pub spec fn are_effects(before: History, after: History, listed: [Effect]) -> Bool {
+  opaque
+
+  every effect: Effect { listed.has(effect) == is_effect(before, after, effect) }
+}
+
+// No employer gets a day of permanence out of a renewal without a warning.
+pub proof fn nobody_is_surprised(
+  before: History,
+  after: History,
+  listed: [Effect],
+  name: Text,
+  day: Day,
+) {
+  require are_effects(before, after, listed)
+  require after.is_permanent_on(name, day), not before.is_permanent_on(name, day)
+  claim any effect in listed { effect.employer == name and effect.permanence.has(day) }
+
+  if after.permanences(name).first_where(each => each.has(day)) is some(permanence) {
+    instead_of =
+      before.permanences(name).first_where(known => known.until == permanence.until)?.since
+    prove is_effect(before, after, Effect { employer: name, permanence, instead_of })
+    prove listed.has(Effect { employer: name, permanence, instead_of })
+  }
+}
+
 // Works out what signing `proposed` would do.
 pub fn forecast(rules: Policy, file: Dossier, proposed: Contract) -> Forecast {
+  spec signed = with_contract(file, proposed)
+  spec was = history.replay(rules, file.terms(rules))
+  spec now = history.replay(rules, signed.terms(rules))
+  claim succeeds == (file.is_valid(rules) and signed.is_valid(rules))
+  claim if succeeds { are_effects(was, now, result.effects) }
+
+  // The contract is called temporary just if the worker is permanent on none of its days.
+  claim if succeeds {
+    every term in signed.terms(rules) {
+      if term.contract == proposed {
+        (result.permanence is none) == every day: Day {
+          not term.span.has(day) or not now.is_permanent_on(proposed.employer, day)
+        }
+      }
+    }
+  }
+
+  claim if succeeds and result.permanence is some(named) {
+    now.permanences(proposed.employer).has(named)
+      and named.since <= proposed.span.last
+      and proposed.span.first <= named.last_day()
+  }
+
   before = history.replay(rules, file.terms(rules))
-  terms = Dossier { ..file, contracts: file.contracts + [proposed] }.terms(rules)
+  terms = with_contract(file, proposed).terms(rules)
   after = history.replay(rules, terms)
   served = terms.first_where(term => term.contract.id == proposed.id)?.span
     else panic("every contract has a term")
+  prove every term in terms {
+    if term.contract == proposed {
+      term.span == served and every day: Day {
+        if served.has(day) and after.is_permanent_on(proposed.employer, day) {
+          after.is_permanent_on(proposed.employer, served.last)
+        }
+      }
+    }
+  } by {
+    dossier.ids_differ(rules, signed, terms)
+    guarantees.only_leaving_ends_permanence(rules, terms, after.hires, term)
+  }
+
   Forecast {
     permanence: after.employments[proposed.employer].permanences.first_where(
       each => each.has(served.last)
@@ -48,10 +131,29 @@ pub fn forecast(rules: Policy, file: Dossier, proposed: Contract) -> Forecast {
   }
 }
 
+fn with_contract(file: Dossier, added: Contract) -> Dossier {
+  Dossier { ..file, contracts: file.contracts + [added] }
+}
+
 fn changes(before: History, after: History) -> List<Effect> {
+  claim are_effects(before, after, result)
+
   var found = List<Effect>()
   for employer, job in after.employments {
-    for permanence in job.permanences {
+    invariant every effect: Effect {
+      found.has(effect) == (is_effect(before, after, effect) and not _rest.has(effect.employer))
+    }
+
+    spec others = found
+    for at, permanence in job.permanences {
+      invariant every effect: Effect {
+        found.has(effect)
+          == (others.has(effect)
+            or is_effect(before, after, effect)
+              and effect.employer == employer
+              and job.permanences[..at].has(effect.permanence))
+      }
+
       instead_of = before.employments.get(employer)?.permanences
         .first_where(known => known.until == permanence.until)?.since
       if instead_of is some(since) and since <= permanence.since { continue }
@@ -113,8 +215,23 @@ pub spec fn is_longest(rules: Policy, terms: [Term], employer: Text, advice: Ren
 // Finds the longest renewal with this employer that would stay temporary. It begins after all of
 // that employer's paperwork, and not before `today`.
 pub fn longest(rules: Policy, file: Dossier, employer: Str, today: Day) -> Renewal {
+  spec was = history.replay(rules, file.terms(rules))
   claim succeeds == (rules.employers.has(employer) and file.is_valid(rules))
   claim if succeeds { is_longest(rules, file.terms(rules), employer, result) }
+
+  // It begins on the first day that it can. It's left out only if there's no such day, or if a
+  // permanence has no end.
+  claim if succeeds {
+    every day: Day {
+      (result.first_day() is some(first) and first <= day)
+        == (may_begin(file, file.terms(rules), employer, today, day)
+          and every each in was.permanences(employer) { each.until is not none })
+    }
+  }
+
+  claim if succeeds and result is :longest(found) {
+    are_effects(was, with_renewal(rules, file.terms(rules), employer, found.span), found.elsewhere)
+  }
 
   if not rules.employers.has(employer) { fail dossier.Problem.unknown_employer(employer) }
 
@@ -122,6 +239,8 @@ pub fn longest(rules: Policy, file: Dossier, employer: Str, today: Day) -> Renew
   past = history.replay(rules, terms)
   if past.employments.get(employer)?.lasting_permanence() is not none { return :not_needed }
   first = first_free_day(file, terms, employer, today) else return :not_needed
+  prove may_begin(file, terms, employer, today, first)
+  prove is_free(terms, employer, first)
 
   // A renewal without an end shows on which day a limit would be exceeded.
   var span = Span { first, last: calendar.last_day }
@@ -146,14 +265,16 @@ spec fn is_free(terms: [Term], employer: Text, first: Int) -> Bool {
   }
 }
 
+spec fn may_begin(file: Dossier, terms: [Term], employer: Text, today: Day, day: Day) -> Bool {
+  today <= day
+    and (every term in terms { term.contract.employer != employer or term.span.last < day })
+    and every left in file.departures { left.employer != employer or left.last_day < day }
+}
+
 // It's none if the paperwork runs to the end of the calendar.
 fn first_free_day(file: Dossier, terms: [Term], employer: Str, today: Day) -> Day? {
-  claim if result is some(first) and every term in terms {
-    term.departure is none or any left in file.departures {
-      left.employer == term.contract.employer and term.departure == left.last_day
-    }
-  } {
-    today <= first and is_free(terms, employer, first)
+  claim every day: Day {
+    (result is some(first) and first <= day) == may_begin(file, terms, employer, today, day)
   }
 
   var first: Int = today
