@@ -220,3 +220,10 @@ pub proof fn ids_differ(rules: Policy, file: Dossier, terms: [Term]) {
   prove file.contracts.all_distinct(each => each.id)
   prove terms.map(term => term.contract).all_distinct(each => each.id)
 }
+
+pub proof fn employers_are_known(rules: Policy, file: Dossier, terms: [Term]) {
+  require file.is_valid(rules), file.has_terms(rules, terms)
+  claim every term in terms { rules.employers.has(term.contract.employer) }
+
+  prove every term in terms { file.contracts.has(term.contract) }
+}

@@ -26,6 +26,10 @@ pub spec fn is_deadline(rule: NoticeRule, agreed: Span, due: Day) -> Bool {
   }
 }
 
+pub spec fn is_notice_for(rule: NoticeRule, term: Term, due: Notice) -> Bool {
+  due.contract == term.contract.id and is_deadline(rule, term.contract.span, due.deadline)
+}
+
 pub spec fn needs_notice(rule: NoticeRule, permanences: [Permanence], term: Term) -> Bool {
   opaque
 
@@ -38,10 +42,9 @@ pub spec fn needs_notice(rule: NoticeRule, permanences: [Permanence], term: Term
 // There's no notice for a contract that won't run out, because the worker leaves or is permanent
 // first.
 pub fn notice_for(rule: NoticeRule, job: Employment, term: Term) -> Notice? {
+  claim never panics
   claim (result is not none) == needs_notice(rule, job.permanences, term)
-  claim if result is some(due) {
-    due.contract == term.contract.id and is_deadline(rule, term.contract.span, due.deadline)
-  }
+  claim if result is some(due) { is_notice_for(rule, term, due) }
 
   agreed = term.contract.span
   if term.span != agreed or job.permanences.any(each => each.has(agreed.last)) { return none }

@@ -3,10 +3,12 @@ import ./calendar { Day }
 import ./chain { Chain, Limits }
 import ./dossier { Dossier, Term }
 import ./employment { Employment, Permanence }
-import ./history
+import ./guarantees
+import ./history { History }
 import ./notice { Notice }
-import ./policy { Policy }
+import ./policy { NoticeRule, Policy }
 import ./renewal { Renewal }
+import ./rulebook { Hire }
 
 pub data Standing {
   employer: Text,
@@ -34,30 +36,155 @@ pub data ChainSummary {
 // The days that are counted up to the end of the chain's paperwork, and how many the limit allows.
 pub data Usage { days: Int, allowed: Int }
 
+// Whether all of a standing is as the rulebook says, for these terms and their history.
+pub spec fn Standing.is_right(
+  self,
+  rules: Policy,
+  terms: [Term],
+  hires: [Hire],
+  today: Day,
+) -> Bool {
+  opaque
+
+  own = terms.filter(term => term.contract.employer == @employer)
+  rulebook.are_permanences(rules.limits, hires, @employer, @permanences)
+    and (@status is :permanent(_)) == rulebook.is_permanent(rules.limits, hires, @employer, today)
+    and is_status(@permanences, own, today, @status)
+    and are_chains(rules.limits, terms, hires, @employer, @chains)
+    and @outside == own.filter(term => term.treatment is :outside)
+    and are_notices(rules.notice, @permanences, own, today, @notices)
+    and renewal.is_longest(rules, terms, @employer, @renewal)
+}
+
 // Returns a standing for each of the person's employers, in the order that they first hired.
 pub fn assess(rules: Policy, file: Dossier, today: Day) -> List<Standing> {
+  spec served = file.terms(rules)
+  claim succeeds == file.is_valid(rules)
+  claim if succeeds {
+    every standing in result {
+      standing.is_right(rules, served, history.replay(rules, served).hires, today)
+    }
+  }
+
+  claim if succeeds {
+    every name: Text {
+      result.any(standing => standing.employer == name)
+        == served.any(term => term.contract.employer == name)
+    }
+  }
+
   terms = file.terms(rules)
   past = history.replay(rules, terms)
+  proof dossier.employers_are_known(rules, file, terms)
   past.employments.map((employer, job) => {
-    own = terms.filter(term => term.contract.employer == employer)
-    Standing {
-      employer,
-      status: status(job, own, today),
-      chains: job.chains.map(each => summarize(rules.limits, terms, each)),
-      outside: own.filter(term => term.treatment is :outside),
-      permanences: job.permanences,
-      notices: own
-        .filter(term => today <= term.span.last)
-        .filter_map(term => notice.notice_for(rules.notice, job, term))
-        .sorted_by(due => due.deadline),
-      renewal: renewal.longest(rules, file, employer, today),
-    }
+    advice = renewal.longest(rules, file, employer, today)
+    standing_with(rules, terms, past.hires, employer, job, advice, today)
   })
+}
+
+fn standing_with(
+  rules: Policy,
+  terms: [Term],
+  hires: ProofOnly<List<Hire>>,
+  employer: Str,
+  job: Employment,
+  take advice: Renewal,
+  today: Day,
+) -> Standing {
+  proved require rulebook.is_history(rules, terms, hires)
+    and history.records(rules.limits, hires, employer, job)
+  proved require every at, term in terms { term.number == at }
+  proved require renewal.is_longest(rules, terms, employer, advice)
+  claim result.employer == employer and result.is_right(rules, terms, hires, today)
+
+  proof history.permanent_days(rules.limits, hires, employer, job)
+  prove every hire in hires {
+    every link in hire.chain.links { guarantees.is_real(terms, link) }
+  } by {
+    guarantees.links_are_real(rules, terms, hires, hire)
+  }
+
+  chains = job.chains.map(each => summarize(rules.limits, terms, each))
+  prove every at in 0..chains.size { chains[at].is_of(rules.limits, terms, job.chains[at]) }
+  prove are_chains(rules.limits, terms, hires, employer, chains)
+  own = terms.filter(term => term.contract.employer == employer)
+  Standing {
+    employer,
+    status: status(job, own, today),
+    chains,
+    outside: own.filter(term => term.treatment is :outside),
+    permanences: job.permanences,
+    notices: notices(rules.notice, job, own, today),
+    renewal: advice,
+  }
+}
+
+spec fn are_notices(
+  rule: NoticeRule,
+  permanences: [Permanence],
+  terms: [Term],
+  today: Day,
+  listed: [Notice],
+) -> Bool {
+  opaque
+
+  owed =
+    terms.filter(term => today <= term.span.last and notice.needs_notice(rule, permanences, term))
+  (every term in owed {
+    any due in listed { notice.is_notice_for(rule, term, due) }
+  })
+    and (every due in listed {
+      any term in owed { notice.is_notice_for(rule, term, due) }
+    })
+    and every at in 1..listed.size { listed[at - 1].deadline <= listed[at].deadline }
+}
+
+fn notices(rule: NoticeRule, job: Employment, terms: [Term], today: Day) -> List<Notice> {
+  claim are_notices(rule, job.permanences, terms, today, result)
+
+  running = terms.filter(term => today <= term.span.last)
+  found = running.filter_map(term => notice.notice_for(rule, job, term))
+  proof {
+    prove every term in running {
+      notice.notice_for(rule, job, term) is not some(due) or found.has(due)
+    }
+
+    prove every due in found {
+      any term in running { notice.notice_for(rule, job, term) == due }
+    }
+
+    prove every term in running { notice.notice_for(rule, job, term) returns _ }
+    prove every term in running {
+      if notice.needs_notice(rule, job.permanences, term) {
+        any due in found { notice.is_notice_for(rule, term, due) }
+      }
+    }
+  }
+
+  found.sorted_by(due => due.deadline)
+}
+
+spec fn is_status(permanences: [Permanence], terms: [Term], today: Day, given: Status) -> Bool {
+  opaque
+
+  running = terms.filter(term => term.span.first <= today <= term.span.last)
+  counted = running.filter(term => term.treatment is :counted)
+  match given {
+    :permanent(since) => any each in permanences { each.has(today) and each.since == since }
+    :temporary(until) => is_latest_end(counted, until)
+    :excepted(until) => counted.is_empty() and is_latest_end(running, until)
+    :not_employed => running.is_empty()
+  }
+}
+
+spec fn is_latest_end(terms: [Term], day: Day) -> Bool {
+  terms.any(term => term.span.last == day) and terms.all(term => term.span.last <= day)
 }
 
 fn status(job: Employment, terms: [Term], today: Day) -> Status {
   // A permanent worker is never reported as anything else, whatever paperwork is running.
   claim (result is :permanent(_)) == job.is_permanent_on(today)
+  claim is_status(job.permanences, terms, today, result)
 
   if job.permanences.first_where(each => each.has(today)) is some(permanence) {
     return :permanent(permanence.since)
@@ -73,7 +200,47 @@ fn status(job: Employment, terms: [Term], today: Day) -> Status {
   }
 }
 
+// Each summary is of one of this employer's chains, and the last is of its latest.
+spec fn are_chains(
+  limits: Limits,
+  terms: [Term],
+  hires: [Hire],
+  employer: Text,
+  listed: [ChainSummary],
+) -> Bool {
+  opaque
+
+  (every summary in listed {
+    any hire in hires {
+      hire.employer() == employer and summary.is_of(limits, terms, hire.chain)
+    }
+  })
+    and every hire in hires {
+      if rulebook.is_latest(hires, employer, hire) {
+        listed.last() is some(summary) and summary.is_of(limits, terms, hire.chain)
+      }
+    }
+}
+
+// Rule 6. The count that's printed is of the listed terms that no exception spares.
+spec fn ChainSummary.is_of(self, limits: Limits, terms: [Term], linked: Chain) -> Bool {
+  opaque
+
+  @terms.size == linked.links.size
+    and (every at, term in @terms {
+      terms.has(term) and rulebook.stands_for(linked.links[at], term)
+    })
+    and @contracts == @terms.count(term => term.treatment is :counted)
+    and is_usage(limits, linked, @duration)
+}
+
 fn summarize(limits: Limits, terms: [Term], linked: Chain) -> ChainSummary {
+  proved require every link in linked.links {
+    terms.get(link.number) is some(term) and rulebook.stands_for(link, term)
+  }
+
+  claim result.is_of(limits, terms, linked)
+
   ChainSummary {
     terms: linked.links.map(link => terms[link.number]),
     contracts: linked.contracts(),
@@ -81,9 +248,29 @@ fn summarize(limits: Limits, terms: [Term], linked: Chain) -> ChainSummary {
   }
 }
 
+// Rule 2. The days that are printed are counted one by one, to the end of the last counted
+// contract. They're more than those allowed just if the chain exceeds its duration by then.
+spec fn is_usage(limits: Limits, linked: Chain, given: Usage?) -> Bool {
+  opaque
+
+  start = linked.start() else return given is none
+  given is some(used) and used.allowed == limits.duration.days_from(start) and any last: Day {
+    linked.is_worked(last)
+      and linked.links.all(link => not link.is_counted or link.span.last <= last)
+      and used.days == linked.tally(limits.gaps_count, start, last + 1)
+      and (used.days > used.allowed) == linked.exceeds(limits, :duration, last)
+  }
+}
+
 fn usage(limits: Limits, linked: Chain) -> Usage? {
+  claim is_usage(limits, linked, result)
+
   start = try linked.start()
   last = try linked.links.filter(link => link.is_counted).map(link => link.span.last).max()
+  prove linked.is_worked(last)
+  prove linked.tally(limits.gaps_count, start, last + 1)
+    == linked.tally(limits.gaps_count, start, last) + 1
+  prove linked.links.all(link => not link.is_counted or link.span.last <= last)
   Usage {
     days: linked.counted_days(limits.gaps_count, start, last) + 1,
     allowed: limits.duration.days_from(start),
