@@ -143,13 +143,10 @@ pub proof fn end_is_ignored(limits: Limits, a: Chain, in_a: Link, b: Chain, in_b
 
   counts_no_more(a, in_a, b, in_b)
   counts_no_more(b, in_b, a, in_a)
-  prove a.start() == b.start()
   if a.start() is some(start) {
     prove every each in start..=day {
       a.is_worked(each) == b.is_worked(each) and a.is_gap(each) == b.is_gap(each)
     }
-
-    tallies_alike(a, b, limits.gaps_count, start, day + 1)
   }
 }
 
@@ -159,23 +156,11 @@ proof fn counts_no_more(a: Chain, in_a: Link, b: Chain, in_b: Link) {
   claim a.links.count(link => link.is_counted) <= b.links.count(link => link.is_counted)
 
   counted = a.links.filter(link => link.is_counted)
-  prove counted.all_distinct(link => link)
   pigeonhole(
     counted,
     link => if link == in_a { in_b } else { link },
     b.links.filter(link => link.is_counted),
   )
-}
-
-proof fn tallies_alike(a: Chain, b: Chain, gaps_count: Bool, from: Int, to: Int) {
-  require every day in from..to {
-    a.is_worked(day) == b.is_worked(day) and a.is_gap(day) == b.is_gap(day)
-  }
-
-  decreases to - from
-  claim a.tally(gaps_count, from, to) == b.tally(gaps_count, from, to)
-
-  if from < to { tallies_alike(a, b, gaps_count, from, to - 1) }
 }
 
 proof fn tally_by_coverage(

@@ -206,11 +206,6 @@ proof fn place_is_rank(in_order: [Contract], at: Int) {
   }
 
   claim at == in_order.count(each => each.comes_before(in_order[at]))
-
-  prove every i in 0..in_order.size { in_order[i].comes_before(in_order[at]) == (i < at) }
-  prove every n in 0..=in_order.size {
-    in_order[..n].count(each => each.comes_before(in_order[at])) == min(n, at)
-  }
 }
 
 pub proof fn ids_differ(rules: Policy, file: Dossier, terms: [Term]) {
@@ -218,12 +213,9 @@ pub proof fn ids_differ(rules: Policy, file: Dossier, terms: [Term]) {
   claim terms.all_distinct(term => term.contract.id)
 
   prove file.contracts.all_distinct(each => each.id)
-  prove terms.map(term => term.contract).all_distinct(each => each.id)
 }
 
 pub proof fn employers_are_known(rules: Policy, file: Dossier, terms: [Term]) {
   require file.is_valid(rules), file.has_terms(rules, terms)
   claim every term in terms { rules.employers.has(term.contract.employer) }
-
-  prove every term in terms { file.contracts.has(term.contract) }
 }

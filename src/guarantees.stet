@@ -6,8 +6,8 @@ import ./employment { Permanence }
 import ./history { History }
 import ./policy { Policy }
 import ./rulebook {
-  Hire, belongs, carries, hired_before, is_at_work, is_history, is_last_at_work, is_latest,
-  is_permanent, stands_for, starting_on,
+  Hire, belongs, carries, hired_before, is_at_work, is_history, is_latest, is_permanent, stands_for,
+  starting_on,
 }
 
 part proofs/guarantees
@@ -31,16 +31,9 @@ pub proof fn short_gap_loses_nothing(
   if first.day() == next.day() {
     rulebook.same_day_same_chain(rules, terms, hires, first, next)
   } else if earlier.first_where(hire => is_latest(earlier, next.employer(), hire)) is some(latest) {
-    prove earlier.has(first)
     short_gap_loses_nothing(rules, terms, hires, first, latest)
     rulebook.has_own_link(rules, terms, hires, first)
     stays_unbroken(rules, earlier, latest, first.term.span.last, next.day())
-    rulebook.inherits_in_turn(
-      rules,
-      starting_on(terms, next.day()),
-      next.employer(),
-      next.employer(),
-    )
     prove every link in latest.chain.links {
       carries(rules, earlier, next.employer(), next.day(), link)
     }
@@ -73,9 +66,6 @@ pub proof fn long_gap_starts_afresh(
   earlier = hired_before(hires, next.day())
   prove every hire in earlier { not rulebook.is_unbroken(rules, earlier, hire, next.day()) } by {
     links_are_real(rules, terms, hires, hire)
-    prove every day: Day {
-      if is_at_work(rules.limits, earlier, hire, day) { day <= last }
-    }
 
     prove every day: Day {
       if day <= last { rules.resets(day, next.day()) }
@@ -96,14 +86,6 @@ pub proof fn only_leaving_ends_permanence(rules: Policy, terms: [Term], hires: [
     if term.span.first <= day <= later <= term.employed_until()
         and is_permanent(rules.limits, hires, employer, day) {
       is_permanent(rules.limits, hires, employer, later)
-    }
-  }
-
-  prove every ground: Permanence {
-    if rulebook.is_ground(rules.limits, hires, employer, ground)
-        and term.span.first <= ground.last_day()
-        and ground.since <= term.employed_until() {
-      ground.until == term.departure
     }
   }
 }
@@ -131,12 +113,12 @@ pub proof fn later_paperwork_undoes_nothing(
 
   same_early_terms(rules, before.file, before.terms, after.file, after.terms, cutoff)
   same_past(rules, before.terms, before.past.hires, after.terms, after.past.hires, cutoff)
-  prove every hire in before.past.hires { hire.day() < cutoff }
   prove every employer: Text, day: Day {
     if is_permanent(rules.limits, before.past.hires, employer, day) {
       is_permanent(rules.limits, after.past.hires, employer, day)
     }
   } by {
+    // The earlier hires are all still there, and more hires only add grounds.
     rulebook.grounds_remain(rules.limits, before.past.hires, after.past.hires, employer)
   }
 }

@@ -70,7 +70,7 @@ pub fn replay(rules: Policy, terms: [Term]) -> History {
   }
 
   for at, starting in days {
-    invariant past.follows(rules, terms)
+    invariant past.follows(rules, terms)  // The days so far keep the rules.
     invariant every i in 0..at { all_hired(days[i], past.hires) }
     invariant at == days.size or every hire in past.hires { hire.day() <= days[at][0].span.first }
 
@@ -90,7 +90,6 @@ fn History.blank(terms: [Term]) -> History {
 
   var past = History {}
   for at, term in terms {
-    invariant past.hires.is_empty()
     invariant every _, job in past.employments { job == Employment() }
     invariant every name: Text {
       past.employments.has(name) == any i in 0..at { terms[i].contract.employer == name }
@@ -109,13 +108,7 @@ fn History.begin_day(edit self, rules: Policy, starting: [Term], terms: ProofOnl
   claim every hire in @hires { hire.day() <= starting[0].span.first }
   claim every hire in old @hires { @hires.has(hire) }
 
-  for at, term in starting {
-    invariant @follows(rules, terms) and all_hired(starting[..at], @hires)
-    invariant every hire in @hires { hire.day() <= starting[0].span.first }
-    invariant every hire in old @hires { @hires.has(hire) }
-
-    @begin(rules, term, starting, terms)
-  }
+  for term in starting { @begin(rules, term, starting, terms) }
 }
 
 fn History.begin(
@@ -202,7 +195,6 @@ fn sources(rules: Policy, employer: Str, starting: [Term]) -> List<Text> {
 
   var found: List<Text> = [employer], next = 0
   while next < found.size {
-    invariant 0 <= next <= found.size and found.has(employer)
     invariant every source in found { inherits(rules, starting, employer, source) }
     invariant every at in 0..next {
       every source: Text {
@@ -217,7 +209,6 @@ fn sources(rules: Policy, employer: Str, starting: [Term]) -> List<Text> {
       prove every source in predecessors { inherits(rules, starting, employer, source) }
       for at, predecessor in predecessors {
         invariant known.is_prefix_of(found) and every i in 0..at { found.has(predecessors[i]) }
-        invariant every source in found { inherits(rules, starting, employer, source) }
 
         _ = found.push_unique(predecessor)
       }
@@ -226,6 +217,5 @@ fn sources(rules: Policy, employer: Str, starting: [Term]) -> List<Text> {
     next += 1
   }
 
-  prove rulebook.is_closed(rules, starting, found)
   found
 }

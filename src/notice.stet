@@ -27,6 +27,8 @@ pub spec fn is_deadline(rule: NoticeRule, agreed: Span, due: Day) -> Bool {
 }
 
 pub spec fn is_notice_for(rule: NoticeRule, term: Term, due: Notice) -> Bool {
+  opaque
+
   due.contract == term.contract.id and is_deadline(rule, term.contract.span, due.deadline)
 }
 

@@ -76,7 +76,6 @@ pub proof fn nobody_is_surprised(
     instead_of =
       before.permanences(name).first_where(known => known.until == permanence.until)?.since
     prove is_effect(before, after, Effect { employer: name, permanence, instead_of })
-    prove listed.has(Effect { employer: name, permanence, instead_of })
   }
 }
 
@@ -239,8 +238,6 @@ pub fn longest(rules: Policy, file: Dossier, employer: Str, today: Day) -> Renew
   past = history.replay(rules, terms)
   if past.employments.get(employer)?.lasting_permanence() is not none { return :not_needed }
   first = first_free_day(file, terms, employer, today) else return :not_needed
-  prove may_begin(file, terms, employer, today, first)
-  prove is_free(terms, employer, first)
 
   // A renewal without an end shows on which day a limit would be exceeded.
   var span = Span { first, last: calendar.last_day }

@@ -97,7 +97,6 @@ fn standing_with(
   proved require renewal.is_longest(rules, terms, employer, advice)
   claim result.employer == employer and result.is_right(rules, terms, hires, today)
 
-  proof history.permanent_days(rules.limits, hires, employer, job)
   prove every hire in hires {
     every link in hire.chain.links { guarantees.is_real(terms, link) }
   } by {
@@ -145,15 +144,6 @@ fn notices(rule: NoticeRule, job: Employment, terms: [Term], today: Day) -> List
   running = terms.filter(term => today <= term.span.last)
   found = running.filter_map(term => notice.notice_for(rule, job, term))
   proof {
-    prove every term in running {
-      notice.notice_for(rule, job, term) is not some(due) or found.has(due)
-    }
-
-    prove every due in found {
-      any term in running { notice.notice_for(rule, job, term) == due }
-    }
-
-    prove every term in running { notice.notice_for(rule, job, term) returns _ }
     prove every term in running {
       if notice.needs_notice(rule, job.permanences, term) {
         any due in found { notice.is_notice_for(rule, term, due) }
@@ -267,10 +257,8 @@ fn usage(limits: Limits, linked: Chain) -> Usage? {
 
   start = try linked.start()
   last = try linked.links.filter(link => link.is_counted).map(link => link.span.last).max()
-  prove linked.is_worked(last)
   prove linked.tally(limits.gaps_count, start, last + 1)
     == linked.tally(limits.gaps_count, start, last) + 1
-  prove linked.links.all(link => not link.is_counted or link.span.last <= last)
   Usage {
     days: linked.counted_days(limits.gaps_count, start, last) + 1,
     allowed: limits.duration.days_from(start),

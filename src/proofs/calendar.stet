@@ -13,9 +13,7 @@ spec fn first_of_month(index: Int) -> Int {
 proof fn next_month(index: Int) {
   spec in_cycle = index.floor_mod(months_per_cycle)
   claim first_of_month(index + 1) - first_of_month(index)
-      == time.month_length(in_cycle / 12, in_cycle % 12 + 1) by {
-    cases in_cycle % 12
-  }
+    == time.month_length(in_cycle / 12, in_cycle % 12 + 1)
 }
 
 proof fn months_are_in_order(a: Int, b: Int) {
@@ -37,7 +35,6 @@ proof fn lies_in_its_month(day: Day) {
   claim day == first_of_month(month_index(date(day))) + date(day).day - 1
   claim day < first_of_month(month_index(date(day)) + 1)
 
-  time.date_round_trip_from_day(day)
   date_in_month(date(day))
 }
 
@@ -62,5 +59,4 @@ proof fn compare_months(day: Day, shift: Int, other: Int) {
   lies_in_its_month(day)
   months_are_in_order(own + shift + 1, other)
   months_are_in_order(other + 1, own + shift)
-  months_are_in_order(own + shift, own + shift + 1)
 }

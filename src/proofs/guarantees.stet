@@ -1,3 +1,4 @@
+// Why a longer gap always resets, and why later terms leave the past alone.
 part of guarantees
 
 proof fn longer_gap_resets(rules: Policy, sooner: Day, last: Day, next: Day) {
@@ -24,9 +25,6 @@ proof fn stays_unbroken(rules: Policy, hires: [Hire], hire: Hire, worked: Day, n
     longer_gap_resets(rules, worked, later, next)
     stays_unbroken(rules, hires, hire, later, next)
   }
-
-  prove rulebook.is_unbroken(rules, hires, hire, next)
-    or is_last_at_work(rules.limits, hires, hire, worked)
 }
 
 proof fn same_early_terms(
@@ -50,10 +48,6 @@ proof fn same_early_terms(
   }
 
   prove every contract: Contract {
-    before.contracts.has(contract) == any term in fewer { term.contract == contract }
-  }
-
-  prove every contract: Contract {
     after.contracts.has(contract) == any term in more { term.contract == contract }
   }
 
@@ -64,7 +58,6 @@ proof fn same_early_terms(
   prove every a: Term, b: Term {
     if fewer.has(a) and more.has(b) and a.contract == b.contract { a == b }
   } by {
-    prove a.number == before.rank(a.contract) and b.number == after.rank(a.contract)
     served_alike(rules, before, a, after, b)
   }
 }

@@ -84,8 +84,6 @@ pub proof fn permanent_days(limits: Limits, hires: [Hire], employer: Text, job: 
   claim every day: Day {
     job.is_permanent_on(day) == is_permanent(limits, hires, employer, day)
   }
-
-  prove are_permanences(limits, hires, employer, job.permanences)
 }
 
 proof fn finds_last_day(
@@ -100,11 +98,6 @@ proof fn finds_last_day(
   require records(rules.limits, hires, hire.employer(), job), job.chains.last() == hire.chain
   require job.ends_on(last)
   claim rulebook.is_last_at_work(rules.limits, hires, hire, last)
-
-  permanent_days(rules.limits, hires, hire.employer(), job)
-  prove every each in job.permanences { is_ground(rules.limits, hires, hire.employer(), each) }
-  prove every each in job.permanences { each.since <= each.last_day() }
-  prove job.is_permanent_on(last) or not hire.chain.is_gap(last)
 }
 
 proof fn carries_by_the_rules(
@@ -155,8 +148,6 @@ proof fn carries_today(
   if past.hires.first_where(hire => hire.employer() == name and hire.day() == day) is some(hire) {
     rulebook.has_own_link(rules, terms, past.hires, hire)
     prove is_latest(past.hires, name, hire)
-    prove past.employments[name].chains.last() == hire.chain
-    prove past.carries(rules, name, day, link) == hire.chain.links.has(link)
   } else {
     carries_by_the_rules(rules, terms, past, name, day, link)
     rulebook.carries_alike(rules, past.hires, earlier, name, day, link)
@@ -199,11 +190,6 @@ proof fn joins_by_the_rules(
     }
   } by {
     carries_today(rules, terms, past, name, hire.day(), link)
-    rulebook.inherits_in_turn(rules, today, hire.employer(), name)
-  }
-
-  prove every link: Link {
-    hire.chain.links.has(link) == belongs(rules, earlier, today, hire.employer(), hire.day(), link)
   }
 }
 
@@ -212,9 +198,7 @@ proof fn hires_stay_joined(rules: Policy, terms: [Term], hires: [Hire], added: H
     is_hired(rules, terms, hires, hire) and hire.day() <= added.day()
   }
 
-  claim every hire in hires + [added] { is_hired(rules, terms, hires + [added], hire) } by {
-    prove hired_before(hires + [added], hire.day()) == hired_before(hires, hire.day())
-  }
+  claim every hire in hires + [added] { is_hired(rules, terms, hires + [added], hire) }
 }
 
 proof fn ignores_other_hire(
@@ -226,9 +210,6 @@ proof fn ignores_other_hire(
 ) {
   require records(limits, hires, name, job), name != added.employer()
   claim records(limits, hires + [added], name, job)
-
-  rulebook.grounds_remain(limits, hires, hires + [added], name)
-  rulebook.grounds_remain(limits, hires + [added], hires, name)
 }
 
 proof fn records_own_hire(
@@ -260,11 +241,6 @@ proof fn records_own_hire(
   }
 
   rulebook.grounds_remain(rules.limits, hires, all, name)
-  prove every hire in all {
-    if counts_at(name, hire) {
-      job.counted_until is some(last) and hire.term.span.last <= last
-    }
-  }
 
   prove job.counted_until is none or any hire in all {
     counts_at(name, hire) and job.counted_until == hire.term.span.last
@@ -290,9 +266,5 @@ proof fn replay_is_complete(rules: Policy, terms: [Term], past: History) {
 
   prove every name: Text, day: Day {
     past.is_permanent_on(name, day) == is_permanent(rules.limits, past.hires, name, day)
-  } by {
-    if past.employments.get(name) is some(job) {
-      permanent_days(rules.limits, past.hires, name, job)
-    }
   }
 }

@@ -48,12 +48,10 @@ proof fn grounds_of_renewal(
   prove every hire in trial.hires {
     if hire.employer() == employer and span.first <= hire.day() { hire == trial.hire }
   } by {
-    prove hire.term == trial.hire.term
     rulebook.same_day_same_chain(rules, all, trial.hires, hire, trial.hire)
   }
 
   prove ground.until is not none or not is_ground(rules.limits, past, employer, ground)
-  unfold is_ground(rules.limits, past, employer, ground)
   unfold is_ground(rules.limits, trial.hires, employer, ground)
 }
 
@@ -180,8 +178,9 @@ proof fn endless_renewal_decides(
   }
 
   finds_lasting_ground(rules, terms, past, employer)
+
+  // `reached` is the earliest ground of the endless renewal, and so of any other.
   finds_lasting_ground(rules, renewed(terms, employer, whole), endless, employer)
-  prove is_renewable(rules, terms, past.hires, employer, whole.first)
   prove every span: Span, hires: List<Hire>, ground: Permanence {
     if span.first == whole.first
         and is_history(rules, renewed(terms, employer, span), hires)
@@ -224,9 +223,5 @@ proof fn finds_lasting_ground(rules: Policy, terms: [Term], past: History, emplo
     if ground.until is none and is_ground(rules.limits, past.hires, employer, ground) {
       lasting is some(found) and found.since <= ground.since
     }
-  }
-
-  if past.employments.get(employer) is some(job) {
-    prove rulebook.are_permanences(rules.limits, past.hires, employer, job.permanences)
   }
 }

@@ -6,12 +6,6 @@ pub proof fn inherits_alike(rules: Policy, a: [Term], b: [Term]) {
   claim every employer: Text, source: Text {
     inherits(rules, a, employer, source) == inherits(rules, b, employer, source)
   }
-
-  prove every name: Text, source: Text {
-    takes_over(rules, a, name, source) == takes_over(rules, b, name, source)
-  }
-
-  prove every names: List<Text> { is_closed(rules, a, names) == is_closed(rules, b, names) }
 }
 
 pub proof fn inherits_in_turn(rules: Policy, starting: [Term], employer: Text, between: Text) {
@@ -50,25 +44,6 @@ pub proof fn carries_alike(
     if hire.employer() == employer {
       is_unbroken(rules, a, hire, day) == is_unbroken(rules, b, hire, day)
     }
-  } by {
-    unbroken_alike(rules, a, b, hire, day)
-  }
-
-  prove every hire: Hire { is_latest(a, employer, hire) == is_latest(b, employer, hire) }
-}
-
-proof fn unbroken_alike(rules: Policy, a: [Hire], b: [Hire], hire: Hire, day: Day) {
-  require has_hires_of(a, b, hire.employer()), has_hires_of(b, a, hire.employer())
-  claim is_unbroken(rules, a, hire, day) == is_unbroken(rules, b, hire, day)
-
-  grounds_remain(rules.limits, a, b, hire.employer())
-  grounds_remain(rules.limits, b, a, hire.employer())
-  prove every last: Day {
-    is_at_work(rules.limits, a, hire, last) == is_at_work(rules.limits, b, hire, last)
-  }
-
-  prove every last: Day {
-    is_last_at_work(rules.limits, a, hire, last) == is_last_at_work(rules.limits, b, hire, last)
   }
 }
 
@@ -91,7 +66,6 @@ pub proof fn belongs_alike(
   claim belongs(rules, a, starting_a, employer, day, link)
     == belongs(rules, b, starting_b, employer, day, link)
 
-  inherits_alike(rules, starting_a, starting_b)
   prove every name: Text {
     carries(rules, a, name, day, link) == carries(rules, b, name, day, link)
   } by {
@@ -134,15 +108,6 @@ pub proof fn has_own_link(rules: Policy, terms: [Term], hires: [Hire], hire: Hir
 
   starting = starting_on(terms, hire.day())
   inherits_in_turn(rules, starting, hire.employer(), hire.employer())
-  prove starts(starting, hire.employer(), hire.link())
-  prove belongs(
-    rules,
-    hired_before(hires, hire.day()),
-    starting,
-    hire.employer(),
-    hire.day(),
-    hire.link(),
-  )
 }
 
 pub proof fn has_a_latest(hires: [Hire], employer: Text) {
