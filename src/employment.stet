@@ -12,7 +12,13 @@ pub data Permanence {
 
 pub fn Permanence.last_day(self) -> Day { @until else calendar.last_day }
 
-pub fn Permanence.has(self, day: Day) -> Bool { @since <= day <= @last_day() }
+pub fn Permanence.has(self, day: Day) -> Bool {
+  // The rulebook relies on this too. The day of leaving is included, and without one there's no
+  // end.
+  claim result == (@since <= day and (@until is not some(left) or day <= left))
+
+  @since <= day <= @last_day()
+}
 
 // Of two grounds for one employment's permanence, the earlier stands, and on a tie the count does.
 pub spec fn Permanence.prevails_over(self, other: Permanence) -> Bool {
