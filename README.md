@@ -25,8 +25,8 @@ Build it with `stet release -o out/chains`.
     Anouk at Delft, 2027-03-01 to 2028-02-29: permanent from 2028-01-01
       sets off at Delft: permanent from 2028-01-01, by total duration
 
-With no options, `report` covers everyone as of today. The exit code is 2 for bad input, and 3 if
-output was lost.
+With no options, `report` covers everyone as of today. The exit code is 2 for bad input, 3 if the
+output couldn't be written, and 141 if its reader left early, as with `| head`.
 
 **The policy** is JSON, as in examples/policy.json. Periods are in days, weeks or months.
 

@@ -61,6 +61,29 @@ test "renew says what a contract would set off" with scenarios {
   })
 }
 
+test "renew says when it would bring permanence forward, and when a departure ends that"
+    with scenarios {
+  with_tool(() => {
+    write_staff([
+      "Eva,1,placement,Flexwerk,2023-01-01,2023-12-31,",
+      "Eva,2,contract,Delft,2024-01-01,2024-12-31,",
+      "Eva,3,extension,Delft,2025-01-01,2026-12-31,",
+      "Eva,,departure,Delft,,2026-06-30,",
+    ])
+    agency = "renew policy staff --person Eva --employer Flexwerk"
+    expect run_command("{agency} --start 2024-06-01 --end 2024-08-31").stdout.lines() == [
+      "Eva at Flexwerk, 2024-06-01 to 2024-08-31: stays temporary",
+      "  sets off at Delft: permanent from 2025-01-01, by the number of contracts, until leaving on 2026-06-30 (instead of from 2026-01-01)",
+    ]
+  })
+}
+
+test "a report with no date is for today" with scenarios {
+  with_tool(() => {
+    expect run_command("report policy staff") == run_command("report policy staff --on 2027-03-01")
+  })
+}
+
 test "bad input is named, and gives no report" with scenarios {
   with_tool(() => {
     expect run_command("report policy x") == refused("\"x\": no such file or folder")
@@ -73,6 +96,24 @@ test "bad input is named, and gives no report" with scenarios {
 
     write_staff(["Eva,1,contract,Ede,2024-01-01,2024-12-31,"])
     expect run_command("report policy staff") == refused("Eva: the policy has no employer \"Ede\"")
+
+    row = "Eva,1,contract,Delft,2024-01-01,2024-12-31,"
+    write_staff([row, row])
+    expect run_command("report policy staff") == refused("Eva: two contracts have the id \"1\"")
+
+    write_file("staff", row)
+    expect run_command("report policy staff")
+      == refused("staff: the first row has no column \"person\"")
+  })
+}
+
+test "a policy that's missing or wrong gives no report" with scenarios {
+  with_tool(() => {
+    expect run_command("report x staff") == refused("\"x\": no such file or folder")
+
+    write_file("policy", policy_text().replace(`["Delft"]`, `["Delf"]`))
+    expect run_command("report policy staff")
+      == refused("policy: an employer succeeds one that isn't listed")
   })
 }
 

@@ -32,3 +32,12 @@ code=0
 test "$code" = 2
 test ! -s out
 grep -q 'no such file or folder' err
+
+code=0
+"$PROGRAM" report policy.json staff.csv --person p0 > /dev/full 2> err || code=$?
+test "$code" = 3
+grep -q 'the output is incomplete' err
+
+# The report is far larger than a pipe holds, so the reader leaves before it's all written.
+{ "$PROGRAM" report policy.json staff.csv || echo "$?" > code; } | true
+test "$(cat code)" = 141
