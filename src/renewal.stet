@@ -131,6 +131,8 @@ pub fn forecast(rules: Policy, file: Dossier, proposed: Contract) -> Forecast {
 }
 
 fn with_contract(file: Dossier, added: Contract) -> Dossier {
+  claim result.contracts == file.contracts + [added] and result.departures == file.departures
+
   Dossier { ..file, contracts: file.contracts + [added] }
 }
 

@@ -73,6 +73,13 @@ pub fn assess(rules: Policy, file: Dossier, today: Day) -> List<Standing> {
     }
   }
 
+  // No renewal is left out, or loses its warnings.
+  claim if succeeds {
+    every standing in result {
+      standing.renewal == renewal.longest(rules, file, standing.employer, today)
+    }
+  }
+
   terms = file.terms(rules)
   past = history.replay(rules, terms)
   proof dossier.employers_are_known(rules, file, terms)
