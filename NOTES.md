@@ -26,7 +26,8 @@
 3. A worker becomes permanent on the first day that either limit is exceeded, and no sooner.
 4. Later temporary paperwork never undoes or delays permanence while that employment continues.
 5. The longest renewal that we report stays temporary, and one more day wouldn't.
-6. A post under an exception never counts as a contract.
+6. A post under an `outside` or `pause` exception never counts as a contract. (`counted` is how a
+   policy says that a name is no exception.)
 7. Notice that's given by the deadline that we report leaves the whole notice period. If a contract
    is too short for that, notice is due on its first day.
 

@@ -71,21 +71,45 @@ an employer that hasn't hired the person yet, and `sheet.parse` reads dossiers f
 
 ## What's proved, and what's tested
 
-These are proved of each step of the replay, for calls that return:
-- A chain is reset exactly when the gap after its contracts, and after any permanent work, has more
-  days than the break. Joining chains loses no contract from an open one, and takes none from one
-  that was reset.
-- A chain's duration equals a count that looks at each day once, however contracts overlap.
-- A worker is permanent from the first day of a counted contract on which its chain exceeds either
-  limit, until that contract's departure. Nobody becomes permanent before a limit is exceeded.
-- Taking in the next contract removes no day of permanence with any employer, and the status is
-  "permanent" on exactly those days.
+src/rulebook.stet defines the chains and the permanences of a whole history. `history.replay` and
+`report.assess` are proved to give just those, and src/guarantees.stet proves what follows for a
+worker. The proofs cover every policy and dossier, for calls that return. The numbers are those of
+the rules in NOTES.md.
 
-These are only tested:
-- Against a day-by-day model, on generated histories: the replay as a whole, including which
-  employers' chains are joined, exceptions and departures.
-- On the same histories: that the longest renewal stays temporary and one more day wouldn't, and
-  that the order of the rows doesn't affect permanence.
-- By examples: turning months into days, notice deadlines, reading the files, and the wording.
+1. A chain is reset exactly when the gap after its contracts, and after any permanent work, is longer
+   than the break. An employer takes over just the open chains of those that it succeeds, and what
+   they're taking over on the same day.
+2. A chain's duration, and the "N of M days" that's reported for it, look at each day once, however
+   contracts overlap.
+3. A worker is permanent from the first day of a counted contract on which its chain exceeds either
+   limit, until their next departure, and on no other day. The limit that's named is exceeded on that
+   day, and is the number of contracts if both are. "Its chain" is any that the employer has had since
+   that contract began (NOTES.md, question 6).
+4. Adding contracts that begin later than all the others takes away no day of permanence, and nor does
+   reordering the rows. That doesn't cover a backdated contract, or a new departure.
+5. The longest renewal stays temporary with its employer, and one more day wouldn't. Every permanence
+   that it, or a proposed contract, would cause or bring forward with any employer is listed, and no
+   other. A proposed contract is called temporary just if the worker is permanent there on none of
+   its days.
+6. An `outside` post is in no chain, and a `pause` never counts as a contract.
+7. Each contract that needs notice and hasn't ended has a deadline. That's the last day that leaves
+   the whole notice period, or the contract's first day if it's too short for that.
+
+These are proved too:
+- The status is "permanent" on exactly the days of rule 3. Otherwise it's that of the running
+  contracts, counted ones first, with their latest end.
+- A period in months holds just the days before its date comes round.
+- Each contract is replayed once, as its exception says, up to the first departure that applies. The
+  library refuses paperwork just for an unknown name, or for one of the three faults in NOTES.md.
+
+The proofs stop at the library's answers. These are only tested:
+- Against a day-by-day model, on generated histories in days, weeks and months, around month ends
+  and a leap day: which earlier chains stay listed, and that nothing is listed twice as an employer
+  or an effect. The model also checks the statuses, chains, permanences and renewals above.
+- Against the same model and `forecast`: that the longest renewal does the same once it's entered as
+  a contract. Rule 5's proof adds it to paperwork that has already been checked and numbered.
+- By examples: the length of a period in days or weeks, which problem a refusal names, reading the
+  files, the wording and the exit codes.
 
 That a chain holds the running contract, and none that has yet to begin, is checked on every call.
+It isn't proved that a call never panics.
