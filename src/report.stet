@@ -103,6 +103,7 @@ fn standing_with(
   proved require every at, term in terms { term.number == at }
   proved require renewal.is_longest(rules, terms, employer, advice)
   claim result.employer == employer and result.is_right(rules, terms, hires, today)
+  claim result.renewal == old advice
 
   prove every hire in hires {
     every link in hire.chain.links { guarantees.is_real(terms, link) }
@@ -134,8 +135,9 @@ spec fn are_notices(
 ) -> Bool {
   opaque
 
-  owed =
-    terms.filter(term => today <= term.span.last and notice.needs_notice(rule, permanences, term))
+  owed = terms
+    .filter(term => today <= term.span.last)
+    .filter(term => notice.needs_notice(rule, permanences, term))
   (every term in owed {
     any due in listed { notice.is_notice_for(rule, term, due) }
   })
@@ -150,15 +152,29 @@ fn notices(rule: NoticeRule, job: Employment, terms: [Term], today: Day) -> List
 
   running = terms.filter(term => today <= term.span.last)
   found = running.filter_map(term => notice.notice_for(rule, job, term))
+  spec unsorted = found
+  listed = found.sorted_by(due => due.deadline)
   proof {
+    // Sorting keeps each notice that was found. These steps keep the search short.
+    prove every due: Notice { listed.has(due) == unsorted.has(due) }
+    prove every term in running {
+      notice.notice_for(rule, job, term) is not some(due) or listed.has(due)
+    }
+
+    prove every due in listed {
+      any term in running { notice.notice_for(rule, job, term) == due }
+    }
+
     prove every term in running {
       if notice.needs_notice(rule, job.permanences, term) {
-        any due in found { notice.is_notice_for(rule, term, due) }
+        any due in listed { notice.is_notice_for(rule, term, due) }
       }
     }
+
+    prove every at in 1..listed.size { listed[at - 1].deadline <= listed[at].deadline }
   }
 
-  found.sorted_by(due => due.deadline)
+  listed
 }
 
 spec fn is_status(permanences: [Permanence], terms: [Term], today: Day, given: Status) -> Bool {
