@@ -67,6 +67,35 @@ test "a chain comes back through a successor" {
   expect outcome("Rijswijk", lines) == "c1 c2"
 }
 
+test "time with a predecessor is no gap" {
+  first = "Delft 2022-01-01 2023-12-31"
+  back = "Delft 2024-08-01 2025-12-31"
+  placed = each("Flexwerk 2024-01-01 2024-07-31", "Flexwerk 2024-07-01 2024-07-31")
+  expect outcome("Delft", [first, placed, back]) == "c1 c2 c3, duration 2025-01-01"
+  expect outcome("Delft", [first, "Flexwerk 2024-07-02 2024-07-31", back]) == "c1 | c2 c3"
+  expect outcome("Delft", [first, "Gouda 2024-01-01 2024-07-31", back]) == "c1 | c3"
+}
+
+test "placements beside a long contract join the next one, however long ago they ended" {
+  lines = [
+    "Delft 2023-01-01 2024-06-30",
+    "Flexwerk 2023-01-02 2023-03-31",
+    "Flexwerk 2023-04-01 2023-06-30",
+    "Delft 2024-07-01 2024-12-31",
+  ]
+  expect outcome("Delft", lines) == "c1 c2 c3 c4, contracts 2024-07-01"
+}
+
+test "time with one predecessor is no gap after another" {
+  lines = [
+    "Flexwerk 2022-01-01 2022-12-31",
+    "Rijswijk 2023-01-01 2023-12-31",
+    "Delft 2024-01-01 2025-06-30",
+  ]
+  expect outcome("Delft", lines) == "c1 c2 c3, duration 2025-01-01"
+  expect outcome("Rijswijk", lines) == "c2"
+}
+
 test "contracts that begin on the same day see each other" {
   lines = [
     "Rijswijk 2024-01-01 2024-01-31",
