@@ -44,6 +44,23 @@ pub proof fn short_gap_loses_nothing(
   }
 }
 
+// Rule 1. Earlier work for an employer, or for one that it succeeds, is left out of its chain only
+// if more than the break lies between that work and every contract in the chain.
+pub proof fn only_a_break_leaves_work_out(
+  rules: Policy,
+  terms: [Term],
+  hires: [Hire],
+  work: Hire,
+  next: Hire,
+) {
+  require is_history(rules, terms, hires), hires.has(work), hires.has(next)
+  require work.day() <= next.day()
+  require work.employer() == next.employer()
+    or rules.employers.get(next.employer()) is some(hirer) and hirer.succeeds.has(work.employer())
+  claim next.chain.links.has(work.link())
+    or every link in next.chain.links { rules.resets(work.term.span.last, link.span.first) }
+}
+
 // Rule 1. After more than the break with no work anywhere, a chain starts afresh.
 pub proof fn long_gap_starts_afresh(
   rules: Policy,

@@ -164,6 +164,29 @@ test "they agree in crowded worlds too" (seed: u32) {
   }
 }
 
+fn check_breaks(rules: Policy, file: Dossier) {
+  linked = file.terms(rules).filter(term => term.treatment is not :outside)
+  for standing in report.assess(rules, file, 0) {
+    group = rules.employers[standing.employer].succeeds + [standing.employer]
+    for summary in standing.chains {
+      hired = summary.terms.last_where(term => term.contract.employer == standing.employer)
+        else panic("a chain has a contract with its employer")
+      for term in linked {
+        if not group.has(term.contract.employer) or hired.span.first < term.span.first { continue }
+        expect summary.terms.has(term) != rules.resets(term.span.last, summary.terms[0].span.first)
+      }
+    }
+  }
+}
+
+test "only a break keeps work for an employer or its predecessors out of a chain" (seed: u32) {
+  var rng = random.new(seed)
+  for _ in 0..10 {
+    world = crowded_world(edit rng)
+    check_breaks(world.rules(), world.papers())
+  }
+}
+
 // NOTES.md asks about this case. Generated worlds don't reach it.
 test "a pause that's taken over late doesn't delay the permanence that a contract had fixed" {
   file = helpers.papers([
