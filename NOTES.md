@@ -13,7 +13,8 @@
    as a gap, and `pause` holds the chain together and stops its clock.
 5. **Does succession go both ways?** Here it doesn't, unless the policy lists both. So two
    municipalities that hire from one agency don't share their chains.
-   To catch a worker who is sent out through an agency and then hired back, list both ways.
+   A worker who is sent out through the agency and then hired back keeps one chain with the
+   municipality, but the agency counts only its own placements.
 6. **Can a chain that's taken over late put permanence off?** It can hold a pause that fills what
    had counted as a gap, so that the duration runs out later. Rules 3 and 4 then disagree. Here rule 4
    wins, since that's safer for the worker: a date that a running contract had fixed stands. So a
@@ -45,8 +46,10 @@ Counting
 - An exception covers only the row that names it, and not that contract's extensions.
 
 Employers
-- Each time an employer's contract begins, it takes over the open chains of those that it succeeds,
-  with all that they took over themselves. That includes their contracts that begin on the same day.
+- Each time an employer's contract begins, it joins its own chains and those of its predecessors,
+  back to the last gap in all of that work that's longer than the break. Their chains come with all
+  that they took over themselves, and with their contracts that begin on the same day.
+- So time with a predecessor is no gap, and nor is permanent work. Time with any other employer is.
 - A contract that a predecessor starts later is taken over only with the employer's next contract.
 - Permanence is with one employer. Moving to a successor doesn't end it, unless a departure is recorded.
 - A placement's employer is the agency. Departments play no part.

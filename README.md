@@ -76,9 +76,9 @@ src/rulebook.stet defines the chains and the permanences of a whole history. `hi
 worker. The proofs cover every policy and dossier, for calls that return. The numbers are those of
 the rules in NOTES.md.
 
-1. A chain is reset exactly when the gap after its contracts, and after any permanent work, is longer
-   than the break. An employer takes over just the open chains of those that it succeeds, and what
-   they're taking over on the same day.
+1. Earlier work for an employer, or for one that it succeeds, is left out of its chain only if more
+   than the break lies between them. No chain reaches back across a longer gap with no work, temporary
+   or permanent. An employer takes over only from the chains of those that it succeeds.
 2. A chain's duration, and the "N of M days" that's reported for it, look at each day once, however
    contracts overlap.
 3. A worker is permanent from the first day of a counted contract on which its chain exceeds either

@@ -59,6 +59,20 @@ pub spec fn Chain.is_gap(self, day: Int) -> Bool {
   every link in @links { day < link.span.first or link.span.last < day }
 }
 
+// Whether the day lies between the chain's first and last days of work, even if it's in a gap.
+pub spec fn Chain.extends_over(self, day: Int) -> Bool {
+  @links.any(link => link.span.first <= day) and @links.any(link => day <= link.span.last)
+}
+
+pub fn Chain.extent(self) -> Span? {
+  claim every day: Day {
+    @extends_over(day) == (result is some(span) and span.first <= day <= span.last)
+  }
+
+  first = (try @links.first()).span.first
+  Span { first, last: try @links.map(link => link.span.last).max() }
+}
+
 // The duration as the rules define it: each day of `from..to` adds one or nothing.
 pub spec fn Chain.tally(self, gaps_count: Bool, from: Int, to: Int) -> Int {
   decreases to - from

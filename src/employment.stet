@@ -1,8 +1,8 @@
 // All that one person has built up with one employer.
 import ./calendar { Day, Span }
-import ./chain { Chain, Limit, Limits }
+import ./chain { Chain, Limit, Limits, Link }
+import ./coverage { is_covered }
 import ./dossier { Term }
-import ./policy { Policy }
 
 pub data Permanence {
   since: Day,
@@ -46,34 +46,32 @@ pub fn Employment.lasting_permanence(self) -> Permanence? {
   @permanences.first_where(permanence => permanence.until is none)
 }
 
-// Returns the chain that a contract beginning on `day` would continue. Permanent work leaves no
-// gap, even after its paperwork has run out.
-pub fn Employment.open_chain(self, rules: Policy, day: Day) -> read Chain? {
-  claim if result is some(open) { @chains.last() == open }
-  claim (result is not none) == (@last_day() is some(last) and not rules.resets(last, day))
-
-  if rules.resets(try @last_day(), day) { return none }
-  @chains.last()
+pub spec fn Employment.has_linked(self, link: Link) -> Bool {
+  any kept in @chains { kept.links.has(link) }
 }
 
-pub spec fn Employment.ends_on(self, last: Day) -> Bool {
-  @chains.last() is some(current)
-    and current.links.all(link => link.span.last <= last)
-    and @permanences.all(permanence => permanence.last_day() <= last)
-    and (current.links.any(link => link.span.last == last)
-      or @permanences.any(permanence => permanence.last_day() == last))
-}
-
-// The last day of the current chain, or of permanent work if that goes on for longer.
-pub fn Employment.last_day(self) -> Day? {
-  claim match result {
-    some(last) => @ends_on(last)
-    none => @chains.last() is not some(current) or current.links.is_empty()
+pub fn Employment.links_since(self, since: Day) -> List<Link> {
+  claim every link: Link {
+    result.has(link) == (since <= link.span.first and @has_linked(link))
   }
 
-  on_paper = try (try @chains.last()).links.map(link => link.span.last).max()
-  permanent = @permanences.map(permanence => permanence.last_day()).max() else return on_paper
-  max(on_paper, permanent)
+  var found = List<Link>()
+  for kept in @chains { found.extend(kept.links) }
+  found.retain(link => since <= link.span.first)
+  found
+}
+
+pub spec fn Employment.is_engaged_on(self, day: Day) -> Bool {
+  @is_permanent_on(day) or any kept in @chains { kept.extends_over(day) }
+}
+
+// The days that can't be part of a break: those of each chain, and those of permanent work, even
+// after its paperwork has run out.
+pub fn Employment.engagements(self) -> List<Span> {
+  claim every day: Day { is_covered(result, day) == @is_engaged_on(day) }
+
+  @chains.filter_map(kept => kept.extent())
+    + @permanences.map(each => Span { first: each.since, last: each.last_day() })
 }
 
 // Whether the chain that `term` begins with exceeds that limit on that day, during counted work.
@@ -101,6 +99,9 @@ pub spec fn Employment.takes_in(
 ) -> Bool {
   @chains.last() == current
     and (every kept in @chains { kept == current or was.chains.has(kept) })
+    and (every earlier in was.chains {
+      @chains.has(earlier) or every link in earlier.links { current.links.has(link) }
+    })
     and (every kept in @permanences {
       was.permanences.has(kept) or @is_set_off(limits, term, current, kept)
     })
@@ -181,9 +182,9 @@ fn Employment.make_permanent(edit self, added: Permanence) {
   }
 }
 
-// Earlier chains are kept for the record, unless they live on in the new one.
+// Earlier chains are kept, unless they live on in the new one.
 fn Employment.make_current(edit self, take current: Chain) {
-  numbers = Set.of(current.links.map(link => link.number))
-  @chains.retain(earlier => not earlier.links.all(link => numbers.has(link.number)))
+  links = Set.of(current.links)
+  @chains.retain(earlier => not earlier.links.all(link => links.has(link)))
   @chains.push(current)
 }

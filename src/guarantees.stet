@@ -6,8 +6,8 @@ import ./employment { Permanence }
 import ./history { History }
 import ./policy { Policy }
 import ./rulebook {
-  Hire, belongs, carries, hired_before, is_at_work, is_history, is_latest, is_permanent, stands_for,
-  starting_on,
+  Hire, belongs, has_linked, hired_before, is_engaged, is_history, is_open, is_permanent,
+  is_unbroken, stands_for, starting_on,
 }
 
 part proofs/guarantees
@@ -23,23 +23,34 @@ pub proof fn short_gap_loses_nothing(
   require is_history(rules, terms, hires), hires.has(first), hires.has(next)
   require first.employer() == next.employer(), first.day() <= next.day()
   require not rules.resets(first.term.span.last, next.day())
-  decreases next.day() - first.day()
   claim every link in first.chain.links { next.chain.links.has(link) }
 
   earlier = hired_before(hires, next.day())
-  rulebook.has_a_latest(earlier, next.employer())
+  starting = starting_on(terms, next.day())
   if first.day() == next.day() {
     rulebook.same_day_same_chain(rules, terms, hires, first, next)
-  } else if earlier.first_where(hire => is_latest(earlier, next.employer(), hire)) is some(latest) {
-    short_gap_loses_nothing(rules, terms, hires, first, latest)
+  } else {
     rulebook.has_own_link(rules, terms, hires, first)
-    stays_unbroken(rules, earlier, latest, first.term.span.last, next.day())
-    prove every link in latest.chain.links {
-      carries(rules, earlier, next.employer(), next.day(), link)
-    }
+    prove rulebook.draws_on(rules, starting, next.employer(), next.employer())
+    rulebook.inherits_in_turn(rules, starting, next.employer(), next.employer())
+    prove every link in first.chain.links {
+      belongs(rules, earlier, starting, next.employer(), next.day(), link)
+    } by {
+      prove every day: Day {
+        if link.span.first < day <= next.day() { is_open(rules, earlier, next.employer(), day) }
+      } by {
+        stays_open(rules, earlier, first, link, day)
+      }
 
-    prove every link in latest.chain.links {
-      belongs(rules, earlier, starting_on(terms, next.day()), next.employer(), next.day(), link)
+      rulebook.bridges_lead_back(
+        rules,
+        earlier,
+        starting,
+        next.employer(),
+        link.span.first,
+        next.day(),
+        next.day(),
+      )
     }
   }
 }
@@ -59,39 +70,109 @@ pub proof fn only_a_break_leaves_work_out(
     or rules.employers.get(next.employer()) is some(hirer) and hirer.succeeds.has(work.employer())
   claim next.chain.links.has(work.link())
     or every link in next.chain.links { rules.resets(work.term.span.last, link.span.first) }
+
+  (earlier, starting) = (hired_before(hires, next.day()), starting_on(terms, next.day()))
+  rulebook.has_own_link(rules, terms, hires, work)
+  rulebook.has_what_belongs(rules, terms, hires, next)
+  prove rulebook.draws_on(rules, starting, next.employer(), work.employer())
+  prove rulebook.inherits(rules, starting, next.employer(), work.employer())
+  if work.day() == next.day() {
+    prove rulebook.starts(starting, work.employer(), work.link())
+  } else if next.chain.links.first_where(
+    link => not rules.resets(work.term.span.last, link.span.first)
+  ) is some(near) {
+    reaches_its_links(rules, earlier, starting, next.employer(), next.day(), near)
+    prove every day: Day {
+      if work.day() < day <= near.span.first { is_open(rules, earlier, work.employer(), day) }
+    } by {
+      stays_open(rules, earlier, work, work.link(), day)
+    }
+
+    rulebook.bridges_lead_back(
+      rules,
+      earlier,
+      starting,
+      next.employer(),
+      work.day(),
+      near.span.first,
+      next.day(),
+    )
+    rulebook.inherits_in_turn(rules, starting, next.employer(), next.employer())
+    prove belongs(rules, earlier, starting, next.employer(), next.day(), work.link())
+  }
 }
 
-// Rule 1. After more than the break with no work anywhere, a chain starts afresh.
+// Rule 1. After more than the break with no work anywhere, every chain starts afresh, and no later
+// one reaches back across that gap.
 pub proof fn long_gap_starts_afresh(
   rules: Policy,
   terms: [Term],
   hires: [Hire],
   last: Day,
+  resumed: Day,
   next: Hire,
 ) {
-  require is_history(rules, terms, hires), hires.has(next), rules.resets(last, next.day())
+  require is_history(rules, terms, hires), hires.has(next)
+  require rules.resets(last, resumed), resumed <= next.day()
   require every term in terms {
-    term.treatment is :outside or term.span.last <= last or next.day() <= term.span.first
+    term.treatment is :outside or term.span.last <= last or resumed <= term.span.first
   }
 
   require every name: Text, day: Day {
-    day <= last or not is_permanent(rules.limits, hired_before(hires, next.day()), name, day)
-  }
-
-  claim every link in next.chain.links { link.span.first == next.day() }
-
-  earlier = hired_before(hires, next.day())
-  prove every hire in earlier { not rulebook.is_unbroken(rules, earlier, hire, next.day()) } by {
-    links_are_real(rules, terms, hires, hire)
-
-    prove every day: Day {
-      if day <= last { rules.resets(day, next.day()) }
-    } by {
-      longer_gap_resets(rules, day, last, next.day())
+    if last < day < resumed {
+      not is_permanent(rules.limits, hired_before(hires, next.day()), name, day)
     }
   }
 
-  prove every name: Text, link: Link { not carries(rules, earlier, name, next.day(), link) }
+  decreases next.day() - resumed
+  claim every link in next.chain.links { resumed <= link.span.first <= next.day() }
+
+  (earlier, starting) = (hired_before(hires, next.day()), starting_on(terms, next.day()))
+  prove every hire in earlier {
+    hire.chain.links.all(link => link.span.last <= last)
+      or hire.chain.links.all(link => resumed <= link.span.first)
+  } by {
+    if hire.day() < resumed {
+      links_are_real(rules, terms, hires, hire)
+    } else {
+      prove every name: Text, day: Day {
+        if is_permanent(rules.limits, hired_before(hires, hire.day()), name, day) {
+          is_permanent(rules.limits, earlier, name, day)
+        }
+      } by {
+        rulebook.grounds_remain(rules.limits, hired_before(hires, hire.day()), earlier, name)
+      }
+
+      long_gap_starts_afresh(rules, terms, hires, last, resumed, hire)
+    }
+  }
+
+  prove every day: Day {
+    if day <= last { rules.resets(day, resumed) }
+  } by {
+    policy.longer_gap_resets(rules, day, last, resumed)
+  }
+
+  prove every name: Text, day: Day {
+    if last < day < resumed { not is_engaged(rules.limits, earlier, name, day) }
+  }
+
+  prove every name: Text { not is_open(rules, earlier, name, resumed) }
+  prove not is_unbroken(rules, earlier, starting, next.employer(), resumed - 1, next.day())
+  links_are_real(rules, terms, hires, next)
+  rulebook.has_what_belongs(rules, terms, hires, next)
+  if next.chain.links.first_where(link => link.span.first < resumed) is some(stale) {
+    reaches_its_links(rules, earlier, starting, next.employer(), next.day(), stale)
+    rulebook.unbroken_from_later(
+      rules,
+      earlier,
+      starting,
+      next.employer(),
+      stale.span.first,
+      resumed - 1,
+      next.day(),
+    )
+  }
 }
 
 // Rule 4. Whoever is permanent once a contract has begun stays so until their next departure.
@@ -162,9 +243,7 @@ pub proof fn links_are_real(rules: Policy, terms: [Term], hires: [Hire], hire: H
   }
 
   prove every name: Text, link: Link {
-    if carries(rules, earlier, name, hire.day(), link) {
-      is_real(terms, link) and link.span.first < hire.day()
-    }
+    if has_linked(earlier, name, link) { is_real(terms, link) and link.span.first < hire.day() }
   }
 }
 

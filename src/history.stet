@@ -1,12 +1,14 @@
 // Replays a person's terms, joining them into chains.
-import ./calendar { Day }
+import ./calendar { Day, Span }
 import ./chain { Chain, Limits, Link }
+import ./coverage { is_covered }
 import ./dossier { Term, departures_agree }
 import ./employment { Employment, Permanence }
 import ./policy { Policy }
 import ./rulebook {
-  Hire, are_permanences, belongs, counts_at, hired_before, inherits, is_ground, is_hired,
-  is_history, is_latest, is_permanent, starting_on, starts, takes_over,
+  Hire, are_permanences, belongs, counts_at, draws_on, hired_before, inherits, is_bridged,
+  is_ground, is_hired, is_history, is_latest, is_offered, is_permanent, is_unbroken, starting_on,
+  starts, takes_over,
 }
 
 part proofs/history
@@ -31,6 +33,11 @@ pub spec fn records(limits: Limits, hires: [Hire], employer: Text, job: Employme
   are_permanences(limits, hires, employer, job.permanences)
     and (every kept in job.chains {
       any hire in hires { hire.employer() == employer and hire.chain == kept }
+    })
+    and (every hire in hires {
+      if hire.employer() == employer {
+        any kept in job.chains { hire.chain.links.all(link => kept.links.has(link)) }
+      }
     })
     and (every hire in hires {
       if is_latest(hires, employer, hire) { job.chains.last() == hire.chain }
@@ -72,7 +79,7 @@ pub fn replay(rules: Policy, terms: [Term]) -> History {
   for at, starting in days {
     invariant past.follows(rules, terms)  // The days so far keep the rules.
     invariant every i in 0..at { all_hired(days[i], past.hires) }
-    invariant at == days.size or every hire in past.hires { hire.day() <= days[at][0].span.first }
+    invariant at == days.size or every hire in past.hires { hire.day() < days[at][0].span.first }
 
     past.begin_day(rules, starting, proof_only(terms))
   }
@@ -103,24 +110,55 @@ fn History.blank(terms: [Term]) -> History {
 
 fn History.begin_day(edit self, rules: Policy, starting: [Term], terms: ProofOnly<List<Term>>) {
   proved require @follows(rules, terms) and is_whole_day(terms, starting)
-  proved require every hire in @hires { hire.day() <= starting[0].span.first }
+  proved require every hire in @hires { hire.day() < starting[0].span.first }
   claim @follows(rules, terms) and all_hired(starting, @hires)
   claim every hire in @hires { hire.day() <= starting[0].span.first }
   claim every hire in old @hires { @hires.has(hire) }
 
-  for term in starting { @begin(rules, term, starting, terms) }
+  // Each employer's chain is joined before any is changed, so their order makes no difference.
+  day = starting[0].span.first
+  var chains = Map<Text, Chain>()
+  for at, term in starting {
+    invariant every i in 0..at { chains.has(starting[i].contract.employer) }
+    invariant every name, joined in chains {
+      is_chain_for(rules, @hires, starting, name, day, joined)
+    }
+
+    employer = term.contract.employer
+    if not chains.has(employer) {
+      chains[employer] = @join(rules, employer, day, starting, terms)
+    }
+  }
+
+  prove every term in starting {
+    is_hired(rules, terms, @hires, Hire { term, chain: chains[term.contract.employer] })
+  } by {
+    joins_by_the_rules(rules, terms, @hires, starting, Hire {
+      term,
+      chain: chains[term.contract.employer],
+    })
+  }
+
+  for at, term in starting {
+    invariant @follows(rules, terms) and all_hired(starting[..at], @hires)
+    invariant hired_before(@hires, day) == hired_before(old @hires, day)
+    invariant every hire in @hires { hire.day() <= day }
+
+    @begin(rules, term, chains[term.contract.employer], terms)
+  }
 }
 
 fn History.begin(
   edit self,
   rules: Policy,
   term: Term,
-  starting: [Term],
+  joined: Chain,
   terms: ProofOnly<List<Term>>,
 ) {
-  proved require @follows(rules, terms) and is_next(terms, @hires, starting, term)
-  claim @follows(rules, terms)
-  claim @hires.last() is some(hire) and hire.term == term and @hires == old @hires + [hire]
+  spec hire = Hire { term, chain: joined }
+  proved require @follows(rules, terms) and is_hired(rules, terms, @hires, hire)
+  proved require every earlier in @hires { earlier.day() <= hire.day() }
+  claim @follows(rules, terms) and @hires == old @hires + [hire]
 
   // A contract with one employer undoes no permanence, with that employer or any other.
   claim every name: Text, day: Day {
@@ -128,10 +166,6 @@ fn History.begin(
   }
 
   employer = term.contract.employer
-  names = sources(rules, employer, starting)
-  joined = @join(rules, names, term.span.first, starting)
-  spec hire = Hire { term, chain: joined }
-  proof joins_by_the_rules(rules, terms, self, starting, names, hire)
   proof hires_stay_joined(rules, terms, @hires, hire)
   spec was = @employments
   @employments[employer].begin(rules.limits, term, joined)
@@ -145,48 +179,196 @@ fn History.begin(
   @hires = proof_only(@hires + [hire])
 }
 
-spec fn History.carries(self, rules: Policy, employer: Text, day: Day, link: Link) -> Bool {
-  @employments.get(employer) is some(job)
-    and job.open_chain(rules, day) is some(open)
-    and open.links.has(link)
-}
+// Joins this employer's chain, from all the work for it and its sources since the last break.
+// `starting` is all the terms that begin on `day`.
+fn History.join(
+  self,
+  rules: Policy,
+  employer: Str,
+  day: Day,
+  starting: [Term],
+  terms: ProofOnly<List<Term>>,
+) -> Chain {
+  proved require @follows(rules, terms)
+  claim is_chain_for(rules, @hires, starting, employer, day, result)
 
-// Joins these employers' open chains, and their terms among `starting`, which is all that begin on
-// `day`. Those join together, so their order makes no difference.
-fn History.join(self, rules: Policy, employers: [Text], day: Day, starting: [Term]) -> Chain {
-  // No contract is dropped from a chain that no gap has reset.
-  claim every name in employers {
-    every link: Link {
-      if @carries(rules, name, day, link) { result.links.has(link) }
+  names = sources(rules, employer, starting)
+  since = @last_breaks(rules, names, day, starting, terms)
+  proof rulebook.settles_on_the_breaks(rules, @hires, starting, names, since, day)
+  proof knows_the_past(rules, terms, self)
+  var links = starting.filter(term => names.has(term.contract.employer)).map(link_of)
+  spec new = links
+  prove every link: Link {
+    new.has(link) == any name in names { starts(starting, name, link) }
+  }
+
+  for at, name in names {
+    invariant every link: Link {
+      links.has(link)
+        == (new.has(link) or any i in 0..at {
+          is_offered(rules, @hires, starting, names[i], link) and since[names[i]] <= link.span.first
+        })
     }
-  }
 
-  // Nor is any that begins that day.
-  claim every name in employers {
-    every link: Link {
-      if starts(starting, name, link) { result.links.has(link) }
+    taken = @links_since(direct_sources(rules, name, starting), since[name])
+    prove every link: Link {
+      taken.has(link)
+        == (is_offered(rules, @hires, starting, name, link) and since[name] <= link.span.first)
     }
-  }
 
-  // Nothing comes from a chain that was reset, or from another employer.
-  claim every link in result.links {
-    employers.any(name => @carries(rules, name, day, link))
-      or starting.any(term => employers.has(term.contract.employer) and link == link_of(term))
-  }
-
-  var links = starting.filter(term => employers.has(term.contract.employer)).map(link_of)
-  for name in employers {
-    if @employments.get(name)?.open_chain(rules, day) is some(open) { links.extend(open.links) }
+    links += taken
   }
 
   Chain(links)
+}
+
+// Finds how far back each of these employers' chains reaches on `day`. What one of them takes over
+// may fill a gap for its successor, so this repeats until none of them gets any further.
+fn History.last_breaks(
+  self,
+  rules: Policy,
+  names: [Text],
+  day: Day,
+  starting: [Term],
+  terms: ProofOnly<List<Term>>,
+) -> Map<Text, Day> {
+  proved require @follows(rules, terms) and rulebook.is_closed(rules, starting, names)
+  claim rulebook.are_settled(rules, @hires, starting, names, result, day)
+
+  var since = Map.of(names, name => (name, day))
+  loop {
+    invariant every name in names {
+      since.get(name) is some(first)
+        and is_unbroken(rules, @hires, starting, name, first, day)
+        and first <= day
+    }
+
+    var further = Map<Text, Day>()
+    for at, name in names {
+      invariant every i in 0..at {
+        further.get(names[i]) is some(first)
+          and first <= day
+          and is_unbroken(rules, @hires, starting, names[i], first, day)
+          and rulebook.is_settled(rules, @hires, starting, names[i], since, first)
+      }
+
+      further[name] = @look_back(rules, name, since, day, starting, terms)
+    }
+
+    if further == since { break }
+    since = further
+  }
+
+  prove every name in names {
+    since.get(name) is some(first)
+      and rulebook.leads_its_sources(rules, starting, names, since, name, first)
+  } by {
+    rulebook.leads_in_turn(rules, starting, names, since, name, since[name])
+  }
+
+  since
+}
+
+// Goes back through the work that this employer draws on, from as far as any source has reached.
+fn History.look_back(
+  self,
+  rules: Policy,
+  employer: Str,
+  since: Map<Text, Day>,
+  day: Day,
+  starting: [Term],
+  terms: ProofOnly<List<Term>>,
+) -> Day {
+  proved require @follows(rules, terms)
+  proved require every source: Text {
+    if draws_on(rules, starting, employer, source) {
+      since.get(source) is some(first)
+        and first <= day
+        and is_unbroken(rules, @hires, starting, source, first, day)
+    }
+  }
+
+  claim result <= day and is_unbroken(rules, @hires, starting, employer, result, day)
+  claim rulebook.is_settled(rules, @hires, starting, employer, since, result)
+
+  names = direct_sources(rules, employer, starting)
+  reached = names.map(name => since[name]).min() else day
+  work = @engagements(names)
+  found = rules.unbroken_since(work, reached)
+  proof {
+    knows_the_past(rules, terms, self)
+    bridges_by_the_rules(rules, @hires, starting, employer, names, work)
+    prove every name in names {
+      is_unbroken(rules, @hires, starting, employer, since[name], day)
+    } by {
+      rulebook.successor_gets_as_far(rules, @hires, starting, employer, name, since[name], day)
+    }
+
+    rulebook.bridges_lead_back(rules, @hires, starting, employer, found, reached, day)
+  }
+
+  found
+}
+
+spec fn History.is_engaged_on(self, employer: Text, day: Day) -> Bool {
+  @employments.get(employer) is some(job) and job.is_engaged_on(day)
+}
+
+fn History.engagements(self, employers: [Text]) -> List<Span> {
+  claim every day: Day {
+    is_covered(result, day) == any name in employers { @is_engaged_on(name, day) }
+  }
+
+  var found = List<Span>()
+  for at, name in employers {
+    invariant every day: Day {
+      is_covered(found, day) == any i in 0..at { @is_engaged_on(employers[i], day) }
+    }
+
+    if @employments.get(name) is some(job) { found += job.engagements() }
+  }
+
+  found
+}
+
+spec fn History.has_linked(self, employer: Text, link: Link) -> Bool {
+  @employments.get(employer) is some(job) and job.has_linked(link)
+}
+
+fn History.links_since(self, employers: [Text], since: Day) -> List<Link> {
+  claim every link: Link {
+    result.has(link)
+      == (since <= link.span.first and any name in employers { @has_linked(name, link) })
+  }
+
+  var found = List<Link>()
+  for at, name in employers {
+    invariant every link: Link {
+      found.has(link)
+        == (since <= link.span.first and any i in 0..at { @has_linked(employers[i], link) })
+    }
+
+    if @employments.get(name) is some(job) { found += job.links_since(since) }
+  }
+
+  found
 }
 
 fn link_of(term: Term) -> Link {
   Link { span: term.span, number: term.number, is_counted: term.treatment is :counted }
 }
 
-// Lists the employers whose chains pass to this one: itself, and those that it succeeds. A
+// An employer that's hiring draws on its own chains, and on those of its predecessors.
+fn direct_sources(rules: Policy, employer: Str, starting: [Term]) -> List<Text> {
+  claim every source: Text {
+    result.has(source) == draws_on(rules, starting, employer, source)
+  }
+
+  if not starting.any(term => term.contract.employer == employer) { return [] }
+  [Text(employer)] + rules.employers[employer].succeeds
+}
+
+// Lists the employers whose work may pass to this one: itself, and those that it succeeds. A
 // predecessor that hires on the same day also passes on what it's taking over.
 fn sources(rules: Policy, employer: Str, starting: [Term]) -> List<Text> {
   claim every source: Text {

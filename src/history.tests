@@ -1,9 +1,11 @@
 import ./helpers { office, papers }
 
 // The employer's chains, such as "c1 c2 | c3", and then each permanence.
-fn outcome(employer: Str, lines: [Str]) -> Text {
-  terms = papers(lines).terms(office())
-  job = replay(office(), terms).employments[employer]
+fn outcome(employer: Str, lines: [Str]) -> Text { outcome_under(office(), employer, lines) }
+
+fn outcome_under(rules: Policy, employer: Str, lines: [Str]) -> Text {
+  terms = papers(lines).terms(rules)
+  job = replay(rules, terms).employments[employer]
   var text = job.chains
     .map(each => each.links.map(link => terms[link.number].contract.id).join(" "))
     .join(" | ")
@@ -104,6 +106,20 @@ test "contracts that begin on the same day see each other" {
   ]
   expect outcome(each("Rijswijk", "Delft"), lines) == "c1 c2 c3"
   expect outcome("Flexwerk", lines) == "c3"
+}
+
+test "a predecessor that hires on the same day passes on just what it takes over" {
+  var rules = office()
+  rules.employers["Rijswijk"].succeeds = ["Gouda"]  // Gouda succeeds only Flexwerk.
+  both: List<Str> = ["Gouda 2024-01-01 2024-01-31 study", "Rijswijk 2024-01-01 2024-01-31"]
+  placed = "Flexwerk 2022-01-01 2022-12-31"
+  (earlier, chains) = each(
+    ([placed, "Rijswijk 2023-01-01 2023-12-31"], "c2 c3 c4"),
+    ([placed, "Gouda 2023-01-01 2023-12-31"], "c1 c2 c3 c4"),
+    (["Rijswijk 2021-01-01 2021-12-31", placed], "c1 | c3 c4"),
+    (["Rijswijk 2022-01-01 2022-12-31", "Flexwerk 2023-01-01 2023-12-31"], "c1 c2 c3 c4"),
+  )
+  expect outcome_under(rules, "Rijswijk", earlier[..] + both) == chains
 }
 
 test "the limit that's exceeded first decides" {

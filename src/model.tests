@@ -112,45 +112,44 @@ fn Model.runs_out(self, chain: Members) -> Int? {
   none
 }
 
-// Walks back to the last day of work, and measures the break from the day after it.
-fn Model.is_unbroken(self, books: Books, today: Int) -> Bool {
-  chain = books.current()
+// Walks back from `today`, and takes in each chain that it meets, until a gap outlasts the break.
+fn Model.reach_back(self, edit found: Members, group: [Books], today: Int) {
+  var since = today
+  chains = group.flat_map(books => books.chains)
   for day in reverse @first_day()..today {
-    if books.permanence_on(day) is not none or @covers(chain, day) {
-      return today - 1 <= end_of(@rules.break_period, day + 1)
-    }
+    met = chains.filter(chain => @covers(chain, day))
+    if met.is_empty() and group.all(books => books.permanence_on(day) is none) { continue }
+    for at in found { since = min(since, @file.contracts[at].span.first) }
+    if day + 1 < since and end_of(@rules.break_period, day + 1) < since - 1 { break }
+    for chain in met { found.add_all(chain) }
+    since = min(since, day)
   }
-
-  false
 }
 
 fn Model.hire(self, edit office: Map<Text, Books>, today: Int) {
-  if not @file.contracts.any(each => each.span.first == today) { return }
-
-  var open = Map<Text, Members>(), hiring = Set<Text>()
-  for name, books in office {
-    open[name] = if @is_unbroken(books, today) { books.current() } else { Set() }
-  }
-
+  var joined = Map<Text, Members>()
   for at, contract in @file.contracts {
     if contract.span.first != today or @treatment(contract) is :outside { continue }
-    _ = open[contract.employer].add(at)
-    _ = hiring.add(contract.employer)
+    _ = joined.get_or_insert(contract.employer, Set()).add(at)
   }
 
-  for _ in 0..hiring.size {
-    for name in hiring {
-      for predecessor in @rules.employers[name].succeeds {
-        open[name] = open[name].union(open[predecessor])
-      }
+  // Those that hire today pass on their new chains too, until nobody gains a contract.
+  loop {
+    was = copy joined
+    for name, edit chain in joined {
+      group = @rules.employers[name].succeeds + [name]
+      for source in group { chain.add_all(was.get(source) else Set()) }
+      @reach_back(edit chain, group.map(source => office[source]), today)
     }
+
+    if joined == was { break }
   }
 
-  for name in hiring {
+  for name, chain in joined {
     edit books = office[name]
-    books.chains.retain(earlier => not open[name].has_all(earlier))
-    books.chains.push(open[name])
-    due = [@runs_out(open[name]), @fixed_day(name, books, today)]
+    books.chains.retain(earlier => not chain.has_all(earlier))
+    books.chains.push(chain)
+    due = [@runs_out(chain), @fixed_day(name, books, today)]
     books.runs_out = due.filter_map(day => day).min()
   }
 }

@@ -1,7 +1,8 @@
 // The rules that the personnel office supplies.
 import json { Json }
-import ./calendar { Day, Period }
+import ./calendar { Day, Period, Span }
 import ./chain { Limits }
+import ./coverage { is_covered }
 
 pub data Policy {
   limits: Limits,
@@ -38,4 +39,59 @@ pub fn Policy.resets(self, last: Day, next: Day) -> Bool {
   if next <= last { return false }
   gap_start = last + 1
   next > gap_start + @break_period.days_from(gap_start)
+}
+
+// Whether some of this work comes before `day`, with no more than the break in between.
+pub spec fn Policy.bridges(self, work: [Span], day: Day) -> Bool {
+  any last: Day {
+    last < day and is_covered(work, last) and not @resets(last, day)
+  }
+}
+
+// Goes back from `day` through this work, and returns the day after the latest gap that resets.
+pub fn Policy.unbroken_since(self, work: [Span], day: Day) -> Day {
+  claim result <= day and not @bridges(work, result)
+  claim every later: Day {
+    if result < later <= day { @bridges(work, later) }
+  }
+
+  var since = day
+  latest_first = work.sorted_by(span => -span.last)
+  for at, span in latest_first {
+    invariant since <= day and every i in 0..at { since <= latest_first[i].first }
+    invariant every later: Day {
+      if since < later <= day { @bridges(work, later) }
+    }
+
+    if @resets(span.last, since) {
+      prove every sooner: Day {
+        if sooner <= span.last { @resets(sooner, since) }
+      } by {
+        longer_gap_resets(self, sooner, span.last, since)
+      }
+
+      break
+    }
+
+    prove every later: Day {
+      if span.first < later <= since { @bridges(work, later) }
+    } by {
+      prove is_covered(work, min(span.last, later - 1))
+      prove not @resets(min(span.last, later - 1), later)
+    }
+
+    since = min(since, span.first)
+  }
+
+  since
+}
+
+pub proof fn longer_gap_resets(rules: Policy, sooner: Day, last: Day, next: Day) {
+  require sooner <= last
+  claim if rules.resets(last, next) { rules.resets(sooner, next) }
+
+  if last + 1 < next {
+    calendar.period_fits(rules.break_period, sooner + 1, next - 2)
+    calendar.period_fits(rules.break_period, last + 1, next - 2)
+  }
 }

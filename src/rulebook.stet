@@ -44,7 +44,8 @@ pub spec fn is_joined(rules: Policy, earlier: [Hire], starting: [Term], hire: Hi
   }
 }
 
-// A link belongs in an employer's chain if that employer inherits from one that offers it.
+// A link belongs in an employer's chain if that employer inherits from one that starts it that day,
+// or from one that takes it from an earlier chain, with no break since.
 pub spec fn belongs(
   rules: Policy,
   earlier: [Hire],
@@ -53,9 +54,11 @@ pub spec fn belongs(
   day: Day,
   link: Link,
 ) -> Bool {
-  any source: Text {
-    inherits(rules, starting, employer, source)
-      and (starts(starting, source, link) or carries(rules, earlier, source, day, link))
+  any hirer: Text {
+    inherits(rules, starting, employer, hirer)
+      and (starts(starting, hirer, link)
+        or is_offered(rules, earlier, starting, hirer, link)
+          and is_unbroken(rules, earlier, starting, hirer, link.span.first, day))
   }
 }
 
@@ -72,15 +75,21 @@ pub spec fn stands_for(link: Link, term: Term) -> Bool {
     and link.is_counted == (term.treatment is :counted)
 }
 
-// The link is in the employer's latest chain, and no gap has reset that chain by `day`.
-pub spec fn carries(rules: Policy, hires: [Hire], employer: Text, day: Day, link: Link) -> Bool {
-  opaque
-
-  any hire in hires {
-    is_latest(hires, employer, hire)
-      and hire.chain.links.has(link)
-      and is_unbroken(rules, hires, hire, day)
+// The link is in an earlier chain of this hirer's, or of one that it succeeds.
+pub spec fn is_offered(
+  rules: Policy,
+  earlier: [Hire],
+  starting: [Term],
+  hirer: Text,
+  link: Link,
+) -> Bool {
+  any source: Text {
+    draws_on(rules, starting, hirer, source) and has_linked(earlier, source, link)
   }
+}
+
+pub spec fn has_linked(hires: [Hire], employer: Text, link: Link) -> Bool {
+  any hire in hires { hire.employer() == employer and hire.chain.links.has(link) }
 }
 
 pub spec fn is_latest(hires: [Hire], employer: Text, hire: Hire) -> Bool {
@@ -88,21 +97,58 @@ pub spec fn is_latest(hires: [Hire], employer: Text, hire: Hire) -> Bool {
     and every other in hires { other.employer() != employer or other.day() <= hire.day() }
 }
 
-// Rule 1. The gap between the last day of work and `day` is no longer than the break.
-pub spec fn is_unbroken(rules: Policy, hires: [Hire], hire: Hire, day: Day) -> Bool {
-  any last: Day {
-    is_last_at_work(rules.limits, hires, hire, last)
-      and (day <= last or day - last - 1 <= rules.break_period.days_from(last + 1))
+// Rule 1. This employer's chain on `to` reaches back to `from`. It goes back one more day whenever
+// that day is bridged for the employer, or for one that it inherits from and that has got as far.
+pub spec fn is_unbroken(
+  rules: Policy,
+  earlier: [Hire],
+  starting: [Term],
+  employer: Text,
+  from: Day,
+  to: Day,
+) -> Bool {
+  decreases to - from
+
+  if to <= from { return true }
+  any hirer: Text {
+    inherits(rules, starting, employer, hirer)
+      and is_unbroken(rules, earlier, starting, hirer, from + 1, to)
+      and is_bridged(rules, earlier, starting, hirer, from + 1)
   }
 }
 
-pub spec fn is_last_at_work(limits: Limits, hires: [Hire], hire: Hire, last: Day) -> Bool {
-  is_at_work(limits, hires, hire, last)
-    and every day: Day { day <= last or not is_at_work(limits, hires, hire, day) }
+// Time with the hirer, or with any employer that it succeeds, is no gap.
+pub spec fn is_bridged(
+  rules: Policy,
+  earlier: [Hire],
+  starting: [Term],
+  hirer: Text,
+  day: Day,
+) -> Bool {
+  opaque
+
+  any source: Text {
+    draws_on(rules, starting, hirer, source) and is_open(rules, earlier, source, day)
+  }
 }
 
-pub spec fn is_at_work(limits: Limits, hires: [Hire], hire: Hire, day: Day) -> Bool {
-  not hire.chain.is_gap(day) or is_permanent(limits, hires, hire.employer(), day)
+// The gap between an earlier day with this employer and `day` is no longer than the break.
+pub spec fn is_open(rules: Policy, hires: [Hire], employer: Text, day: Day) -> Bool {
+  opaque
+
+  any last: Day {
+    last < day
+      and is_engaged(rules.limits, hires, employer, last)
+      and day - last - 1 <= rules.break_period.days_from(last + 1)
+  }
+}
+
+// The day lies within one of this employer's chains, or is a day of permanent work there.
+pub spec fn is_engaged(limits: Limits, hires: [Hire], employer: Text, day: Day) -> Bool {
+  opaque
+
+  is_permanent(limits, hires, employer, day)
+    or any hire in hires { hire.employer() == employer and hire.chain.extends_over(day) }
 }
 
 // Rule 3. A worker is permanent from any day that's a ground for it, until leaving.
@@ -158,6 +204,10 @@ pub spec fn takes_over(rules: Policy, starting: [Term], employer: Text, source: 
   is_hiring(starting, employer)
     and rules.employers.get(employer) is some(found)
     and found.succeeds.has(source)
+}
+
+pub spec fn draws_on(rules: Policy, starting: [Term], hirer: Text, source: Text) -> Bool {
+  is_hiring(starting, hirer) and source == hirer or takes_over(rules, starting, hirer, source)
 }
 
 pub spec fn is_closed(rules: Policy, starting: [Term], names: [Text]) -> Bool {

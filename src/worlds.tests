@@ -164,6 +164,16 @@ test "they agree in crowded worlds too" (seed: u32) {
   }
 }
 
+test "they agree when a line of successors often hires on the same day" (seed: u32) {
+  var rng = random.new(seed)
+  for _ in 0..10 {
+    var world = World { ..crowded_world(edit rng), scale: :days, successions: [(:a, :b), (:b, :c)] }
+    for edit job in world.jobs { job.first -= job.first % 6 }
+    check_standings(world.model(), 0)
+    check_breaks(world.rules(), world.papers())
+  }
+}
+
 fn check_breaks(rules: Policy, file: Dossier) {
   linked = file.terms(rules).filter(term => term.treatment is not :outside)
   for standing in report.assess(rules, file, 0) {

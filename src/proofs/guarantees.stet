@@ -1,29 +1,34 @@
-// Why a longer gap always resets, and why later terms leave the past alone.
+// Why a chain stays open through a short gap, and why later terms leave the past alone.
 part of guarantees
 
-proof fn longer_gap_resets(rules: Policy, sooner: Day, last: Day, next: Day) {
-  require sooner <= last
-  claim if rules.resets(last, next) { rules.resets(sooner, next) }
+// A hire's chain is open from its first link until the break after the hire's own term has passed.
+proof fn stays_open(rules: Policy, hires: [Hire], hire: Hire, link: Link, day: Day) {
+  require hires.has(hire), hire.chain.links.has(link), hire.chain.links.has(hire.link())
+  require link.span.first < day, not rules.resets(hire.term.span.last, day)
+  claim is_open(rules, hires, hire.employer(), day)
 
-  if last + 1 < next {
-    calendar.period_fits(rules.break_period, sooner + 1, next - 2)
-    calendar.period_fits(rules.break_period, last + 1, next - 2)
-  }
+  prove is_engaged(rules.limits, hires, hire.employer(), min(hire.term.span.last, day - 1))
 }
 
-// Any day of work within the break will do, even if it isn't the last.
-proof fn stays_unbroken(rules: Policy, hires: [Hire], hire: Hire, worked: Day, next: Day) {
-  require is_at_work(rules.limits, hires, hire, worked), not rules.resets(worked, next)
-  decreases calendar.last_day - worked
-  claim rulebook.is_unbroken(rules, hires, hire, next)
+proof fn reaches_its_links(
+  rules: Policy,
+  earlier: [Hire],
+  starting: [Term],
+  employer: Text,
+  day: Day,
+  link: Link,
+) {
+  require belongs(rules, earlier, starting, employer, day, link)
+  require every term in starting { term.span.first == day }
+  claim is_unbroken(rules, earlier, starting, employer, link.span.first, day)
 
-  prove every later: Day {
-    if worked < later and is_at_work(rules.limits, hires, hire, later) {
-      rulebook.is_unbroken(rules, hires, hire, next)
+  prove every hirer: Text {
+    if rulebook.inherits(rules, starting, employer, hirer)
+        and is_unbroken(rules, earlier, starting, hirer, link.span.first, day) {
+      is_unbroken(rules, earlier, starting, employer, link.span.first, day)
     }
   } by {
-    longer_gap_resets(rules, worked, later, next)
-    stays_unbroken(rules, hires, hire, later, next)
+    rulebook.successor_gets_as_far(rules, earlier, starting, employer, hirer, link.span.first, day)
   }
 }
 

@@ -13,12 +13,19 @@ spec fn History.follows(self, rules: Policy, terms: [Term]) -> Bool {
     and every name, job in @employments { records(rules.limits, @hires, name, job) }
 }
 
-spec fn is_next(terms: [Term], hires: [Hire], starting: [Term], term: Term) -> Bool {
-  starting.has(term)
-    and (every hire in hires { hire.day() <= term.span.first })
-    and every other: Term {
-      starting.has(other) == starting_on(terms, term.span.first).has(other)
-    }
+spec fn is_chain_for(
+  rules: Policy,
+  hires: [Hire],
+  starting: [Term],
+  employer: Text,
+  day: Day,
+  joined: Chain,
+) -> Bool {
+  opaque
+
+  every link: Link {
+    joined.links.has(link) == belongs(rules, hires, starting, employer, day, link)
+  }
 }
 
 spec fn all_hired(terms: [Term], hires: [Hire]) -> Bool {
@@ -86,110 +93,81 @@ pub proof fn permanent_days(limits: Limits, hires: [Hire], employer: Text, job: 
   }
 }
 
-proof fn finds_last_day(
-  rules: Policy,
-  terms: [Term],
-  hires: [Hire],
-  hire: Hire,
-  job: Employment,
-  last: Day,
-) {
-  require departures_agree(terms), every each in hires { terms.has(each.term) }
-  require records(rules.limits, hires, hire.employer(), job), job.chains.last() == hire.chain
-  require job.ends_on(last)
-  claim rulebook.is_last_at_work(rules.limits, hires, hire, last)
-}
-
-proof fn carries_by_the_rules(
-  rules: Policy,
-  terms: [Term],
-  past: History,
-  name: Text,
-  day: Day,
-  link: Link,
-) {
+proof fn knows_the_past(rules: Policy, terms: [Term], past: History) {
   require past.follows(rules, terms)
-  claim past.carries(rules, name, day, link) == rulebook.carries(rules, past.hires, name, day, link)
+  claim every name: Text, link: Link {
+    past.has_linked(name, link) == rulebook.has_linked(past.hires, name, link)
+  }
 
-  rulebook.has_a_latest(past.hires, name)
-  if past.hires.first_where(hire => is_latest(past.hires, name, hire)) is some(latest) {
-    job = past.employments[name]
-    prove job.chains.last() == latest.chain
-    if job.last_day() is some(last) {
-      prove every hire in past.hires {
-        if is_latest(past.hires, name, hire) {
-          hire.chain == latest.chain
-            and rulebook.is_unbroken(rules, past.hires, hire, day) == not rules.resets(last, day)
-        }
-      } by {
-        finds_last_day(rules, terms, past.hires, hire, job, last)
-      }
+  claim every name: Text, day: Day {
+    past.is_engaged_on(name, day) == rulebook.is_engaged(rules.limits, past.hires, name, day)
+  } by {
+    if past.employments.get(name) is some(job) {
+      engaged_days(rules.limits, past.hires, name, job, day)
     }
   }
 }
 
-// An employer that has already hired today carries that chain. Any other carries what it did
-// before.
-proof fn carries_today(
+proof fn engaged_days(limits: Limits, hires: [Hire], employer: Text, job: Employment, day: Day) {
+  require records(limits, hires, employer, job)
+  claim job.is_engaged_on(day) == rulebook.is_engaged(limits, hires, employer, day)
+
+  permanent_days(limits, hires, employer, job)
+  prove every hire in hires {
+    if hire.employer() == employer and hire.chain.extends_over(day) {
+      any kept in job.chains { kept.extends_over(day) }
+    }
+  } by {
+    if job.chains.first_where(kept => hire.chain.links.all(link => kept.links.has(link)))
+        is some(kept) {
+      prove if hire.chain.extends_over(day) { kept.extends_over(day) }
+    }
+  }
+}
+
+proof fn bridges_by_the_rules(
   rules: Policy,
-  terms: [Term],
-  past: History,
-  name: Text,
-  day: Day,
-  link: Link,
+  hires: [Hire],
+  starting: [Term],
+  employer: Text,
+  names: [Text],
+  work: [Span],
 ) {
-  require past.follows(rules, terms), every hire in past.hires { hire.day() <= day }
+  require every name: Text { names.has(name) == draws_on(rules, starting, employer, name) }
+  require every day: Day {
+    is_covered(work, day)
+      == any name in names { rulebook.is_engaged(rules.limits, hires, name, day) }
+  }
 
-  spec earlier = hired_before(past.hires, day)
-  claim past.carries(rules, name, day, link) == rulebook.carries(rules, earlier, name, day, link)
-    or past.carries(rules, name, day, link)
-      == belongs(rules, earlier, starting_on(terms, day), name, day, link)
+  claim every day: Day {
+    rules.bridges(work, day) == is_bridged(rules, hires, starting, employer, day)
+  }
 
-  if past.hires.first_where(hire => hire.employer() == name and hire.day() == day) is some(hire) {
-    rulebook.has_own_link(rules, terms, past.hires, hire)
-    prove is_latest(past.hires, name, hire)
-  } else {
-    carries_by_the_rules(rules, terms, past, name, day, link)
-    rulebook.carries_alike(rules, past.hires, earlier, name, day, link)
+  prove every day: Day {
+    rules.bridges(work, day) == any name in names { rulebook.is_open(rules, hires, name, day) }
   }
 }
 
 proof fn joins_by_the_rules(
   rules: Policy,
   terms: [Term],
-  past: History,
+  hires: [Hire],
   starting: [Term],
-  names: [Text],
   hire: Hire,
 ) {
-  require past.follows(rules, terms), is_next(terms, past.hires, starting, hire.term)
-  require every name: Text {
-    names.has(name) == inherits(rules, starting, hire.employer(), name)
-  }
+  spec day = hire.day()
 
-  require every link: Link {
-    hire.chain.links.has(link) == any name in names {
-      starts(starting, name, link) or past.carries(rules, name, hire.day(), link)
-    }
-  }
+  require is_whole_day(terms, starting), starting.has(hire.term)
+  require every each in hires { each.day() < day }
+  require is_chain_for(rules, hires, starting, hire.employer(), day, hire.chain)
 
-  claim is_hired(rules, terms, past.hires, hire)
+  claim is_hired(rules, terms, hires, hire)
 
-  today = starting_on(terms, hire.day())
-  earlier = hired_before(past.hires, hire.day())
-  rulebook.inherits_alike(rules, starting, today)
-  prove every name: Text, link: Link { starts(starting, name, link) == starts(today, name, link) }
-  prove every name: Text, link: Link {
-    if names.has(name) {
-      (if rulebook.carries(rules, earlier, name, hire.day(), link) {
-        past.carries(rules, name, hire.day(), link)
-      })
-        and if past.carries(rules, name, hire.day(), link) {
-          belongs(rules, earlier, today, hire.employer(), hire.day(), link)
-        }
-    }
+  (earlier, today) = (hired_before(hires, day), starting_on(terms, day))
+  prove every link: Link {
+    hire.chain.links.has(link) == belongs(rules, earlier, today, hire.employer(), day, link)
   } by {
-    carries_today(rules, terms, past, name, hire.day(), link)
+    rulebook.belongs_alike(rules, hires, starting, earlier, today, hire.employer(), day, link)
   }
 }
 

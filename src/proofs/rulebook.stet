@@ -28,22 +28,14 @@ pub proof fn grounds_remain(limits: Limits, fewer: [Hire], more: [Hire], employe
   }
 }
 
-// What an employer carries depends only on which hires it has.
-pub proof fn carries_alike(
-  rules: Policy,
-  a: [Hire],
-  b: [Hire],
-  employer: Text,
-  day: Day,
-  link: Link,
-) {
+proof fn open_alike(rules: Policy, a: [Hire], b: [Hire], employer: Text, day: Day) {
   require has_hires_of(a, b, employer), has_hires_of(b, a, employer)
-  claim carries(rules, a, employer, day, link) == carries(rules, b, employer, day, link)
+  claim is_open(rules, a, employer, day) == is_open(rules, b, employer, day)
 
-  prove every hire: Hire {
-    if hire.employer() == employer {
-      is_unbroken(rules, a, hire, day) == is_unbroken(rules, b, hire, day)
-    }
+  grounds_remain(rules.limits, a, b, employer)
+  grounds_remain(rules.limits, b, a, employer)
+  prove every last: Day {
+    is_engaged(rules.limits, a, employer, last) == is_engaged(rules.limits, b, employer, last)
   }
 }
 
@@ -66,10 +58,244 @@ pub proof fn belongs_alike(
   claim belongs(rules, a, starting_a, employer, day, link)
     == belongs(rules, b, starting_b, employer, day, link)
 
+  inherits_alike(rules, starting_a, starting_b)
   prove every name: Text {
-    carries(rules, a, name, day, link) == carries(rules, b, name, day, link)
+    is_unbroken(rules, a, starting_a, name, link.span.first, day)
+      == is_unbroken(rules, b, starting_b, name, link.span.first, day)
   } by {
-    carries_alike(rules, a, b, name, day, link)
+    unbroken_alike(rules, a, starting_a, b, starting_b, name, link.span.first, day)
+  }
+}
+
+proof fn unbroken_alike(
+  rules: Policy,
+  a: [Hire],
+  starting_a: [Term],
+  b: [Hire],
+  starting_b: [Term],
+  employer: Text,
+  from: Day,
+  to: Day,
+) {
+  require every hire: Hire { a.has(hire) == b.has(hire) }
+  require every name: Text { is_hiring(starting_a, name) == is_hiring(starting_b, name) }
+  decreases to - from
+  claim is_unbroken(rules, a, starting_a, employer, from, to)
+    == is_unbroken(rules, b, starting_b, employer, from, to)
+
+  if from < to {
+    inherits_alike(rules, starting_a, starting_b)
+    prove every name: Text {
+      is_open(rules, a, name, from + 1) == is_open(rules, b, name, from + 1)
+        and is_unbroken(rules, a, starting_a, name, from + 1, to)
+          == is_unbroken(rules, b, starting_b, name, from + 1, to)
+    } by {
+      open_alike(rules, a, b, name, from + 1)
+      unbroken_alike(rules, a, starting_a, b, starting_b, name, from + 1, to)
+    }
+
+    prove every name: Text {
+      is_bridged(rules, a, starting_a, name, from + 1)
+        == is_bridged(rules, b, starting_b, name, from + 1)
+    }
+  }
+}
+
+pub proof fn successor_gets_as_far(
+  rules: Policy,
+  earlier: [Hire],
+  starting: [Term],
+  employer: Text,
+  source: Text,
+  from: Day,
+  to: Day,
+) {
+  require inherits(rules, starting, employer, source)
+  claim if is_unbroken(rules, earlier, starting, source, from, to) {
+    is_unbroken(rules, earlier, starting, employer, from, to)
+  }
+
+  inherits_in_turn(rules, starting, employer, source)
+}
+
+pub proof fn unbroken_from_later(
+  rules: Policy,
+  earlier: [Hire],
+  starting: [Term],
+  employer: Text,
+  from: Day,
+  later: Day,
+  to: Day,
+) {
+  require from <= later, is_unbroken(rules, earlier, starting, employer, from, to)
+  decreases later - from
+  claim is_unbroken(rules, earlier, starting, employer, later, to)
+
+  if from < later {
+    prove every hirer: Text {
+      if inherits(rules, starting, employer, hirer)
+          and is_unbroken(rules, earlier, starting, hirer, from + 1, to) {
+        is_unbroken(rules, earlier, starting, employer, from + 1, to)
+      }
+    } by {
+      successor_gets_as_far(rules, earlier, starting, employer, hirer, from + 1, to)
+    }
+
+    unbroken_from_later(rules, earlier, starting, employer, from + 1, later, to)
+  }
+}
+
+pub proof fn bridges_lead_back(
+  rules: Policy,
+  earlier: [Hire],
+  starting: [Term],
+  employer: Text,
+  from: Day,
+  reached: Day,
+  to: Day,
+) {
+  require is_unbroken(rules, earlier, starting, employer, reached, to)
+  require every day: Day {
+    if from < day <= reached { is_bridged(rules, earlier, starting, employer, day) }
+  }
+
+  decreases reached - from
+  claim is_unbroken(rules, earlier, starting, employer, from, to)
+
+  if from < reached {
+    inherits_in_turn(rules, starting, employer, employer)
+    bridges_lead_back(rules, earlier, starting, employer, from + 1, reached, to)
+  } else {
+    unbroken_from_later(rules, earlier, starting, employer, reached, from, to)
+  }
+}
+
+// A break ends on `first` for this employer, and none of its sources has got further back.
+pub spec fn is_settled(
+  rules: Policy,
+  hires: [Hire],
+  starting: [Term],
+  employer: Text,
+  since: Map<Text, Day>,
+  first: Day,
+) -> Bool {
+  opaque
+
+  not is_bridged(rules, hires, starting, employer, first) and every source: Text {
+    if draws_on(rules, starting, employer, source) {
+      since.get(source) is some(other) and first <= other
+    }
+  }
+}
+
+pub spec fn are_settled(
+  rules: Policy,
+  hires: [Hire],
+  starting: [Term],
+  names: [Text],
+  since: Map<Text, Day>,
+  day: Day,
+) -> Bool {
+  opaque
+
+  every name in names {
+    since.get(name) is some(first)
+      and first <= day
+      and is_unbroken(rules, hires, starting, name, first, day)
+      and not is_bridged(rules, hires, starting, name, first)
+      and leads_its_sources(rules, starting, names, since, name, first)
+  }
+}
+
+pub spec fn leads_its_sources(
+  rules: Policy,
+  starting: [Term],
+  names: [Text],
+  since: Map<Text, Day>,
+  employer: Text,
+  first: Day,
+) -> Bool {
+  every source: Text {
+    if inherits(rules, starting, employer, source) {
+      names.has(source) and since.get(source) is some(other) and first <= other
+    }
+  }
+}
+
+// An employer that has got as far back as its direct sources has got as far as all of them.
+pub proof fn leads_in_turn(
+  rules: Policy,
+  starting: [Term],
+  names: [Text],
+  since: Map<Text, Day>,
+  employer: Text,
+  reached: Day,
+) {
+  require is_closed(rules, starting, names), names.has(employer), since.get(employer) == reached
+  require every name: Text, source: Text {
+    if names.has(name) and takes_over(rules, starting, name, source) {
+      since.get(name) is some(first) and since.get(source) is some(other) and first <= other
+    }
+  }
+
+  claim leads_its_sources(rules, starting, names, since, employer, reached)
+
+  behind = names.filter(name => since.get(name) is some(first) and reached <= first)
+  prove behind.has(employer) and is_closed(rules, starting, behind)
+}
+
+pub proof fn settles_on_the_breaks(
+  rules: Policy,
+  hires: [Hire],
+  starting: [Term],
+  names: [Text],
+  since: Map<Text, Day>,
+  day: Day,
+) {
+  require are_settled(rules, hires, starting, names, since, day)
+  claim every name in names {
+    every from: Day {
+      is_unbroken(rules, hires, starting, name, from, day)
+        == (since.get(name) is some(first) and first <= from)
+    }
+  } by {
+    if since.get(name) is some(reached) {
+      prove every other: Day {
+        is_unbroken(rules, hires, starting, name, other, day) == (reached <= other)
+      } by {
+        if reached <= other {
+          unbroken_from_later(rules, hires, starting, name, reached, other, day)
+        } else {
+          stops_at_the_break(rules, hires, starting, names, since, name, other, day)
+        }
+      }
+    }
+  }
+}
+
+proof fn stops_at_the_break(
+  rules: Policy,
+  hires: [Hire],
+  starting: [Term],
+  names: [Text],
+  since: Map<Text, Day>,
+  employer: Text,
+  from: Day,
+  day: Day,
+) {
+  require are_settled(rules, hires, starting, names, since, day), names.has(employer)
+  require since.get(employer) is some(reached) and from < reached
+  decreases day - from
+  claim not is_unbroken(rules, hires, starting, employer, from, day)
+
+  prove every hirer in names {
+    not inherits(rules, starting, employer, hirer)
+      or not is_unbroken(rules, hires, starting, hirer, from + 1, day)
+      or not is_bridged(rules, hires, starting, hirer, from + 1)
+  } by {
+    if since.get(hirer) is some(first) and from + 1 < first {
+      stops_at_the_break(rules, hires, starting, names, since, hirer, from + 1, day)
+    }
   }
 }
 
@@ -108,12 +334,4 @@ pub proof fn has_own_link(rules: Policy, terms: [Term], hires: [Hire], hire: Hir
 
   starting = starting_on(terms, hire.day())
   inherits_in_turn(rules, starting, hire.employer(), hire.employer())
-}
-
-pub proof fn has_a_latest(hires: [Hire], employer: Text) {
-  claim if any hire in hires { hire.employer() == employer } {
-    any hire in hires { is_latest(hires, employer, hire) }
-  }
-
-  if hires.size > 0 { has_a_latest(hires[..hires.size - 1], employer) }
 }
