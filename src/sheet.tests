@@ -14,6 +14,15 @@ test "rows are gathered by person, however the name is capitalized" {
   expect bram.file.contracts[0].kind == :placement
 }
 
+test "a doubled or a no-break space doesn't split a person in two" {
+  other = each("Eva  de Wit", "Eva de\u{a0}Wit", "Eva de Wit\u{200b}")
+  text = header + """
+    Eva de Wit,c1,contract,Delft,,2024-01-01,2024-12-31,
+    {other},c2,contract,Delft,,2025-01-01,2025-12-31,
+    """
+  expect parse(text).map(person => person.file.contracts.size) == [2]
+}
+
 test "a bad row is refused, with its line" {
   (row, flaw) = each(
     (" ,c1,contract,Delft,,2024-01-01,2024-12-31,", Flaw.no_person),
