@@ -1,3 +1,4 @@
+import random { Rng }
 import ./helpers { papers }
 
 const header = "person,id,kind,employer,department,start,end,exception\n"
@@ -21,6 +22,45 @@ test "a doubled or a no-break space doesn't split a person in two" {
     {other},c2,contract,Delft,,2025-01-01,2025-12-31,
     """
   expect parse(text).map(person => person.file.contracts.size) == [2]
+}
+
+fn chars_where(is_wanted: fn(Char) -> Bool) -> List<Char> {
+  List.filled_by(0x10000, code => u32(code)).filter_map(code => Char.of(code)).filter(is_wanted)
+}
+
+const spaces: List<Char> = chars_where(c => unicode.trim("{c}").is_empty())
+const unseen: List<Char> = chars_where(unicode.is_default_ignorable)
+
+// Each space becomes any run of spaces, and characters that don't show may turn up anywhere.
+fn retyped(text: Str, edit rng: Rng) -> Text {
+  var typed = ""
+  for c in text.chars {
+    if rng.chance(0.2) { typed.push_char(unseen[rng.below(unseen.size)]) }
+    if c == ' ' {
+      for _ in 0..=rng.below(3) { typed.push_char(spaces[rng.below(spaces.size)]) }
+    } else {
+      typed.push_char(c)
+    }
+  }
+
+  typed
+}
+
+fn row_of(person: Str, id: Str) -> Text {
+  "\"{person}\",\"{id}\",contract,Delft,,2024-01-01,2024-12-31,\n"
+}
+
+test "only what shows tells people, or their contracts, apart" (seed: u32) {
+  var rng = random.new(seed)
+  again = row_of(retyped(" EVA de wit ", edit rng), retyped(" c 1 ", edit rng))
+  people = parse(header + row_of("Eva de Wit", "c 1") + again + row_of("Eva Dewit", "c2"))
+  expect people.map(person => person.file.contracts.map(each => each.id).join(","))
+    == ["c 1,c 1", "c2"]
+  expect people[0].is_named(retyped("eva de wit", edit rng))
+
+  blank = retyped(" ", edit rng)
+  expect parse(header + row_of(blank, "c1")) fails BadRow { flaw: :no_person, .. }
+  expect parse(header + row_of("Eva", blank)) fails BadRow { flaw: :no_id, .. }
 }
 
 test "a bad row is refused, with its line" {
