@@ -68,7 +68,8 @@ Reports
   report's date. What it would set off with other employers is listed, and doesn't shorten it.
 
 Input
-- People's names ignore case and surrounding spaces. Employers and exceptions match the policy exactly.
+- In names and ids, any run of spaces is one space, and surrounding spaces and characters that don't
+  show are ignored. Names ignore case too. Employers and exceptions match the policy exactly.
 - These are refused: an id that one person has twice, an extension with no earlier contract at its
   employer or a predecessor, and a departure with no contract before it.
 - A row that can't be read, or a problem in the paperwork of anyone who's asked about, stops the run

@@ -30,7 +30,7 @@ pub table Flaw         | message: Str {
 
 data Row {
   person: Text,
-  id: Text?,
+  id: Text,
   kind: Text,
   employer: Text,
   start: time.Date?,
@@ -54,19 +54,25 @@ pub fn parse(text: Str) -> List<Person> {
     row = reader.decode<Row>(csv.RecordOptions { trim_cells: true })
 
     // A stray capital or space mustn't split one person's chain in two.
-    edit person = people.get_or_insert(unicode.name_key(row.person), Person { name: row.person })
+    edit person = people.get_or_insert(person_key(row.person), Person { name: row.person })
     add_row(edit person.file, row) catch flaw { fail BadRow { line: reader.line, flaw } }
   }
 
   people.values()
 }
 
-pub fn Person.is_named(self, name: Str) -> Bool {
-  unicode.name_key(@name) == unicode.name_key(name)
+pub fn Person.is_named(self, name: Str) -> Bool { person_key(@name) == person_key(name) }
+
+fn person_key(name: Str) -> Text { unicode.name_key(visible(name)) }
+
+// What a reader sees in a cell: its words, with one plain space between them.
+fn visible(cell: Str) -> Text {
+  shown = unicode.split_where(cell, unicode.is_default_ignorable).join("")
+  unicode.words(shown).join(" ")
 }
 
 fn add_row(edit file: Dossier, row: Row) {
-  if unicode.trim(row.person).is_empty() { fail Flaw.no_person }
+  if visible(row.person).is_empty() { fail Flaw.no_person }
 
   last = row.end.day_number()
   if row.kind == "departure" {
@@ -76,7 +82,8 @@ fn add_row(edit file: Dossier, row: Row) {
   }
 
   kind = Kind.from_name(row.kind) else fail Flaw.unknown_kind
-  id = row.id else fail Flaw.no_id
+  id = visible(row.id)
+  if id.is_empty() { fail Flaw.no_id }
   first = row.start?.day_number() else fail Flaw.no_start
   if last < first { fail Flaw.backward }
   span = Span { first, last }
