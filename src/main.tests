@@ -78,6 +78,20 @@ test "renew says when it would bring permanence forward, and when a departure en
   })
 }
 
+test "renew says when its answer rests on a departure that cuts the contract short" with scenarios {
+  with_tool(() => {
+    write_staff([
+      "Eva,1,contract,Delft,2025-01-01,2027-06-30,", "Eva,,departure,Delft,,2027-03-31,",
+    ])
+    eva = "renew policy staff --person Eva --employer Delft"
+    expect run_command("{eva} --start 2027-03-31 --end 2035-06-30").stdout.lines() == [
+      "Eva at Delft, 2027-03-31 to 2035-06-30: stays temporary",
+      "  a recorded departure ends it on 2027-03-31",
+      "  sets off nothing new",
+    ]
+  })
+}
+
 test "a report with no date is for today" with scenarios {
   with_tool(() => {
     expect run_command("report policy staff") == run_command("report policy staff --on 2027-03-01")
