@@ -54,7 +54,7 @@ pub fn Model.treatment(self, contract: Contract) -> Treatment {
 
 fn Model.counts(self, contract: Contract) -> Bool { @treatment(contract) is :counted }
 
-fn Model.runs(self, contract: Contract, day: Int) -> Bool {
+pub fn Model.runs(self, contract: Contract, day: Int) -> Bool {
   contract.span.first <= day <= contract.span.last
     and not @file.departures.any(
       left => contract.span.first <= left.last_day < day and left.employer == contract.employer

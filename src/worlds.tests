@@ -9,6 +9,7 @@ import ./model { Model }
 import ./policy { Employer, NoticeRule, Policy }
 import ./renewal { Effect }
 import ./report
+import ./wording
 
 // A world's times are marks, which its scale turns into days.
 const horizon = 61  // All generated paperwork has ended by this mark.
@@ -270,6 +271,16 @@ test "renewals agree in crowded worlds too" (seed: u32) {
   for _ in 0..10 {
     check_renewals(crowded_world(edit rng), crowded_job(edit rng), rng.below(20))
   }
+}
+
+test "a forecast's wording names the last day that it judged" (world: World, job: Job) {
+  proposed = world.contract("new", job)
+  slow = world.model()
+  var last = proposed.span.first
+  while slow.runs(proposed, last + 1) { last += 1 }
+
+  lines = wording.forecast_lines("Eva", proposed, renewal.forecast(slow.rules, slow.file, proposed))
+  expect lines.any(line => line.contains("{calendar.date(last)}"))
 }
 
 // What an extra contract would set off with its own employer.
