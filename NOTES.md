@@ -57,6 +57,7 @@ Employers
 Departures
 - A departure cuts short that employer's running contracts, and ends permanence. A contract that
   begins after it is a rehire, which continues the chain unless the break has passed.
+- A recorded departure cuts a proposed contract short too, and `renew` says so.
 - A departure doesn't lengthen a temporary contract that had already run out.
 
 Reports

@@ -90,7 +90,7 @@ the rules in NOTES.md.
 5. The longest renewal stays temporary with its employer, and one more day wouldn't. Every permanence
    that it, or a proposed contract, would cause or bring forward with any employer is listed, and no
    other. A proposed contract is called temporary just if the worker is permanent there on none of
-   its days.
+   its days, up to any recorded departure.
 6. An `outside` post is in no chain, and a `pause` never counts as a contract.
 7. Each contract that needs notice and hasn't ended has a deadline. That's the last day that leaves
    the whole notice period, or the contract's first day if it's too short for that.

@@ -37,7 +37,8 @@ pub data Longest {
 }
 
 pub data Forecast {
-  permanence: Permanence?,  // It's none if the worker would be temporary throughout the contract.
+  served: Span,             // The contract's own days, unless a recorded departure cuts it short.
+  permanence: Permanence?,  // It's none if the worker would be temporary on all of those days.
   effects: List<Effect>,    // These may be with any employer.
 }
 
@@ -91,9 +92,10 @@ pub fn forecast(rules: Policy, file: Dossier, proposed: Contract) -> Forecast {
   claim if succeeds {
     every term in signed.terms(rules) {
       if term.contract == proposed {
-        (result.permanence is none) == every day: Day {
-          not term.span.has(day) or not now.is_permanent_on(proposed.employer, day)
-        }
+        result.served == term.span
+          and (result.permanence is none) == every day: Day {
+            not term.span.has(day) or not now.is_permanent_on(proposed.employer, day)
+          }
       }
     }
   }
@@ -123,6 +125,7 @@ pub fn forecast(rules: Policy, file: Dossier, proposed: Contract) -> Forecast {
   }
 
   Forecast {
+    served,
     permanence: after.employments[proposed.employer].permanences.first_where(
       each => each.has(served.last)
     ),

@@ -24,6 +24,10 @@ pub fn forecast_lines(name: Str, proposed: Contract, outlook: Forecast) -> List<
     outlook.permanence.map(each => "permanent from {date(each.since)}") else "stays temporary"
   var details = outlook.effects.map(effect_text)
   if details.is_empty() { details.push("sets off nothing new") }
+  if outlook.served != proposed.span {
+    details.insert(0, "a recorded departure ends it on {date(outlook.served.last)}")
+  }
+
   section("{name} at {proposed.employer}, {span_text(proposed.span)}: {verdict}", details)
 }
 
