@@ -19,13 +19,18 @@
    had counted as a gap, so that the duration runs out later. Rules 3 and 4 then disagree. Here rule 4
    wins, since that's safer for the worker: a date that a running contract had fixed stands. So a
    report can say "permanent, by total duration" beside a chain that's within its days.
+7. **May a backdated pause undo permanence?** The sheet doesn't say when a row was signed, so "later
+   paperwork" means a later start. A `pause` that's entered afterward for an old gap stops the clock
+   for those days, and a permanent worker can become temporary again. `renew` doesn't warn of that,
+   since it lists only permanence that's gained. Preventing it would take a column for the signing date.
 
 ## Rules that must always hold
 
 1. A gap resets a chain only when it's longer than the break. A gap of exactly the break doesn't.
 2. No day is counted twice, however contracts overlap.
 3. A worker becomes permanent on the first day that either limit is exceeded, and no sooner.
-4. Later temporary paperwork never undoes or delays permanence while that employment continues.
+4. Temporary paperwork that begins later never undoes or delays permanence while that employment
+   continues.
 5. The longest renewal that we report stays temporary, and one more day wouldn't.
 6. A post under an `outside` or `pause` exception never counts as a contract. (`counted` is how a
    policy says that a name is no exception.)

@@ -77,8 +77,9 @@ worker. The proofs cover every policy and dossier, for calls that return. The nu
 the rules in NOTES.md.
 
 1. Earlier work for an employer, or for one that it succeeds, is left out of its chain only if more
-   than the break lies between them. No chain reaches back across a longer gap with no work, temporary
-   or permanent. An employer takes over only from the chains of those that it succeeds.
+   than the break lies between them, or if it's an `outside` post. No chain reaches back across a
+   longer gap with no work anywhere. An employer takes over only from those that it succeeds,
+   including what they're taking over on the same day.
 2. A chain's duration, and the "N of M days" that's reported for it, look at each day once, however
    contracts overlap.
 3. A worker is permanent from the first day of a counted contract on which its chain exceeds either
@@ -86,7 +87,8 @@ the rules in NOTES.md.
    day, and is the number of contracts if both are. "Its chain" is any that the employer has had since
    that contract began (NOTES.md, question 6).
 4. Adding contracts that begin later than all the others takes away no day of permanence, and nor does
-   reordering the rows. That doesn't cover a backdated contract, or a new departure.
+   reordering the rows. Once a permanence has begun, no contract that begins on a later day changes
+   it. A backdated contract can (NOTES.md, question 7).
 5. The longest renewal stays temporary with its employer, and one more day wouldn't. Every permanence
    that it, or a proposed contract, would cause or bring forward with any employer is listed, and no
    other. A proposed contract is called temporary just if the worker is permanent there on none of
@@ -98,7 +100,8 @@ the rules in NOTES.md.
 These are proved too:
 - The status is "permanent" on exactly the days of rule 3. Otherwise it's that of the running
   contracts, counted ones first, with their latest end.
-- A period in months holds just the days before its date comes round.
+- A period in days or weeks has its exact length, and one in months holds just the days before its
+  date comes round.
 - Each contract is replayed once, as its exception says, up to the first departure that applies. The
   library refuses paperwork just for an unknown name, or for one of the three faults in NOTES.md.
 
@@ -108,8 +111,10 @@ The proofs stop at the library's answers. These are only tested:
   or an effect. The model also checks the statuses, chains, permanences and renewals above.
 - Against the same model and `forecast`: that the longest renewal does the same once it's entered as
   a contract. Rule 5's proof adds it to paperwork that has already been checked and numbered.
-- By examples: the length of a period in days or weeks, which problem a refusal names, reading the
-  files, the wording and the exit codes.
+- On generated histories: that a new departure changes no day of permanence up to its own, and ends
+  none that has begun with another employer.
+- By examples, and with generated spacing in names: which problem a refusal names, reading the files,
+  the wording and the exit codes.
 
 That a chain holds the running contract, and none that has yet to begin, is checked on every call.
 It isn't proved that a call never panics.

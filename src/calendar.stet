@@ -15,7 +15,11 @@ pub data Span { first: Day, last: Day } where first <= last
 
 pub Span is Ordered
 
-pub fn Span.has(self, day: Int) -> Bool { @first <= day <= @last }
+pub fn Span.has(self, day: Int) -> Bool {
+  claim result == (0 <= day - @first < @days())  // Other claims rely on this.
+
+  @first <= day <= @last
+}
 
 pub fn Span.days(self) -> Int { @last - @first + 1 }
 
@@ -44,6 +48,8 @@ spec fn month_index(when: time.Date) -> Int { when.year * 12 + when.month - 1 }
 pub fn Period.days_from(self, first: Day) -> Int {
   claim never panics
   claim result >= 0
+  claim if @unit is :day { result == @count }
+  claim if @unit is :week { result == 7 * @count }
 
   match @unit {
     :day => @count

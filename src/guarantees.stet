@@ -209,6 +209,9 @@ pub proof fn later_paperwork_undoes_nothing(
     if before.past.is_permanent_on(employer, day) { after.past.is_permanent_on(employer, day) }
   }
 
+  prove every each in before.file.contracts { each.span.first < cutoff }
+  prove before.file.contracts.filter(each => each.span.first < cutoff) == before.file.contracts
+
   same_early_terms(rules, before.file, before.terms, after.file, after.terms, cutoff)
   same_past(rules, before.terms, before.past.hires, after.terms, after.past.hires, cutoff)
   prove every employer: Text, day: Day {
@@ -219,6 +222,35 @@ pub proof fn later_paperwork_undoes_nothing(
     // The earlier hires are all still there, and more hires only add grounds.
     rulebook.grounds_remain(rules.limits, before.past.hires, after.past.hires, employer)
   }
+}
+
+// Rule 4. Once a permanence has begun, no contract that begins on a later day changes it, whether
+// that's added, altered or withdrawn, and whatever else has been signed for the time after it.
+pub proof fn permanence_once_begun_stands(
+  rules: Policy,
+  before: Replayed,
+  after: Replayed,
+  employer: Text,
+  begun: Permanence,
+) {
+  spec cutoff = begun.since + 1
+
+  require before.is_by(rules), after.is_by(rules), before.past.permanences(employer).has(begun)
+  require is_permutation(
+    before.file.contracts.filter(each => each.span.first < cutoff),
+    after.file.contracts.filter(each => each.span.first < cutoff),
+  )
+  require every left: Departure {
+    before.file.departures.has(left) == after.file.departures.has(left)
+  }
+
+  claim after.past.permanences(employer).has(begun)
+
+  same_early_terms(rules, before.file, before.terms, after.file, after.terms, cutoff)
+  same_past(rules, before.terms, before.past.hires, after.terms, after.past.hires, cutoff)
+  same_early_grounds(rules, before.past.hires, after.past.hires, employer, cutoff)
+  lists_its_grounds(rules, before, employer)
+  lists_its_grounds(rules, after, employer)
 }
 
 // A dossier, and what the library makes of it.

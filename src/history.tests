@@ -147,6 +147,13 @@ test "later paperwork leaves permanence alone, however late it comes" {
   expect outcome("Delft", four_months + [later]) == "c1 c2 c3 c4 c5, contracts 2024-04-01"
 }
 
+// NOTES.md asks about this case.
+test "a pause that's backdated into a gap is taken as the truth" {
+  lines: List<Str> = ["Delft 2023-01-01 2023-12-31", "Delft 2024-07-01 2026-03-31"]
+  expect outcome("Delft", lines) == "c1 c2, duration 2026-01-01"
+  expect outcome("Delft", lines + ["Delft 2024-01-01 2024-06-30 study"]) == "c1 c3 c2"
+}
+
 test "leaving a successor doesn't end permanence with its predecessor" {
   lines = four_months + ["Rijswijk 2025-01-01 2025-12-31", "Rijswijk left 2025-03-31"]
   expect outcome("Delft", lines) == "c1 c2 c3 c4, contracts 2024-04-01"

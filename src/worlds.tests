@@ -323,6 +323,24 @@ test "later paperwork takes away no day of permanence" (world: World, cutoff: St
   expect earlier.permanent_days().difference(world.permanent_days()).is_empty()
 }
 
+test "a new departure ends permanence only with its employer, and only after its day" (
+  world: World,
+  town: Town,
+  mark: Start,
+) {
+  left = world.day(mark)
+  was = world.permanent_days()
+  now = World { ..world, leavings: world.leavings + [(town, mark)] }.permanent_days()
+  expect now.difference(was).all(((_, day)) => left < day)
+  for (employer, day) in was.difference(now) {
+    expect left < day
+
+    // With another employer, it can only be a permanence that had yet to begin.
+    expect employer == town.name
+      or was.count(((name, other)) => name == employer and left <= other <= day) <= day - left
+  }
+}
+
 test "the order and the ids of the contracts don't affect permanence" (world: World) {
   reversed = World { ..world, jobs: world.jobs.reversed(), leavings: world.leavings.reversed() }
   expect reversed.permanent_days() == world.permanent_days()

@@ -32,36 +32,66 @@ proof fn reaches_its_links(
   }
 }
 
+proof fn lists_its_grounds(rules: Policy, run: Replayed, employer: Text) {
+  require run.is_by(rules)
+  claim rulebook.are_permanences(
+    rules.limits,
+    run.past.hires,
+    employer,
+    run.past.permanences(employer),
+  )
+}
+
+proof fn same_early_grounds(rules: Policy, a: [Hire], b: [Hire], employer: Text, cutoff: Int) {
+  require every hire: Hire {
+    if hire.day() < cutoff { a.has(hire) == b.has(hire) }
+  }
+
+  claim every ground: Permanence {
+    if ground.since < cutoff {
+      rulebook.is_ground(rules.limits, a, employer, ground)
+        == rulebook.is_ground(rules.limits, b, employer, ground)
+    }
+  }
+}
+
 proof fn same_early_terms(
   rules: Policy,
   before: Dossier,
-  fewer: [Term],
+  was: [Term],
   after: Dossier,
-  more: [Term],
+  now: [Term],
   cutoff: Int,
 ) {
-  require before.has_terms(rules, fewer), after.has_terms(rules, more)
-  require is_permutation(before.contracts, after.contracts.filter(each => each.span.first < cutoff))
+  spec early = before.contracts.filter(each => each.span.first < cutoff)
+
+  require before.has_terms(rules, was), after.has_terms(rules, now)
+  require is_permutation(early, after.contracts.filter(each => each.span.first < cutoff))
   require every left: Departure { before.departures.has(left) == after.departures.has(left) }
+
   claim every term: Term {
-    fewer.has(term) == (more.has(term) and term.span.first < cutoff)
+    if term.span.first < cutoff { was.has(term) == now.has(term) }
   }
 
   prove every contract: Contract {
-    before.contracts.has(contract)
-      == (after.contracts.has(contract) and contract.span.first < cutoff)
+    early.has(contract) == (after.contracts.has(contract) and contract.span.first < cutoff)
   }
 
   prove every contract: Contract {
-    after.contracts.has(contract) == any term in more { term.contract == contract }
+    before.contracts.has(contract) == any term in was { term.contract == contract }
   }
 
-  prove every contract in before.contracts { before.rank(contract) == after.rank(contract) } by {
-    same_rank(before.contracts, after.contracts, cutoff, contract)
+  prove every contract: Contract {
+    after.contracts.has(contract) == any term in now { term.contract == contract }
+  }
+
+  prove every contract in early { before.rank(contract) == after.rank(contract) } by {
+    same_rank(early, before.contracts, cutoff, contract)
+    same_rank(early, after.contracts, cutoff, contract)
   }
 
   prove every a: Term, b: Term {
-    if fewer.has(a) and more.has(b) and a.contract == b.contract { a == b }
+    if was.has(a) and now.has(b) and a.contract == b.contract and early.has(a.contract) { a == b }
   } by {
     served_alike(rules, before, a, after, b)
   }
