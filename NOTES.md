@@ -23,6 +23,13 @@
    paperwork" means a later start. A `pause` that's entered afterward for an old gap stops the clock
    for those days, and a permanent worker can become temporary again. `renew` doesn't warn of that,
    since it lists only permanence that's gained. Preventing it would take a column for the signing date.
+8. **Are three contracts of 12 months always within 36 months?** Not here, when gaps don't count or
+   there's a pause, since the limit is turned into days. Contracts for 2021, July 2022 to June 2023,
+   and 2024 have 1096 of 1095 days, so the last day is permanent. Adding up whole months would avoid it.
+9. **Does a departure cancel an extension that was already signed?** Here it doesn't. The extension
+   counts as a rehire, and can make someone who has left permanent, so its row has to be removed.
+10. **What identifies a person?** Here, the `person` column alone. Two people with one name are merged,
+    and two spellings, such as 't and ’t, are two people. A personnel number there is safer.
 
 ## Rules that must always hold
 

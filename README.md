@@ -39,9 +39,9 @@ output couldn't be written, and 141 if its reader left early, as with `| head`.
 | `exceptions` | For each name: `outside` (in no chain), `pause` (holds a chain together, and adds nothing to it) or `counted` (like any contract). |
 
 **The contracts** are CSV, as in examples/contracts.csv, with rows in any order. The columns are
-`person`, `id`, `kind`, `employer`, `start`, `end` and `exception`, and others are ignored. The kind
-is `contract`, `extension`, `placement` or `departure`. A departure has no start, and its end is the
-last day of work. **Only a departure ends permanent employment.**
+`person`, `id`, `kind`, `employer`, `start`, `end` and `exception`, and others are ignored. No two
+may have the same name. The kind is `contract`, `extension`, `placement` or `departure`. A departure
+has no start, and its end is the last day of work. **Only a departure ends permanent employment.**
 
 ## The library
 
