@@ -32,7 +32,6 @@ pub proof fn short_gap_loses_nothing(
   } else {
     rulebook.has_own_link(rules, terms, hires, first)
     prove rulebook.draws_on(rules, starting, next.employer(), next.employer())
-    rulebook.inherits_in_turn(rules, starting, next.employer(), next.employer())
     prove every link in first.chain.links {
       belongs(rules, earlier, starting, next.employer(), next.day(), link)
     } by {
@@ -76,11 +75,10 @@ pub proof fn only_a_break_leaves_work_out(
   rulebook.has_what_belongs(rules, terms, hires, next)
   prove rulebook.draws_on(rules, starting, next.employer(), work.employer())
   prove rulebook.inherits(rules, starting, next.employer(), work.employer())
-  if work.day() == next.day() {
-    prove rulebook.starts(starting, work.employer(), work.link())
-  } else if next.chain.links.first_where(
-    link => not rules.resets(work.term.span.last, link.span.first)
-  ) is some(near) {
+  if work.day() < next.day()
+      and next.chain.links.first_where(
+        link => not rules.resets(work.term.span.last, link.span.first)
+      ) is some(near) {
     reaches_its_links(rules, earlier, starting, next.employer(), next.day(), near)
     prove every day: Day {
       if work.day() < day <= near.span.first { is_open(rules, earlier, work.employer(), day) }
@@ -97,8 +95,6 @@ pub proof fn only_a_break_leaves_work_out(
       near.span.first,
       next.day(),
     )
-    rulebook.inherits_in_turn(rules, starting, next.employer(), next.employer())
-    prove belongs(rules, earlier, starting, next.employer(), next.day(), work.link())
   }
 }
 
@@ -135,14 +131,6 @@ pub proof fn long_gap_starts_afresh(
     if hire.day() < resumed {
       links_are_real(rules, terms, hires, hire)
     } else {
-      prove every name: Text, day: Day {
-        if is_permanent(rules.limits, hired_before(hires, hire.day()), name, day) {
-          is_permanent(rules.limits, earlier, name, day)
-        }
-      } by {
-        rulebook.grounds_remain(rules.limits, hired_before(hires, hire.day()), earlier, name)
-      }
-
       long_gap_starts_afresh(rules, terms, hires, last, resumed, hire)
     }
   }
@@ -157,7 +145,6 @@ pub proof fn long_gap_starts_afresh(
     if last < day < resumed { not is_engaged(rules.limits, earlier, name, day) }
   }
 
-  prove every name: Text { not is_open(rules, earlier, name, resumed) }
   prove not is_unbroken(rules, earlier, starting, next.employer(), resumed - 1, next.day())
   links_are_real(rules, terms, hires, next)
   rulebook.has_what_belongs(rules, terms, hires, next)
@@ -209,7 +196,6 @@ pub proof fn later_paperwork_undoes_nothing(
     if before.past.is_permanent_on(employer, day) { after.past.is_permanent_on(employer, day) }
   }
 
-  prove every each in before.file.contracts { each.span.first < cutoff }
   prove before.file.contracts.filter(each => each.span.first < cutoff) == before.file.contracts
 
   same_early_terms(rules, before.file, before.terms, after.file, after.terms, cutoff)
@@ -276,6 +262,20 @@ pub proof fn links_are_real(rules: Policy, terms: [Term], hires: [Hire], hire: H
 
   prove every name: Text, link: Link {
     if has_linked(earlier, name, link) { is_real(terms, link) and link.span.first < hire.day() }
+  }
+
+  // Every link is new that day, or comes from an earlier chain. These steps keep the search short.
+  rulebook.has_what_belongs(rules, terms, hires, hire)
+  prove every name: Text, link: Link {
+    if rulebook.starts(starting_on(terms, hire.day()), name, link) {
+      is_real(terms, link) and link.span.first == hire.day()
+    }
+  }
+
+  prove every link in hire.chain.links {
+    any name: Text {
+      rulebook.starts(starting_on(terms, hire.day()), name, link) or has_linked(earlier, name, link)
+    }
   }
 }
 

@@ -210,13 +210,7 @@ fn History.join(
         })
     }
 
-    taken = @links_since(direct_sources(rules, name, starting), since[name])
-    prove every link: Link {
-      taken.has(link)
-        == (is_offered(rules, @hires, starting, name, link) and since[name] <= link.span.first)
-    }
-
-    links += taken
+    links += @links_since(direct_sources(rules, name, starting), since[name])
   }
 
   Chain(links)
@@ -320,11 +314,7 @@ fn History.engagements(self, employers: [Text]) -> List<Span> {
   }
 
   var found = List<Span>()
-  for at, name in employers {
-    invariant every day: Day {
-      is_covered(found, day) == any i in 0..at { @is_engaged_on(employers[i], day) }
-    }
-
+  for name in employers {
     if @employments.get(name) is some(job) { found += job.engagements() }
   }
 
@@ -342,12 +332,7 @@ fn History.links_since(self, employers: [Text], since: Day) -> List<Link> {
   }
 
   var found = List<Link>()
-  for at, name in employers {
-    invariant every link: Link {
-      found.has(link)
-        == (since <= link.span.first and any i in 0..at { @has_linked(employers[i], link) })
-    }
-
+  for name in employers {
     if @employments.get(name) is some(job) { found += job.links_since(since) }
   }
 

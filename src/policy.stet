@@ -59,6 +59,8 @@ pub fn Policy.unbroken_since(self, work: [Span], day: Day) -> Day {
   latest_first = work.sorted_by(span => -span.last)
   for at, span in latest_first {
     invariant since <= day and every i in 0..at { since <= latest_first[i].first }
+
+    // No break has been crossed.
     invariant every later: Day {
       if since < later <= day { @bridges(work, later) }
     }
@@ -77,7 +79,6 @@ pub fn Policy.unbroken_since(self, work: [Span], day: Day) -> Day {
       if span.first < later <= since { @bridges(work, later) }
     } by {
       prove is_covered(work, min(span.last, later - 1))
-      prove not @resets(min(span.last, later - 1), later)
     }
 
     since = min(since, span.first)

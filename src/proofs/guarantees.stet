@@ -21,15 +21,6 @@ proof fn reaches_its_links(
   require belongs(rules, earlier, starting, employer, day, link)
   require every term in starting { term.span.first == day }
   claim is_unbroken(rules, earlier, starting, employer, link.span.first, day)
-
-  prove every hirer: Text {
-    if rulebook.inherits(rules, starting, employer, hirer)
-        and is_unbroken(rules, earlier, starting, hirer, link.span.first, day) {
-      is_unbroken(rules, earlier, starting, employer, link.span.first, day)
-    }
-  } by {
-    rulebook.successor_gets_as_far(rules, earlier, starting, employer, hirer, link.span.first, day)
-  }
 }
 
 proof fn lists_its_grounds(rules: Policy, run: Replayed, employer: Text) {
@@ -87,7 +78,6 @@ proof fn same_early_terms(
 
   prove every contract in early { before.rank(contract) == after.rank(contract) } by {
     same_rank(early, before.contracts, cutoff, contract)
-    same_rank(early, after.contracts, cutoff, contract)
   }
 
   prove every a: Term, b: Term {

@@ -111,18 +111,6 @@ proof fn knows_the_past(rules: Policy, terms: [Term], past: History) {
 proof fn engaged_days(limits: Limits, hires: [Hire], employer: Text, job: Employment, day: Day) {
   require records(limits, hires, employer, job)
   claim job.is_engaged_on(day) == rulebook.is_engaged(limits, hires, employer, day)
-
-  permanent_days(limits, hires, employer, job)
-  prove every hire in hires {
-    if hire.employer() == employer and hire.chain.extends_over(day) {
-      any kept in job.chains { kept.extends_over(day) }
-    }
-  } by {
-    if job.chains.first_where(kept => hire.chain.links.all(link => kept.links.has(link)))
-        is some(kept) {
-      prove if hire.chain.extends_over(day) { kept.extends_over(day) }
-    }
-  }
 }
 
 proof fn bridges_by_the_rules(
@@ -141,10 +129,6 @@ proof fn bridges_by_the_rules(
 
   claim every day: Day {
     rules.bridges(work, day) == is_bridged(rules, hires, starting, employer, day)
-  }
-
-  prove every day: Day {
-    rules.bridges(work, day) == any name in names { rulebook.is_open(rules, hires, name, day) }
   }
 }
 

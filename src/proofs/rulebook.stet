@@ -33,10 +33,6 @@ proof fn open_alike(rules: Policy, a: [Hire], b: [Hire], employer: Text, day: Da
   claim is_open(rules, a, employer, day) == is_open(rules, b, employer, day)
 
   grounds_remain(rules.limits, a, b, employer)
-  grounds_remain(rules.limits, b, a, employer)
-  prove every last: Day {
-    is_engaged(rules.limits, a, employer, last) == is_engaged(rules.limits, b, employer, last)
-  }
 }
 
 pub proof fn belongs_alike(
@@ -58,7 +54,6 @@ pub proof fn belongs_alike(
   claim belongs(rules, a, starting_a, employer, day, link)
     == belongs(rules, b, starting_b, employer, day, link)
 
-  inherits_alike(rules, starting_a, starting_b)
   prove every name: Text {
     is_unbroken(rules, a, starting_a, name, link.span.first, day)
       == is_unbroken(rules, b, starting_b, name, link.span.first, day)
@@ -84,7 +79,6 @@ proof fn unbroken_alike(
     == is_unbroken(rules, b, starting_b, employer, from, to)
 
   if from < to {
-    inherits_alike(rules, starting_a, starting_b)
     prove every name: Text {
       is_open(rules, a, name, from + 1) == is_open(rules, b, name, from + 1)
         and is_unbroken(rules, a, starting_a, name, from + 1, to)
@@ -92,11 +86,6 @@ proof fn unbroken_alike(
     } by {
       open_alike(rules, a, b, name, from + 1)
       unbroken_alike(rules, a, starting_a, b, starting_b, name, from + 1, to)
-    }
-
-    prove every name: Text {
-      is_bridged(rules, a, starting_a, name, from + 1)
-        == is_bridged(rules, b, starting_b, name, from + 1)
     }
   }
 }
@@ -114,8 +103,6 @@ pub proof fn successor_gets_as_far(
   claim if is_unbroken(rules, earlier, starting, source, from, to) {
     is_unbroken(rules, earlier, starting, employer, from, to)
   }
-
-  inherits_in_turn(rules, starting, employer, source)
 }
 
 pub proof fn unbroken_from_later(
@@ -132,15 +119,6 @@ pub proof fn unbroken_from_later(
   claim is_unbroken(rules, earlier, starting, employer, later, to)
 
   if from < later {
-    prove every hirer: Text {
-      if inherits(rules, starting, employer, hirer)
-          and is_unbroken(rules, earlier, starting, hirer, from + 1, to) {
-        is_unbroken(rules, earlier, starting, employer, from + 1, to)
-      }
-    } by {
-      successor_gets_as_far(rules, earlier, starting, employer, hirer, from + 1, to)
-    }
-
     unbroken_from_later(rules, earlier, starting, employer, from + 1, later, to)
   }
 }
@@ -163,7 +141,6 @@ pub proof fn bridges_lead_back(
   claim is_unbroken(rules, earlier, starting, employer, from, to)
 
   if from < reached {
-    inherits_in_turn(rules, starting, employer, employer)
     bridges_lead_back(rules, earlier, starting, employer, from + 1, reached, to)
   } else {
     unbroken_from_later(rules, earlier, starting, employer, reached, from, to)
