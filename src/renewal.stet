@@ -222,6 +222,9 @@ pub fn longest(rules: Policy, file: Dossier, employer: Str, today: Day) -> Renew
   spec was = history.replay(rules, file.terms(rules))
   claim succeeds == (rules.employers.has(employer) and file.is_valid(rules))
   claim if succeeds { is_longest(rules, file.terms(rules), employer, result) }
+  claim if succeeds {
+    result == longest_after(rules, file, file.terms(rules), was, employer, today)
+  }
 
   // It begins on the first day that it can. It's left out only if there's no such day, or if a
   // permanence has no end.
@@ -240,7 +243,31 @@ pub fn longest(rules: Policy, file: Dossier, employer: Str, today: Day) -> Renew
   if not rules.employers.has(employer) { fail dossier.Problem.unknown_employer(employer) }
 
   terms = file.terms(rules)
-  past = history.replay(rules, terms)
+  longest_after(rules, file, terms, history.replay(rules, terms), employer, today)
+}
+
+// The same, for a caller that has already replayed the dossier.
+pub fn longest_after(
+  rules: Policy,
+  file: Dossier,
+  terms: [Term],
+  past: History,
+  employer: Str,
+  today: Day,
+) -> Renewal {
+  proved require file.has_terms(rules, terms) and dossier.departures_agree(terms)
+  proved require past.replays(rules, terms)
+  claim is_longest(rules, terms, employer, result)
+  claim every day: Day {
+    (result.first_day() is some(first) and first <= day)
+      == (may_begin(file, terms, employer, today, day)
+        and every each in past.permanences(employer) { each.until is not none })
+  }
+
+  claim if result is :longest(found) {
+    are_effects(past, with_renewal(rules, terms, employer, found.span), found.elsewhere)
+  }
+
   if past.employments.get(employer)?.lasting_permanence() is not none { return :not_needed }
   first = first_free_day(file, terms, employer, today) else return :not_needed
 

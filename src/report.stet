@@ -84,7 +84,7 @@ pub fn assess(rules: Policy, file: Dossier, today: Day) -> List<Standing> {
   past = history.replay(rules, terms)
   proof dossier.employers_are_known(rules, file, terms)
   past.employments.map((employer, job) => {
-    advice = renewal.longest(rules, file, employer, today)
+    advice = renewal.longest_after(rules, file, terms, past, employer, today)
     standing_with(rules, terms, past.hires, employer, job, advice, today)
   })
 }
