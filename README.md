@@ -76,10 +76,10 @@ src/rulebook.stet defines the chains and the permanences of a whole history. `hi
 worker. The proofs cover every policy and dossier, for calls that return. The numbers are those of
 the rules in NOTES.md.
 
-1. Earlier work for an employer, or for one that it succeeds, is left out of its chain only if more
-   than the break lies between them, or if it's an `outside` post. No chain reaches back across a
-   longer gap with no work anywhere. An employer takes over only from those that it succeeds,
-   including what they're taking over on the same day.
+1. When a contract begins, earlier work for its employer or a predecessor is left out of its chain
+   only if more than the break lies between them, or if it's an `outside` post. No chain reaches back
+   across a longer gap with no temporary or permanent work anywhere. An employer takes over only from
+   those that it succeeds, including what they're taking over on the same day.
 2. A chain's duration, and the "N of M days" that's reported for it, look at each day once, however
    contracts overlap.
 3. A worker is permanent from the first day of a counted contract on which its chain exceeds either
