@@ -2,23 +2,6 @@
 
 ## Open questions for the owner
 
-1. **Do the gaps inside a chain count toward its duration?** The spec doesn't say. Dutch law counts
-   them, so the policy has a switch, `gaps_count`, that the office has to set.
-2. **What ends permanent employment?** Here, only a recorded departure does. The end date on the
-   paperwork doesn't, so a worker whose departure was never recorded stays permanent.
-3. **Does one long contract become permanent by itself?** The spec says that permanence begins when
-   either limit is exceeded, so here it does. Dutch law (7:668a BW) spares a lone contract, and one
-   extension of up to three months after it. Those two cases aren't built in.
-4. **Is a training post a gap?** The office chooses for each exception: `outside` treats its time
-   as a gap, and `pause` holds the chain together and stops its clock.
-5. **Does succession go both ways?** Here it doesn't, unless the policy lists both. So two
-   municipalities that hire from one agency don't share their chains.
-   A worker who is sent out through the agency and then hired back keeps one chain with the
-   municipality, but the agency counts only its own placements.
-6. **Can a chain that's taken over late put permanence off?** It can hold a pause that fills what
-   had counted as a gap, so that the duration runs out later. Rules 3 and 4 then disagree. Here rule 4
-   wins, since that's safer for the worker: a date that a running contract had fixed stands. So a
-   report can say "permanent, by total duration" beside a chain that's within its days.
 7. **May a backdated pause undo permanence?** The sheet doesn't say when a row was signed, so "later
    paperwork" means a later start. A `pause` that's entered afterward for an old gap stops the clock
    for those days, and a permanent worker can become temporary again. `renew` doesn't warn of that,
@@ -28,8 +11,6 @@
    and 2024 have 1096 of 1095 days, so the last day is permanent. Adding up whole months would avoid it.
 9. **Does a departure cancel an extension that was already signed?** Here it doesn't. The extension
    counts as a rehire, and can make someone who has left permanent, so its row has to be removed.
-10. **What identifies a person?** Here, the `person` column alone. Two people with one name are merged,
-    and two spellings, such as 't and ’t, are two people. A personnel number there is safer.
 
 ## Rules that must always hold
 
@@ -49,6 +30,9 @@
 Counting
 - A contract's first and last days are both worked. A gap is the days strictly between two.
 - Every contract, extension and placement counts as one, even if it overlaps another.
+- The policy has to say whether gaps count toward the duration. There's no default.
+- One long contract becomes permanent by itself. Dutch law (7:668a BW) spares a lone contract, and one
+  extension of up to three months after it, but those two cases aren't built in.
 - A period in months ends the day before its date comes round, or with the month if that lacks the
   date. Six months from 31 August end on the last day of February.
 - The duration limit becomes a number of days, measured from the chain's first counted contract.
@@ -58,15 +42,21 @@ Counting
 - An exception covers only the row that names it, and not that contract's extensions.
 
 Employers
+- Succession goes one way, unless the policy lists both. So two municipalities that hire from one
+  agency don't share their chains, and the agency counts only its own placements.
 - Each time an employer's contract begins, it joins its own chains and those of its predecessors,
   back to the last gap in all of that work that's longer than the break. Their chains come with all
   that they took over themselves, and with their contracts that begin on the same day.
 - So time with a predecessor is no gap, and nor is permanent work. Time with any other employer is.
 - A contract that a predecessor starts later is taken over only with the employer's next contract.
+- A chain that's taken over late never puts off a date that a running contract had fixed, even if it
+  holds a pause that fills what had counted as a gap: rule 4 outranks rule 3. So a report can say
+  "permanent, by total duration" beside a chain that's within its days.
 - Permanence is with one employer. Moving to a successor doesn't end it, unless a departure is recorded.
 - A placement's employer is the agency. Departments play no part.
 
 Departures
+- A permanent worker whose departure was never recorded stays permanent after the paperwork's end date.
 - A departure cuts short that employer's running contracts, and ends permanence. A contract that
   begins after it is a rehire, which continues the chain unless the break has passed.
 - A recorded departure cuts a proposed contract short too, and `renew` says so.

@@ -43,6 +43,9 @@ output couldn't be written, and 141 if its reader left early, as with `| head`.
 may have the same name. The kind is `contract`, `extension`, `placement` or `departure`. A departure
 has no start, and its end is the last day of work. **Only a departure ends permanent employment.**
 
+**Put a personnel number in the `person` column.** That column alone identifies a person, so two people
+with one name are merged, and two spellings, such as 't and ’t, are two people.
+
 ## The library
 
 The library reads no files and no clock. A day is a number, which `date.day_number()` gives and
@@ -85,7 +88,7 @@ the rules in NOTES.md.
 3. A worker is permanent from the first day of a counted contract on which its chain exceeds either
    limit, until their next departure, and on no other day. The limit that's named is exceeded on that
    day, and is the number of contracts if both are. "Its chain" is any that the employer has had since
-   that contract began (NOTES.md, question 6).
+   that contract began.
 4. Adding contracts that begin later than all the others takes away no day of permanence, and nor does
    reordering the rows. Once a permanence has begun, no contract that begins on a later day changes
    it. A backdated contract can (NOTES.md, question 7).

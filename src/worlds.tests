@@ -198,7 +198,7 @@ test "only a break keeps work for an employer or its predecessors out of a chain
   }
 }
 
-// NOTES.md asks about this case. Generated worlds don't reach it.
+// Generated worlds don't reach this case.
 test "a pause that's taken over late doesn't delay the permanence that a contract had fixed" {
   file = helpers.papers([
     "Rijswijk 2023-01-01 2023-06-30",
