@@ -17,6 +17,8 @@ fn write_staff(rows: [Str]) {
   write_file("staff", "person,id,kind,employer,start,end,exception\n" + rows.join("\n"))
 }
 
+fn printed(lines: [Str]) -> CommandResult { CommandResult { stdout: lines.join("\n") + "\n" } }
+
 fn refused(message: Str) -> CommandResult {
   CommandResult { exit_code: 2, stderr: "chains: {message}\n" }
 }
@@ -89,6 +91,26 @@ test "renew says when its answer rests on a departure that cuts the contract sho
       "  a recorded departure ends it on 2027-03-31",
       "  sets off nothing new",
     ]
+  })
+}
+
+test "renew says when a backdated pause would take permanence away" with scenarios {
+  with_tool(() => {
+    write_staff([
+      "Sanne,S1,contract,Gouda,2023-10-01,2024-09-30,",
+      "Sanne,S2,contract,Gouda,2025-03-01,2027-02-28,",
+      "Tom,T1,contract,Rijswijk,2023-10-01,2024-09-30,",
+      "Tom,T2,contract,Delft,2025-03-01,2027-02-28,",
+    ])
+    study = "renew policy staff --exception study --start 2024-10-01"
+    expect run_command("{study} --end 2025-02-28 --person Sanne --employer Gouda") == printed([
+      "Sanne at Gouda, 2024-10-01 to 2025-02-28: stays temporary",
+      "  takes away at Gouda: permanent from 2026-10-01, by total duration",
+    ])
+    expect run_command("{study} --end 2024-11-30 --person Tom --employer Rijswijk") == printed([
+      "Tom at Rijswijk, 2024-10-01 to 2024-11-30: stays temporary",
+      "  takes away at Delft: permanent from 2026-10-01, by total duration (put off to 2026-12-01)",
+    ])
   })
 }
 
