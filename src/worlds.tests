@@ -283,6 +283,49 @@ test "a forecast's wording names the last day that it judged" (world: World, job
   expect lines.any(line => line.contains("{calendar.date(last)}"))
 }
 
+// Few worlds have permanence to lose. Here gaps count, and a study post follows an early contract.
+fn backdated_pause(edit rng: Rng) -> (World, Job) {
+  var world = World { ..crowded_world(edit rng), max_contracts: 5, gaps_count: true }
+  world.break_marks = rng.between(6, 20)
+  early = Job { town: pick(edit rng, Town.all), first: 0, extra_marks: 1, post: :ordinary }
+  world.jobs.push(early)
+  for town in Town.all { world.successions.push((town, early.town)) }
+  (world, Job { ..early, first: 2, extra_marks: rng.below(10), post: :study })
+}
+
+fn check_warnings(slow: Model, proposed: Contract) {
+  before = slow.live()
+  after = slow.with_contract(proposed).live()
+
+  // What a contract takes away is what withdrawing it would set off.
+  lost = model.effects(after, before).sorted_by(each => (each.permanence.since, each.employer[..]))
+  lines = wording.forecast_lines("Eva", proposed, renewal.forecast(slow.rules, slow.file, proposed))
+  expect lines.count(line => line.contains("takes away")) == lost.size
+  for at, line in lines.last_items(lost.size) {
+    Effect { employer, permanence, instead_of } = lost[at]
+    expect line.starts_with(
+      "  takes away at {employer}: permanent from {calendar.date(permanence.since)}, by"
+    )
+    expect line.contains("until leaving") == (permanence.until is not none)
+    match instead_of {
+      some(day) => expect line.ends_with(" (put off to {calendar.date(day)})")
+      none => expect not line.contains("put off")
+    }
+  }
+
+  expect lines.has("  sets off nothing new")
+    == (lost.is_empty() and model.effects(before, after).is_empty())
+}
+
+test "a forecast's wording ends with just the permanences that it takes away" (seed: u32) {
+  var rng = random.new(seed)
+  for _ in 0..5 {
+    (world, pause) = backdated_pause(edit rng)
+    check_warnings(world.model(), world.contract("new", pause))
+    check_warnings(world.model(), world.contract("new", crowded_job(edit rng)))
+  }
+}
+
 // What an extra contract would set off with its own employer.
 fn World.renewed(self, employer: Str, first: Day, last: Day) -> List<Day> {
   renewal.forecast(@rules(), @papers(), offer(employer, first, last)).effects
