@@ -2,10 +2,6 @@
 
 ## Open questions for the owner
 
-7. **May a backdated pause undo permanence?** The sheet doesn't say when a row was signed, so "later
-   paperwork" means a later start. A `pause` that's entered afterward for an old gap stops the clock
-   for those days, and a permanent worker can become temporary again. `renew` doesn't warn of that,
-   since it lists only permanence that's gained. Preventing it would take a column for the signing date.
 8. **Are three contracts of 12 months always within 36 months?** Not here, when gaps don't count or
    there's a pause, since the limit is turned into days. Contracts for 2021, July 2022 to June 2023,
    and 2024 have 1096 of 1095 days, so the last day is permanent. Adding up whole months would avoid it.
@@ -24,6 +20,8 @@
    policy says that a name is no exception.)
 7. Notice that's given by the deadline that we report leaves the whole notice period. If a contract
    is too short for that, notice is due on its first day.
+8. A proposed contract never takes away a day of permanence without `renew` saying so, and every loss
+   that it lists is real.
 
 ## Other rules
 
@@ -69,6 +67,10 @@ Reports
   given isn't recorded.
 - The longest renewal begins after that employer's last contract or departure, and not before the
   report's date. What it would set off with other employers is listed, and doesn't shorten it.
+  Only `renew` says what a contract would take away.
+- `renew` lists losses last, by the permanence's old first day and then by employer's name. They
+  don't affect its verdict or exit code. It says "sets off nothing new" only if nothing is set off or
+  taken away.
 
 Input
 - In names and ids, any run of spaces is one space, and surrounding spaces and characters that don't

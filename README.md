@@ -25,6 +25,13 @@ Build it with `stet release -o out/chains`.
     Anouk at Delft, 2027-03-01 to 2028-02-29: permanent from 2028-01-01
       sets off at Delft: permanent from 2028-01-01, by total duration
 
+If the contract would remove or delay a permanence, with any employer, `renew` ends with a line such as:
+
+      takes away at Delft: permanent from 2026-10-01, by total duration (put off to 2026-12-01)
+
+**`report` can't spot a backdated row,** since a sheet doesn't say when a row was signed. A pause that's
+entered for an old gap can make a permanent worker temporary, so try such a row with `renew` first.
+
 With no options, `report` covers everyone as of today. The exit code is 2 for bad input, 3 if the
 output couldn't be written, and 141 if its reader left early, as with `| head`.
 
@@ -69,8 +76,9 @@ pub fn show(policy_json: Str, start: time.Date, end: time.Date) {
 }
 ```
 
-`renewal.forecast` says what a proposed contract would set off, `renewal.longest` also answers for
-an employer that hasn't hired the person yet, and `sheet.parse` reads dossiers from CSV.
+`renewal.forecast` says what a proposed contract would set off (`effects`) and take away (`losses`),
+`renewal.longest` also answers for an employer that hasn't hired the person yet, and `sheet.parse`
+reads dossiers from CSV.
 
 ## What's proved, and what's tested
 
@@ -91,7 +99,7 @@ the rules in NOTES.md.
    that contract began.
 4. Adding contracts that begin later than all the others takes away no day of permanence, and nor does
    reordering the rows. Once a permanence has begun, no contract that begins on a later day changes
-   it. A backdated contract can (NOTES.md, question 7).
+   it. A backdated contract can.
 5. The longest renewal stays temporary with its employer, and one more day wouldn't. Every permanence
    that it, or a proposed contract, would cause or bring forward with any employer is listed, and no
    other. A proposed contract is called temporary just if the worker is permanent there on none of
@@ -99,6 +107,8 @@ the rules in NOTES.md.
 6. An `outside` post is in no chain, and a `pause` never counts as a contract.
 7. Each contract that needs notice and hasn't ended has a deadline. That's the last day that leaves
    the whole notice period, or the contract's first day if it's too short for that.
+8. A forecast's losses hold exactly the days of permanence that the contract would take away, with any
+   employer, and each holds at least one. Their order, and printing them, are only tested.
 
 These are proved too:
 - The status is "permanent" on exactly the days of rule 3. Otherwise it's that of the running

@@ -239,6 +239,41 @@ pub proof fn permanence_once_begun_stands(
   lists_its_grounds(rules, after, employer)
 }
 
+// Each permanence has a day, and shares days only with one of the same employment.
+pub spec fn are_comparable(before: History, after: History) -> Bool {
+  opaque
+
+  every name: Text {
+    every was in before.permanences(name) {
+      was.since <= was.last_day()
+        and every now in after.permanences(name) { are_same_or_apart(was, now) }
+    }
+  }
+}
+
+spec fn are_same_or_apart(a: Permanence, b: Permanence) -> Bool {
+  a.until == b.until or a.last_day() < b.since or b.last_day() < a.since
+}
+
+// Whatever contracts are added or withdrawn, an employment is known by the departure that ends it.
+pub proof fn employments_match(rules: Policy, before: Replayed, after: Replayed) {
+  require before.is_by(rules), after.is_by(rules), before.file.departures == after.file.departures
+  require dossier.departures_agree(before.terms), dossier.departures_agree(after.terms)
+  claim are_comparable(before.past, after.past)
+
+  prove every name: Text, was: Permanence {
+    if before.past.permanences(name).has(was) {
+      was.since <= was.last_day()
+        and every now in after.past.permanences(name) { are_same_or_apart(was, now) }
+    }
+  } by {
+    ends_at_next_departure(rules, before, name, was)
+    prove every now in after.past.permanences(name) { are_same_or_apart(was, now) } by {
+      ends_at_next_departure(rules, after, name, now)
+    }
+  }
+}
+
 // A dossier, and what the library makes of it.
 pub spec data Replayed { file: Dossier, terms: List<Term>, past: History }
 

@@ -147,7 +147,6 @@ test "later paperwork leaves permanence alone, however late it comes" {
   expect outcome("Delft", four_months + [later]) == "c1 c2 c3 c4 c5, contracts 2024-04-01"
 }
 
-// NOTES.md asks about this case.
 test "a pause that's backdated into a gap is taken as the truth" {
   lines: List<Str> = ["Delft 2023-01-01 2023-12-31", "Delft 2024-07-01 2026-03-31"]
   expect outcome("Delft", lines) == "c1 c2, duration 2026-01-01"

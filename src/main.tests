@@ -114,6 +114,28 @@ test "renew says when a backdated pause would take permanence away" with scenari
   })
 }
 
+test "renew lists losses last, by their old first days and then by employer" with scenarios {
+  with_tool(() => {
+    write_staff([
+      "Eva,1,placement,Flexwerk,2023-10-01,2024-09-30,",
+      "Eva,2,contract,Gouda,2025-02-01,2027-02-28,",
+      "Eva,3,contract,Delft,2025-03-01,2026-10-15,",
+      "Eva,4,placement,Flexwerk,2025-04-01,2026-09-30,",
+      "Eva,5,placement,Flexwerk,2026-10-10,2026-10-20,",
+      "Eva,,departure,Flexwerk,,2024-10-31,",
+      "Eva,,departure,Gouda,,2026-12-31,",
+    ])
+    study = "renew policy staff --person Eva --employer Flexwerk --exception study"
+    expect run_command("{study} --start 2024-10-01 --end 2024-11-30") == printed([
+      "Eva at Flexwerk, 2024-10-01 to 2024-11-30: stays temporary",
+      "  a recorded departure ends it on 2024-10-31",
+      "  takes away at Delft: permanent from 2026-10-01, by total duration",
+      "  takes away at Gouda: permanent from 2026-10-01, by total duration, until leaving on 2026-12-31 (put off to 2026-11-01)",
+      "  takes away at Flexwerk: permanent from 2026-10-10, by total duration",
+    ])
+  })
+}
+
 test "a report with no date is for today" with scenarios {
   with_tool(() => {
     expect run_command("report policy staff") == run_command("report policy staff --on 2027-03-01")

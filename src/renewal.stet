@@ -3,7 +3,7 @@ import ./calendar { Day, Span }
 import ./chain { Limit, Link }
 import ./dossier { Contract, Dossier, Term }
 import ./employment { Permanence }
-import ./guarantees
+import ./guarantees { Replayed }
 import ./history { History }
 import ./policy { Policy }
 import ./rulebook { Hire, belongs, hired_before, is_ground, is_history, is_permanent, starting_on }
@@ -15,6 +15,17 @@ pub data Effect {
   employer: Text,
   permanence: Permanence,
   instead_of: Day?,  // When it would have begun anyway.
+}
+
+// A permanence that a proposed contract would remove or delay.
+pub data Loss {
+  employer: Text,
+  permanence: Permanence,  // As it is without that contract.
+  put_off_to: Day?,        // When that employment would still turn permanent.
+}
+
+pub spec fn Loss.takes_away(self, day: Day) -> Bool {
+  @permanence.has(day) and (@put_off_to is not some(later) or day < later)
 }
 
 pub type Renewal =
@@ -37,9 +48,10 @@ pub data Longest {
 }
 
 pub data Forecast {
-  served: Span,             // The contract's own days, unless a recorded departure cuts it short.
+  served: Span,  // The contract's own days, unless a recorded departure cuts it short.
   permanence: Permanence?,  // It's none if the worker would be temporary on all of those days.
-  effects: List<Effect>,    // These may be with any employer.
+  effects: List<Effect>,  // These may be with any employer.
+  losses: List<Loss>,  // So may these. They're in order of their old first days, then by employer.
 }
 
 // The permanence is in `after`, and in `before` that employment had none, or a later one.
@@ -59,6 +71,17 @@ pub spec fn are_effects(before: History, after: History, listed: [Effect]) -> Bo
   opaque
 
   every effect: Effect { listed.has(effect) == is_effect(before, after, effect) }
+}
+
+// What a contract takes away is what withdrawing it would set off.
+pub spec fn are_losses(before: History, after: History, listed: [Loss]) -> Bool {
+  opaque
+
+  every loss: Loss { listed.has(loss) == is_effect(after, before, loss.undone()) }
+}
+
+spec fn Loss.undone(self) -> Effect {
+  Effect { employer: @employer, permanence: @permanence, instead_of: @put_off_to }
 }
 
 // No employer gets a day of permanence out of a renewal without a warning.
@@ -87,6 +110,20 @@ pub fn forecast(rules: Policy, file: Dossier, proposed: Contract) -> Forecast {
   spec now = history.replay(rules, signed.terms(rules))
   claim succeeds == (file.is_valid(rules) and signed.is_valid(rules))
   claim if succeeds { are_effects(was, now, result.effects) }
+  claim if succeeds { are_losses(was, now, result.losses) }
+
+  // No day of permanence is taken away without a warning, and every warning is of days that are
+  // lost.
+  claim if succeeds {
+    every name: Text, day: Day {
+      (was.is_permanent_on(name, day) and not now.is_permanent_on(name, day))
+        == any loss in result.losses { loss.employer == name and loss.takes_away(day) }
+    }
+  }
+
+  claim if succeeds {
+    every loss in result.losses { loss.takes_away(loss.permanence.since) }
+  }
 
   // The contract is called temporary just if the worker is permanent on none of its days.
   claim if succeeds {
@@ -124,12 +161,23 @@ pub fn forecast(rules: Policy, file: Dossier, proposed: Contract) -> Forecast {
     guarantees.only_leaving_ends_permanence(rules, terms, after.hires, term)
   }
 
+  losses = taken_away(before, after)
+  proof {
+    guarantees.employments_match(
+      rules,
+      Replayed { file, terms: file.terms(rules), past: before },
+      Replayed { file: signed, terms, past: after },
+    )
+    losses_have_the_lost_days(before, after, losses)
+  }
+
   Forecast {
     served,
     permanence: after.employments[proposed.employer].permanences.first_where(
       each => each.has(served.last)
     ),
     effects: changes(before, after),
+    losses,
   }
 }
 
@@ -166,6 +214,18 @@ fn changes(before: History, after: History) -> List<Effect> {
   }
 
   found
+}
+
+fn taken_away(before: History, after: History) -> List<Loss> {
+  claim are_losses(before, after, result)
+
+  changes(after, before)
+    .map(each => Loss {
+      employer: each.employer,
+      permanence: each.permanence,
+      put_off_to: each.instead_of,
+    })
+    .sorted_by(loss => (loss.permanence.since, loss.employer[..]))
 }
 
 // With a renewal for `span`, the worker isn't permanent here on its first day or any later one.

@@ -3,7 +3,7 @@ import ./calendar { Day, Span, date }
 import ./chain { Limit, Limits }
 import ./dossier { Contract, Term }
 import ./employment { Permanence }
-import ./renewal { Effect, Forecast, Renewal }
+import ./renewal { Effect, Forecast, Loss, Renewal }
 import ./report { ChainSummary, Standing, Status }
 
 pub fn standing_lines(limits: Limits, name: Str, standing: Standing, today: Day) -> List<Text> {
@@ -22,7 +22,7 @@ pub fn standing_lines(limits: Limits, name: Str, standing: Standing, today: Day)
 pub fn forecast_lines(name: Str, proposed: Contract, outlook: Forecast) -> List<Text> {
   verdict =
     outlook.permanence.map(each => "permanent from {date(each.since)}") else "stays temporary"
-  var details = outlook.effects.map(effect_text)
+  var details = outlook.effects.map(effect_text) + outlook.losses.map(loss_text)
   if details.is_empty() { details.push("sets off nothing new") }
   if outlook.served != proposed.span {
     details.insert(0, "a recorded departure ends it on {date(outlook.served.last)}")
@@ -78,6 +78,12 @@ fn renewal_lines(advice: Renewal) -> List<Text> {
 fn effect_text(effect: Effect) -> Text {
   var text = "sets off at {effect.employer}: {permanence_text(effect.permanence)}"
   if effect.instead_of is some(later) { text += " (instead of from {date(later)})" }
+  text
+}
+
+fn loss_text(loss: Loss) -> Text {
+  var text = "takes away at {loss.employer}: {permanence_text(loss.permanence)}"
+  if loss.put_off_to is some(later) { text += " (put off to {date(later)})" }
   text
 }
 

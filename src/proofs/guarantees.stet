@@ -33,6 +33,30 @@ proof fn lists_its_grounds(rules: Policy, run: Replayed, employer: Text) {
   )
 }
 
+proof fn ends_at_next_departure(rules: Policy, run: Replayed, employer: Text, listed: Permanence) {
+  require run.is_by(rules), dossier.departures_agree(run.terms)
+  require run.past.permanences(employer).has(listed)
+  claim listed.since <= listed.last_day()
+  claim listed.until is none or any left in run.file.departures {
+    left.employer == employer and listed.until == left.last_day
+  }
+
+  claim every left in run.file.departures {
+    if left.employer == employer and listed.since <= left.last_day {
+      listed.until is some(day) and day <= left.last_day
+    }
+  }
+
+  lists_its_grounds(rules, run, employer)
+  prove rulebook.is_ground(rules.limits, run.past.hires, employer, listed)
+  prove every hire in run.past.hires { run.terms.has(hire.term) }
+  prove any term in run.terms {
+    term.contract.employer == employer
+      and term.departure == listed.until
+      and term.span.first <= listed.since <= term.employed_until()
+  }
+}
+
 proof fn same_early_grounds(rules: Policy, a: [Hire], b: [Hire], employer: Text, cutoff: Int) {
   require every hire: Hire {
     if hire.day() < cutoff { a.has(hire) == b.has(hire) }

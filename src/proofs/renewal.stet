@@ -1,4 +1,5 @@
-// Why one renewal without an end shows what a renewal of any length would do.
+// Why one renewal without an end shows what a renewal of any length would do, and why
+// a list of losses has just the days that are lost.
 part of renewal
 
 // A renewal may begin on `first`: the employer's paperwork is over, and no permanence outlasts it.
@@ -222,6 +223,22 @@ proof fn finds_lasting_ground(rules: Policy, terms: [Term], past: History, emplo
   claim every ground: Permanence {
     if ground.until is none and is_ground(rules.limits, past.hires, employer, ground) {
       lasting is some(found) and found.since <= ground.since
+    }
+  }
+}
+
+proof fn losses_have_the_lost_days(before: History, after: History, listed: [Loss]) {
+  require are_losses(before, after, listed), guarantees.are_comparable(before, after)
+  claim every loss in listed { loss.takes_away(loss.permanence.since) }
+  claim every name: Text, day: Day {
+    (before.is_permanent_on(name, day) and not after.is_permanent_on(name, day))
+      == any loss in listed { loss.employer == name and loss.takes_away(day) }
+  } by {
+    if before.permanences(name).first_where(each => each.has(day)) is some(permanence) {
+      put_off_to =
+        after.permanences(name).first_where(each => each.until == permanence.until)?.since
+      loss = Loss { employer: name, permanence, put_off_to }
+      prove after.is_permanent_on(name, day) or listed.has(loss) and loss.takes_away(day)
     }
   }
 }
