@@ -136,6 +136,64 @@ test "renew lists losses last, by their old first days and then by employer" wit
   })
 }
 
+test "an extension that was signed before a departure is refused" with scenarios {
+  with_tool(() => {
+    write_staff([
+      "Noor,N1,contract,Gouda,2025-01-01,2025-06-30,",
+      "Noor,N2,extension,Gouda,2025-07-01,2025-12-31,",
+      "Noor,N3,extension,Gouda,2026-01-01,2026-06-30,",
+      "Noor,N4,extension,Gouda,2026-07-01,2026-12-31,",
+      "Noor,,departure,Gouda,,2026-06-15,",
+    ])
+    command = each(
+      "report policy staff --on 2027-01-08",
+      "renew policy staff --person Noor --employer Gouda --start 2027-01-08 --end 2027-01-31",
+    )
+    expect run_command(command) == refused(
+      "Noor: extension \"N4\" begins after the departure from Gouda on 2026-06-15: remove the row, or record it as a contract"
+    )
+  })
+}
+
+test "an extension may follow a rehire, or a departure from a predecessor" with scenarios {
+  with_tool(() => {
+    write_staff([
+      "Ravi,R1,contract,Gouda,2026-01-01,2026-06-30,",
+      "Ravi,,departure,Gouda,,2026-03-31,",
+      "Ravi,R2,contract,Gouda,2026-07-01,2026-12-31,",
+      "Ravi,R3,extension,Gouda,2027-01-01,2027-06-30,",
+      "Vera,V1,contract,Rijswijk,2026-01-01,2026-12-31,",
+      "Vera,,departure,Rijswijk,,2026-12-31,",
+      "Vera,V2,extension,Delft,2027-01-01,2027-12-31,",
+    ])
+    expect run_command("report policy staff --on 2027-01-08") == printed([
+      "On 2027-01-08",
+      "",
+      "Ravi at Gouda: temporary, on a contract to 2027-06-30",
+      "  chain: 3 of 3 contracts, 546 of 1096 days",
+      "    R1 contract with Gouda, 2026-01-01 to 2026-03-31 (left early)",
+      "    R2 contract with Gouda, 2026-07-01 to 2026-12-31",
+      "    R3 extension with Gouda, 2027-01-01 to 2027-06-30",
+      "  notice for R3 is due by 2027-05-31",
+      "  any renewal from 2027-07-01 is permanent at once, by the number of contracts",
+      "",
+      "Vera at Rijswijk: not employed",
+      "  chain: 1 of 3 contracts, 365 of 1096 days",
+      "    V1 contract with Rijswijk, 2026-01-01 to 2026-12-31",
+      "  longest temporary renewal: 2027-01-08 to 2028-12-31",
+      "    a longer one turns permanent, by total duration",
+      "",
+      "Vera at Delft: temporary, on a contract to 2027-12-31",
+      "  chain: 2 of 3 contracts, 730 of 1096 days",
+      "    V1 contract with Rijswijk, 2026-01-01 to 2026-12-31",
+      "    V2 extension with Delft, 2027-01-01 to 2027-12-31",
+      "  notice for V2 is due by 2027-11-30",
+      "  longest temporary renewal: 2028-01-01 to 2028-12-31",
+      "    a longer one turns permanent, by total duration",
+    ])
+  })
+}
+
 test "a report with no date is for today" with scenarios {
   with_tool(() => {
     expect run_command("report policy staff") == run_command("report policy staff --on 2027-03-01")
