@@ -239,6 +239,33 @@ pub proof fn permanence_once_begun_stands(
   lists_its_grounds(rules, after, employer)
 }
 
+// Rule 9. An extension alone never brings someone back. Any work for an employer after leaving it
+// begins with a new contract or placement there, or follows new work for a predecessor.
+pub proof fn no_extension_brings_a_leaver_back(
+  rules: Policy,
+  file: Dossier,
+  left: Departure,
+  work: Contract,
+) {
+  require file.is_valid(rules), file.departures.has(left), file.contracts.has(work)
+  require work.employer == left.employer, left.last_day < work.span.first
+  decreases work.span.first - left.last_day
+  claim any rehire in file.contracts {
+    left.last_day < rehire.span.first <= work.span.first
+      and if rehire.employer == left.employer {
+        rehire.kind is not :extension
+      } else {
+        rules.employers.get(left.employer) is some(hirer) and hirer.succeeds.has(rehire.employer)
+      }
+  }
+
+  if file.contracts.first_where(
+    each => each.employer == left.employer and left.last_day < each.span.first < work.span.first
+  ) is some(earlier) {
+    no_extension_brings_a_leaver_back(rules, file, left, earlier)
+  }
+}
+
 // Each permanence has a day, and shares days only with one of the same employment.
 pub spec fn are_comparable(before: History, after: History) -> Bool {
   opaque
