@@ -5,8 +5,6 @@
 8. **Are three contracts of 12 months always within 36 months?** Not here, when gaps don't count or
    there's a pause, since the limit is turned into days. Contracts for 2021, July 2022 to June 2023,
    and 2024 have 1096 of 1095 days, so the last day is permanent. Adding up whole months would avoid it.
-9. **Does a departure cancel an extension that was already signed?** Here it doesn't. The extension
-   counts as a rehire, and can make someone who has left permanent, so its row has to be removed.
 
 ## Rules that must always hold
 
@@ -22,6 +20,7 @@
    is too short for that, notice is due on its first day.
 8. A proposed contract never takes away a day of permanence without `renew` saying so, and every loss
    that it lists is real.
+9. An extension alone never brings someone back to an employer that they left.
 
 ## Other rules
 
@@ -77,5 +76,8 @@ Input
   show are ignored. Names ignore case too. Employers and exceptions match the policy exactly.
 - These are refused: an id that one person has twice, an extension with no earlier contract at its
   employer or a predecessor, and a departure with no contract before it.
+- So is an extension that begins after a departure from its own employer, unless a contract of any
+  kind, with that employer or a predecessor, began strictly between the two days. An excepted post
+  will do, and so will an extension that isn't refused itself. The latest such departure is named.
 - A row that can't be read, or a problem in the paperwork of anyone who's asked about, stops the run
   with no report.

@@ -50,6 +50,9 @@ output couldn't be written, and 141 if its reader left early, as with `| head`.
 may have the same name. The kind is `contract`, `extension`, `placement` or `departure`. A departure
 has no start, and its end is the last day of work. **Only a departure ends permanent employment.**
 
+A contract or placement that begins after a departure is always a rehire, so remove the row of one that
+was signed and then fell through. An extension there is refused, unless a rehire came in between.
+
 **Put a personnel number in the `person` column.** That column alone identifies a person, so two people
 with one name are merged, and two spellings, such as 't and ’t, are two people.
 
@@ -109,6 +112,8 @@ the rules in NOTES.md.
    the whole notice period, or the contract's first day if it's too short for that.
 8. A forecast's losses hold exactly the days of permanence that the contract would take away, with any
    employer, and each holds at least one. Their order, and printing them, are only tested.
+9. In paperwork that's accepted, any work for an employer after leaving it begins with a new contract
+   or placement there, or follows work for a predecessor that began after the departure.
 
 These are proved too:
 - The status is "permanent" on exactly the days of rule 3. Otherwise it's that of the running
@@ -116,7 +121,7 @@ These are proved too:
 - A period in days or weeks has its exact length, and one in months holds just the days before its
   date comes round.
 - Each contract is replayed once, as its exception says, up to the first departure that applies. The
-  library refuses paperwork just for an unknown name, or for one of the three faults in NOTES.md.
+  library refuses paperwork just for an unknown name, or for one of the four faults in NOTES.md.
 
 The proofs stop at the library's answers. These are only tested:
 - Against a day-by-day model, on generated histories in days, weeks and months, around month ends

@@ -34,6 +34,7 @@ pub type Problem =
   | repeated_id(Text)
   | extends_nothing(Text)
   | never_hired(Departure)
+  | extends_after_leaving(id: Text, left: Departure)
 
 pub Problem is Shown {
   fn text(self) -> Text {
@@ -43,6 +44,7 @@ pub Problem is Shown {
       :repeated_id(id) => "two contracts have the id \"{id}\""
       :extends_nothing(id) => "extension \"{id}\" has no earlier contract to extend"
       :never_hired(left) => "no contract comes before the departure from {left.employer} on {calendar.date(left.last_day)}"
+      :extends_after_leaving(id, left) => "extension \"{id}\" begins after the departure from {left.employer} on {calendar.date(left.last_day)}: remove the row, or record it as a contract"
     }
   }
 }
@@ -53,6 +55,9 @@ pub spec fn Dossier.is_valid(self, rules: Policy) -> Bool {
 
   @contracts.all_distinct(each => each.id)
     and (every contract in @contracts { @accepts(rules, contract) })
+    and (every contract in @contracts {
+      every left in @departures { not @cancels(rules, left, contract) }
+    })
     and every left in @departures {
       any each in @contracts {
         each.employer == left.employer and each.span.first <= left.last_day
@@ -67,6 +72,18 @@ spec fn Dossier.accepts(self, rules: Policy, contract: Contract) -> Bool {
       earlier.span.first < contract.span.first
         and (earlier.employer == contract.employer or employer.succeeds.has(earlier.employer))
     })
+}
+
+// The contract is an extension that begins after this departure, with no rehire in between.
+spec fn Dossier.cancels(self, rules: Policy, left: Departure, contract: Contract) -> Bool {
+  contract.kind is :extension
+    and left.employer == contract.employer
+    and left.last_day < contract.span.first
+    and rules.employers.get(contract.employer) is some(employer)
+    and not any rehire in @contracts {
+      left.last_day < rehire.span.first < contract.span.first
+        and (rehire.employer == contract.employer or employer.succeeds.has(rehire.employer))
+    }
 }
 
 pub spec fn Contract.treatment(self, rules: Policy) -> Treatment? {
@@ -150,11 +167,20 @@ pub fn Dossier.terms(self, rules: Policy) -> List<Term> {
     }
   }
 
-  for left in @departures {
+  for at, left in @departures {
+    invariant every i in 0..at { @contracts.any(each => @departures[i].ends(each)) }
+
     if not @contracts.any(
       each => each.employer == left.employer and each.span.first <= left.last_day
     ) {
       fail Problem.never_hired(left)
+    }
+  }
+
+  // The sheet can't tell an extension that was signed before a departure from a rehire.
+  for contract in in_order {
+    if @canceling_departure(rules, contract) is some(left) {
+      fail Problem.extends_after_leaving(contract.id, left)
     }
   }
 
@@ -191,10 +217,26 @@ fn Dossier.next_departure(self, employer: Str, from: Day) -> Day? {
     .min()
 }
 
-fn Dossier.has_original(self, rules: Policy, extension: Contract) -> Bool {
+// Returns the latest departure before an extension, unless the worker was rehired in between.
+fn Dossier.canceling_departure(self, rules: Policy, contract: Contract) -> Departure? {
+  claim if result is some(left) { @departures.has(left) and @cancels(rules, left, contract) }
+  claim if result is none {
+    every left in @departures { not @cancels(rules, left, contract) }
+  }
+
+  if contract.kind is not :extension { return none }
+  latest = try @departures
+    .filter(left => left.employer == contract.employer and left.last_day < contract.span.first)
+    .max_by(left => left.last_day)
+  if @has_original(rules, contract, after: latest.last_day) { none } else { latest }
+}
+
+// Whether there's an earlier contract to extend. With `after`, it has to begin later than that day.
+fn Dossier.has_original(self, rules: Policy, extension: Contract, after: Day? = none) -> Bool {
   predecessors = rules.employers[extension.employer].succeeds
   @contracts.any(
     earlier => earlier.span.first < extension.span.first
+      and (after is not some(day) or day < earlier.span.first)
       and (earlier.employer == extension.employer or predecessors.has(earlier.employer))
   )
 }

@@ -44,3 +44,52 @@ test "paperwork that's doubled or has a piece missing is refused" {
     papers(["Delft 2024-01-01 2024-12-31", each("Delft left 2023-12-31", "Gouda left 2024-06-30")])
   expect early.terms(office()) fails :never_hired(_)
 }
+
+// The worker leaves Delft on 2024-06-15, and the last of these lines is an extension.
+fn extended_after_leaving(lines: [Str]) -> Dossier {
+  var file = papers(["Delft 2024-01-01 2024-06-30", "Delft left 2024-06-15"][..] + lines)
+  file.contracts[file.contracts.size - 1].kind = :extension
+  file
+}
+
+test "an extension after a departure needs a rehire strictly between the two days" {
+  extension = "Delft 2024-07-01 2024-12-31"
+  no_rehire = each(
+    "Delft 2024-06-15 2024-06-30",
+    "Delft 2024-07-01 2024-07-31",
+    "Flexwerk 2024-06-01 2024-06-30",
+    "Gouda 2024-06-16 2024-06-30",
+  )
+  expect extended_after_leaving([no_rehire, extension])
+    .terms(office()) fails :extends_after_leaving("c3", _)
+}
+
+test "a contract of any kind, with the employer or a predecessor, is such a rehire" {
+  rehire = each("Delft 2024-06-30 2024-06-30 training", "Flexwerk 2024-06-16 2024-06-16")
+  var file = extended_after_leaving([rehire, "Delft 2024-07-01 2024-12-31"])
+  file.contracts[1].kind = each(:contract, :placement)
+  expect file.terms(office()).size == 3
+
+  file.contracts[1].kind = :extension
+  file.contracts[1].employer = "Rijswijk"
+  expect file.terms(office()).size == 3
+
+  file.contracts[1].employer = "Delft"
+  expect file.terms(office()) fails :extends_after_leaving("c2", _)
+}
+
+test "an extension that begins on the day of leaving is cut short, and not refused" {
+  terms = extended_after_leaving(["Delft 2024-06-15 2024-12-31"]).terms(office())
+  expect terms[1].span == span("2024-06-15", "2024-06-15")
+}
+
+test "a refusal names the latest departure before the extension" {
+  file = extended_after_leaving([
+    "Delft left 2024-06-20",
+    "Delft left 2024-08-31",
+    each("Delft 2024-06-16 2024-06-30", "Gouda 2024-06-16 2024-06-30"),
+    "Delft 2024-07-01 2024-12-31",
+  ])
+  latest = file.departures[1]
+  expect file.terms(office()) fails :extends_after_leaving("c3", left) and left == latest
+}
