@@ -17,6 +17,10 @@ fn write_staff(rows: [Str]) {
   write_file("staff", "person,id,kind,employer,start,end,exception\n" + rows.join("\n"))
 }
 
+fn leave_gaps_uncounted() {
+  write_file("policy", policy_text().replace(`"gaps_count": true`, `"gaps_count": false`))
+}
+
 fn printed(lines: [Str]) -> CommandResult { CommandResult { stdout: lines.join("\n") + "\n" } }
 
 fn refused(message: Str) -> CommandResult {
@@ -190,6 +194,69 @@ test "an extension may follow a rehire, or a departure from a predecessor" with 
       "  notice for V2 is due by 2027-11-30",
       "  longest temporary renewal: 2028-01-01 to 2028-12-31",
       "    a longer one turns permanent, by total duration",
+    ])
+  })
+}
+
+test "three contracts of twelve months don't exceed 36 months" with scenarios {
+  with_tool(() => {
+    leave_gaps_uncounted()
+    write_staff([
+      "Eva,E1,contract,Gouda,2021-01-01,2021-12-31,",
+      "Eva,E2,contract,Gouda,2022-07-01,2023-06-30,",
+      "Eva,E3,contract,Gouda,2024-01-01,2024-12-31,",
+    ])
+    expect run_command("report policy staff --on 2024-12-31") == printed([
+      "On 2024-12-31",
+      "",
+      "Eva at Gouda: temporary, on a contract to 2024-12-31",
+      "  chain: 3 of 3 contracts, 1096 of 1096 days",
+      "    E1 contract with Gouda, 2021-01-01 to 2021-12-31",
+      "    E2 contract with Gouda, 2022-07-01 to 2023-06-30",
+      "    E3 contract with Gouda, 2024-01-01 to 2024-12-31",
+      "  notice for E3 was due by 2024-11-30",
+      "  any renewal from 2025-01-01 is permanent at once, by the number of contracts",
+    ])
+  })
+}
+
+test "after two years around a pause, the longest renewal is one year" with scenarios {
+  with_tool(() => {
+    write_staff([
+      "Piet,P1,contract,Gouda,2022-09-01,2023-08-31,",
+      "Piet,P2,contract,Gouda,2023-09-01,2024-08-31,study",
+      "Piet,P3,contract,Gouda,2024-09-01,2025-08-31,",
+    ])
+    expect run_command("report policy staff --on 2025-07-01") == printed([
+      "On 2025-07-01",
+      "",
+      "Piet at Gouda: temporary, on a contract to 2025-08-31",
+      "  chain: 2 of 3 contracts, 730 of 1095 days",
+      "    P1 contract with Gouda, 2022-09-01 to 2023-08-31",
+      "    P2 contract with Gouda, 2023-09-01 to 2024-08-31 (study)",
+      "    P3 contract with Gouda, 2024-09-01 to 2025-08-31",
+      "  notice for P3 is due by 2025-07-31",
+      "  longest temporary renewal: 2025-09-01 to 2026-08-31",
+      "    a longer one turns permanent, by total duration",
+    ])
+  })
+}
+
+test "a stretch takes only its whole months, and all its days are used" with scenarios {
+  with_tool(() => {
+    leave_gaps_uncounted()
+    write_staff([
+      "Omar,O1,contract,Gouda,2025-02-01,2025-03-10,",
+      "Omar,O2,contract,Gouda,2025-07-01,2028-06-30,",
+    ])
+    expect run_command("report policy staff --on 2027-01-08") == printed([
+      "On 2027-01-08",
+      "",
+      "Omar at Gouda: temporary, on a contract to 2028-06-30",
+      "  chain: 2 of 3 contracts, 1134 of 1094 days",
+      "    O1 contract with Gouda, 2025-02-01 to 2025-03-10",
+      "    O2 contract with Gouda, 2025-07-01 to 2028-06-30",
+      "  permanent from 2028-05-22, by total duration",
     ])
   })
 }
