@@ -73,13 +73,17 @@ pub fn Chain.extent(self) -> Span? {
   Span { first, last: try @links.map(link => link.span.last).max() }
 }
 
+pub spec fn Chain.counts(self, gaps_count: Bool, day: Int) -> Bool {
+  @is_worked(day) or gaps_count and @is_gap(day)
+}
+
 // The duration as the rules define it: each day of `from..to` adds one or nothing.
 pub spec fn Chain.tally(self, gaps_count: Bool, from: Int, to: Int) -> Int {
   decreases to - from
   claim 0 <= result <= max(to - from, 0)
 
   if to <= from { return 0 }
-  @tally(gaps_count, from, to - 1) + Int(@is_worked(to - 1) or gaps_count and @is_gap(to - 1))
+  @tally(gaps_count, from, to - 1) + Int(@counts(gaps_count, to - 1))
 }
 
 // How many of the days in `from..to` add to the chain's duration.

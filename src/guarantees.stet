@@ -1,6 +1,6 @@
 // What follows from the rulebook, in a worker's terms. A slip in its definitions would show here.
-import ./calendar { Day }
-import ./chain { Link }
+import ./calendar { Day, Period, Span }
+import ./chain { Chain, Limits, Link }
 import ./dossier { Contract, Departure, Dossier, Term }
 import ./employment { Permanence }
 import ./history { History }
@@ -264,6 +264,41 @@ pub proof fn no_extension_brings_a_leaver_back(
   ) is some(earlier) {
     no_extension_brings_a_leaver_back(rules, file, left, earlier)
   }
+}
+
+// Rule 10. Stretches of whole months that add up to the limit never exceed it, and one more day at
+// the end of the last always does.
+pub proof fn whole_months_just_fill_the_limit(
+  limits: Limits,
+  linked: Chain,
+  stretches: [WholeMonths],
+  day: Day,
+) {
+  require are_stretches(linked, limits.gaps_count, stretches),
+    linked.start() == stretches[0].span.first
+  require limits.duration.unit is :month, limits.duration.count == stretches.sum(each => each.count)
+  claim if stretches.any(each => each.span.has(day)) { not linked.exceeds(limits, :duration, day) }
+  claim if day == stretches[stretches.size - 1].span.last + 1
+      and linked.counts(limits.gaps_count, day) {
+    linked.exceeds(limits, :duration, day)
+  }
+}
+
+pub spec data WholeMonths { span: Span, count: u32 }
+
+// Each of these lasts just its months. All their days count, and none of those between them do.
+pub spec fn are_stretches(linked: Chain, gaps_count: Bool, stretches: [WholeMonths]) -> Bool {
+  stretches.size > 0
+    and (every each in stretches {
+      each.span.days() == Period { count: each.count, unit: :month }.days_from(each.span.first)
+        and every day in each.span.first..=each.span.last { linked.counts(gaps_count, day) }
+    })
+    and every at in 1..stretches.size {
+      stretches[at - 1].span.last + 1 < stretches[at].span.first
+        and every day in stretches[at - 1].span.last + 1..stretches[at].span.first {
+          not linked.counts(gaps_count, day)
+        }
+    }
 }
 
 // Each permanence has a day, and shares days only with one of the same employment.

@@ -1,3 +1,6 @@
+import random { Rng }
+import ./calendar { Period, Span }
+import ./dossier { Contract }
 import ./helpers { day, office, papers }
 
 fn delft(today: Str, lines: [Str]) -> Standing {
@@ -43,3 +46,47 @@ test "a summary counts inherited contracts, and overlapping days once" {
 }
 
 test "an empty dossier has no standings" { expect assess(office(), Dossier {}, 0).is_empty() }
+
+fn Dossier.hire(edit self, first: Day, last: Day, exception: Text? = none) {
+  span = Span { first, last }
+  @contracts.push(Contract { id: "{@contracts.size}", employer: "Delft", span, exception })
+}
+
+// Up to three contracts of whole months, 36 in all, with days between them that don't count.
+fn whole_months_career(edit rng: Rng, gaps_count: Bool) -> Dossier {
+  var file = Dossier {}, first = day("2020-01-01") + rng.below(1461), months_left = 36
+  for number in 1..=3 {
+    months = if number == 3 { months_left } else { rng.between(1, months_left) }
+    end = first + Period { count: u32(months), unit: :month }.days_from(first)
+    file.hire(first, end - 1)
+    months_left -= months
+    if months_left == 0 { break }
+
+    first = end + rng.between(1, 180)
+    if gaps_count or rng.chance(0.5) { file.hire(end, first - 1, "study") }
+  }
+
+  file
+}
+
+test "whole months that add up to the limit stay temporary, and one more day doesn't" (
+  seed: u32,
+  gaps_count: Bool,
+) {
+  var rng = random.new(seed), rules = office()
+  rules.limits.gaps_count = gaps_count
+  for _ in 0..20 {
+    var file = whole_months_career(edit rng, gaps_count)
+    full = assess(rules, file, 0)[0]
+    expect full.permanences.is_empty()
+    expect full.chains[0].duration is some(used) and used.days == used.allowed
+
+    last = file.contracts.pop()?.span else panic("a career has a contract")
+    expect renewal.longest(rules, file, "Delft", last.first) is :longest(found)
+      and found.span == last
+
+    file.hire(last.first, last.last + 1)
+    expect assess(rules, file, 0)[0].permanences
+      == [Permanence { since: last.last + 1, limit: :duration, until: none }]
+  }
+}
