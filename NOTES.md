@@ -2,9 +2,7 @@
 
 ## Open questions for the owner
 
-8. **Are three contracts of 12 months always within 36 months?** Not here, when gaps don't count or
-   there's a pause, since the limit is turned into days. Contracts for 2021, July 2022 to June 2023,
-   and 2024 have 1096 of 1095 days, so the last day is permanent. Adding up whole months would avoid it.
+None.
 
 ## Rules that must always hold
 
@@ -21,6 +19,8 @@
 8. A proposed contract never takes away a day of permanence without `renew` saying so, and every loss
    that it lists is real.
 9. An extension alone never brings someone back to an employer that they left.
+10. Stretches of whole months that add up to the limit never exceed it, and one more day at the end of
+    the last always does. A stretch is an unbroken run of days that count toward the chain's duration.
 
 ## Other rules
 
@@ -32,9 +32,13 @@ Counting
   extension of up to three months after it, but those two cases aren't built in.
 - A period in months ends the day before its date comes round, or with the month if that lacks the
   date. Six months from 31 August end on the last day of February.
-- The duration limit becomes a number of days, measured from the chain's first counted contract.
-  Each day that isn't counted moves the limit one day later.
-- If the duration runs out in a gap, permanence begins when the next counted contract does.
+- The duration runs from the chain's first counted contract, and is compared with the limit in days.
+- A limit in months is turned into days on the day being judged. Each earlier stretch, in order, takes
+  as many of the remaining months as fit whole inside it, and the stretch that holds the day takes the
+  rest. Each measures them from its own first day. The limit is the days in all those months.
+- A permanence stands even if a later stretch gives the limit more days.
+- Only the days of counted contracts are judged. If the duration runs out in a gap, permanence begins
+  when the next counted contract does, provided that the limit on that day is exceeded too.
 - If both limits are exceeded on the day that permanence begins, the number of contracts is named.
 - An exception covers only the row that names it, and not that contract's extensions.
 
@@ -60,6 +64,7 @@ Departures
 - A departure doesn't lengthen a temporary contract that had already run out.
 
 Reports
+- In "N of M days", M is the limit on the last day of the chain's counted contracts.
 - Contracts that haven't begun are replayed too, so a permanence may lie in the future.
 - A notice is listed until its contract ends, even for an excepted post or a contract that's already
   renewed. There's none if the worker leaves early or is permanent by the end. Whether notice was

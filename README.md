@@ -114,8 +114,12 @@ the rules in NOTES.md.
    employer, and each holds at least one. Their order, and printing them, are only tested.
 9. In paperwork that's accepted, any work for an employer after leaving it begins with a new contract
    or placement there, or follows work for a predecessor that began after the departure.
+10. Stretches of whole months that add up to the limit never exceed it, and one more day at the end of
+    the last always does.
 
 These are proved too:
+- The limit that's judged and reported is shared among a chain's stretches as NOTES.md says. A limit in
+  days or weeks, or in a chain of one stretch, is simply measured from the chain's first counted day.
 - The status is "permanent" on exactly the days of rule 3. Otherwise it's that of the running
   contracts, counted ones first, with their latest end.
 - A period in days or weeks has its exact length, and one in months holds just the days before its

@@ -74,6 +74,33 @@ pub proof fn months_end_before_their_date(length: Period, first: Day, day: Day) 
   compare_months(day, 0, month_index(date(first)) + length.count)
 }
 
+// As many of this period's months, weeks or days as fit whole in `first..end`.
+pub fn Period.part_within(self, first: Day, end: Day) -> Period {
+  require first <= end
+  claim never panics
+  claim result.unit == @unit and result.count <= @count
+  claim every count: u32 {
+    (count <= result.count)
+      == (count <= @count and first + Period { count, unit: @unit }.days_from(first) <= end)
+  } by {
+    if @unit is :month {
+      months_end_before_their_date(Period { count, unit: @unit }, first, end)
+    }
+  }
+
+  whole = match @unit {
+    :day => end - first
+    :week => (end - first) / 7
+    :month => {
+      (from, to) = (date(first), date(end))
+      proof months_end_before_their_date(Period { count: 0, unit: :month }, first, end)
+      (to.year - from.year) * 12 + to.month - from.month - Int(to.day < from.day)
+    }
+  }
+
+  Period { count: u32(min(whole, @count)), unit: @unit }
+}
+
 // How many days to go back from the end of `last`, for the whole of this period to fit in them.
 pub fn Period.days_through(self, last: Day) -> Int {
   claim never panics

@@ -25,6 +25,14 @@ test "a period runs to the end of a month that lacks its date" {
   expect end_of("12 months", "2024-02-29") == "2025-02-28"
 }
 
+test "only whole months fit, and no more than the period has" {
+  first = day("2023-01-31")
+  expect period("3 months").part_within(first, day("2023-02-28")) == period("0 months")
+  expect period("3 months").part_within(first, day(each("2023-03-01", "2023-03-30")))
+    == period("1 month")
+  expect period("3 months").part_within(first, last_day) == period("3 months")
+}
+
 test "a period may reach past the calendar" {
   expect period("3 months").days_from(day("9999-12-01")) == 31 + 31 + 29
   expect period("480000 months").days_from(last_day) == 14_609_700

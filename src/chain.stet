@@ -1,6 +1,8 @@
 // A chain of contracts: how much of the limits it has used, and when it first exceeds one.
 import ./calendar { Day, Period, Span }
-import ./coverage { covered_days, covered_one_by_one, is_covered }
+import ./coverage { are_in_order, covered_days, covered_one_by_one, is_covered, uncovered }
+
+part proofs/chain
 
 pub data Limits {
   contracts: Size,
@@ -99,15 +101,78 @@ pub fn Chain.counted_days(self, gaps_count: Bool, from: Day, to: Day) -> Int {
   covered_days(worked, from, to) + gap_days
 }
 
-pub spec fn Chain.exceeds(self, limits: Limits, limit: Limit, day: Int) -> Bool {
+// The limit in days on `day`, as the rules define it. A stretch is an unbroken run of days that
+// count. One has run from `first` up to `at`, and `left` is what the earlier ones haven't taken.
+pub spec fn Chain.allowance(
+  self,
+  gaps_count: Bool,
+  left: Period,
+  first: Day,
+  at: Day,
+  day: Day,
+) -> Int {
+  require first <= at
+  decreases day - at
+
+  if day <= at { return left.days_from(first) }
+  if @counts(gaps_count, at) { return @allowance(gaps_count, left, first, at + 1, day) }
+  taken = left.part_within(first, at)
+  rest = Period { ..left, count: left.count - taken.count }
+  taken.days_from(first) + @allowance(gaps_count, rest, at + 1, at + 1, day)
+}
+
+pub spec fn Chain.limit_on(self, limits: Limits, start: Day, day: Day) -> Int {
+  @allowance(limits.gaps_count, limits.duration, start, start, day)
+}
+
+// Turns the limit into days. Each earlier stretch takes the whole months that fit in it, and the
+// one that holds `day` takes the rest. Each measures them from its own first day.
+pub fn Chain.allowed_days(self, limits: Limits, start: Day, day: Day) -> Int {
+  require start <= day
+  claim result == @limit_on(limits, start, day)
+
+  var days = 0, left = limits.duration, first = start
+  stops = @uncounted(limits.gaps_count, start, day)
+  for at, stop in stops {
+    invariant first == if at == 0 { start } else { stops[at - 1].last + 1 }
+    invariant days + @allowance(limits.gaps_count, left, first, first, day)
+      == @limit_on(limits, start, day)
+
+    proof stretch_takes_its_part(self, limits.gaps_count, left, first, stop, day)
+    taken = left.part_within(first, stop.first)
+    days += taken.days_from(first)
+    left.count -= taken.count
+    first = stop.last + 1
+  }
+
+  proof stretch_runs_on(self, limits.gaps_count, left, first, day, day)
+  days + left.days_from(first)
+}
+
+// The days in `from..to` that add nothing to the chain's duration.
+fn Chain.uncounted(self, gaps_count: Bool, from: Day, to: Day) -> List<Span> {
+  require from <= to
+  claim are_in_order(result, from, to)
+  claim every day in from..to { is_covered(result, day) != @counts(gaps_count, day) }
+
+  var counted = @links.filter(link => link.is_counted).map(link => link.span)
+  if gaps_count {
+    counted += uncovered(@links.map(link => link.span), from, to)
+    counted.sort_by(span => span.first)
+  }
+
+  uncovered(counted, from, to)
+}
+
+pub spec fn Chain.exceeds(self, limits: Limits, limit: Limit, day: Day) -> Bool {
   match limit {
     :contracts => @links.count(link => link.is_counted) > limits.contracts
     :duration => @start() is some(start)
-      and @tally(limits.gaps_count, start, day + 1) > limits.duration.days_from(start)
+      and @tally(limits.gaps_count, start, day + 1) > @limit_on(limits, start, day)
   }
 }
 
-pub spec fn Chain.is_within(self, limits: Limits, day: Int) -> Bool {
+pub spec fn Chain.is_within(self, limits: Limits, day: Day) -> Bool {
   not @exceeds(limits, :contracts, day) and not @exceeds(limits, :duration, day)
 }
 
@@ -131,9 +196,16 @@ pub fn Chain.first_excess(self, limits: Limits, work: Span) -> Excess? {
 
   start = @start() else panic("the chain has a counted contract")
   used = @counted_days(limits.gaps_count, start, work.first)
-  days_left = max(limits.duration.days_from(start) - used, 0)
+  days_left = max(@allowed_days(limits, start, work.first) - used, 0)
   prove every day in work.first..=work.last {
     @tally(limits.gaps_count, start, day + 1) == used + day + 1 - work.first
+  }
+
+  // All of `work` is in one stretch, so it has one limit.
+  prove every day in work.first..=work.last {
+    @limit_on(limits, start, day) == @limit_on(limits, start, work.first)
+  } by {
+    same_allowance(self, self, limits.gaps_count, limits.duration, start, start, work.first, day)
   }
 
   if work.days() <= days_left { return none }
@@ -165,6 +237,8 @@ pub proof fn end_is_ignored(limits: Limits, a: Chain, in_a: Link, b: Chain, in_b
     prove every each in start..=day {
       a.is_worked(each) == b.is_worked(each) and a.is_gap(each) == b.is_gap(each)
     }
+
+    same_allowance(a, b, limits.gaps_count, limits.duration, start, start, day, day)
   }
 }
 

@@ -34,6 +34,18 @@ test "a duration that runs out in a gap is exceeded when work resumes" {
   expect excess(contracts, gaps_count: false) == "2025-04-01 duration"
 }
 
+test "work that resumes in a new stretch is judged by that stretch's limit" {
+  // The gap ends on day 367 of 366. Then May takes February's place, which allows 368.
+  contracts = [
+    work("2023-01-01", "2023-01-10"),
+    pause("2023-01-11", "2023-02-28"),
+    work("2023-03-01", "2023-12-31"),
+    pause("2024-02-21", "2024-04-30"),
+    work("2024-05-01", "2024-05-31"),
+  ]
+  expect excess(contracts) == "2024-05-02 duration"
+}
+
 test "overlapping contracts use up the duration no faster than one" {
   contracts = [work("2024-01-01", "2024-10-31"), work("2024-02-01", "2025-06-30")]
   expect excess(contracts, gaps_count: each(true, false)) == "2025-01-01 duration"

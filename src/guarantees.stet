@@ -282,6 +282,28 @@ pub proof fn whole_months_just_fill_the_limit(
       and linked.counts(limits.gaps_count, day) {
     linked.exceeds(limits, :duration, day)
   }
+
+  each_takes_its_months(linked, limits.gaps_count, limits.duration, stretches, day)
+}
+
+// A limit in days or weeks, or in a chain of one stretch, is simply measured from the chain's
+// start.
+pub proof fn only_interrupted_months_are_shared(
+  limits: Limits,
+  linked: Chain,
+  start: Day,
+  day: Day,
+) {
+  require start <= day
+  require limits.duration.unit is not :month
+    or every each in start..day { linked.counts(limits.gaps_count, each) }
+  claim linked.limit_on(limits, start, day) == limits.duration.days_from(start)
+
+  if limits.duration.unit is :month {
+    chain.stretch_runs_on(linked, limits.gaps_count, limits.duration, start, day, day)
+  } else {
+    fixed_units_add_up(linked, limits.gaps_count, limits.duration, start, start, day)
+  }
 }
 
 pub spec data WholeMonths { span: Span, count: u32 }

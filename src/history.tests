@@ -171,7 +171,7 @@ test "a post outside the chain is a gap, and a pause isn't" {
   around: List<Str> = ["Delft 2021-01-01 2022-12-31", "Delft 2024-01-01 2025-06-30"]
   expect outcome("Delft", around + ["Delft 2023-01-01 2023-12-31 training"]) == "c1 | c2"
   expect outcome("Delft", around + ["Delft 2023-01-01 2023-12-31 study"])
-    == "c1 c3 c2, duration 2024-12-31"  // That is 365 days after 2024-01-01.
+    == "c1 c3 c2, duration 2025-01-01"
   expect outcome("Delft", ["Delft 2020-01-01 2029-12-31 training"]) == ""
   expect outcome("Delft", ["Delft 2020-01-01 2029-12-31 study"]) == "c1"
 }

@@ -17,7 +17,7 @@ pub type Members = Set<Int>
 pub data Books {
   chains: List<Members> = [],  // The last one is the current one.
   permanences: List<Permanence> = [],
-  runs_out: Int? = none,  // The first day on which the current chain's duration is exceeded.
+  runs_out: Int? = none,  // The first day since the last hire on which the duration is exceeded.
 }
 
 fn Books.current(self) -> Members { @chains.last() else Set() }
@@ -88,25 +88,57 @@ pub fn Model.last_day(self) -> Int {
   ends.max() else 0
 }
 
-fn Model.allowed(self, start: Int) -> Int { end_of(@rules.limits.duration, start) - start + 1 }
+// The limit in days, on a day that adds to the duration.
+fn Model.allowed(self, chain: Members, start: Int, judged: Int) -> Int {
+  limit = @rules.limits.duration
+  if limit.unit is not :month { return end_of(limit, start) - start + 1 }
+
+  var stretches = List<(Int, Int)>()
+  for day in start..=judged {
+    if not @adds_to_duration(chain, day) { continue }
+    if stretches.last()?.1 == day - 1 {
+      stretches[stretches.size - 1].1 = day
+    } else {
+      stretches.push((day, day))
+    }
+  }
+
+  var months_left = Int(limit.count), days = 0
+  for (first, last) in stretches {
+    var months = months_left
+    while last < judged and last < end_of_months(months, first) { months -= 1 }
+    days += end_of_months(months, first) - first + 1
+    months_left -= months
+  }
+
+  days
+}
 
 pub fn Model.usage(self, chain: Members) -> Usage? {
   start = try @start(chain)
-  var total = 0, days = 0
+  var total = 0, days = 0, last = start
   for day in start..=@last_day() {
     if @adds_to_duration(chain, day) { total += 1 }
-    if @is_worked(chain, day) { days = total }
+    if @is_worked(chain, day) {
+      days = total
+      last = day
+    }
   }
 
-  Usage { days, allowed: @allowed(start) }
+  Usage { days, allowed: @allowed(chain, start, last) }
 }
 
-fn Model.runs_out(self, chain: Members) -> Int? {
+fn Model.runs_out(self, chain: Members, today: Int) -> Int? {
   start = try @start(chain)
-  var left = @allowed(start)
+  var used = 0, allowed = 0
   for day in start..=@last_day() {
-    if @adds_to_duration(chain, day) { left -= 1 }
-    if left < 0 { return day }
+    if not @adds_to_duration(chain, day) { continue }
+    if day == start or not @adds_to_duration(chain, day - 1) {
+      allowed = @allowed(chain, start, day)
+    }
+
+    used += 1
+    if today <= day and used > allowed { return day }
   }
 
   none
@@ -149,7 +181,7 @@ fn Model.hire(self, edit office: Map<Text, Books>, today: Int) {
     edit books = office[name]
     books.chains.retain(earlier => not chain.has_all(earlier))
     books.chains.push(chain)
-    due = [@runs_out(chain), @fixed_day(name, books, today)]
+    due = [@runs_out(chain, today), @fixed_day(name, books, today)]
     books.runs_out = due.filter_map(day => day).min()
   }
 }

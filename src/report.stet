@@ -267,10 +267,11 @@ spec fn is_usage(limits: Limits, linked: Chain, given: Usage?) -> Bool {
   opaque
 
   start = linked.start() else return given is none
-  given is some(used) and used.allowed == limits.duration.days_from(start) and any last: Day {
+  given is some(used) and any last: Day {
     linked.is_worked(last)
       and linked.links.all(link => not link.is_counted or link.span.last <= last)
       and used.days == linked.tally(limits.gaps_count, start, last + 1)
+      and used.allowed == linked.limit_on(limits, start, last)
       and (used.days > used.allowed) == linked.exceeds(limits, :duration, last)
   }
 }
@@ -284,6 +285,6 @@ fn usage(limits: Limits, linked: Chain) -> Usage? {
     == linked.tally(limits.gaps_count, start, last) + 1
   Usage {
     days: linked.counted_days(limits.gaps_count, start, last) + 1,
-    allowed: limits.duration.days_from(start),
+    allowed: linked.allowed_days(limits, start, last),
   }
 }

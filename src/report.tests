@@ -45,6 +45,19 @@ test "a summary counts inherited contracts, and overlapping days once" {
   expect found.outside.map(term => term.contract.id) == ["c4"]
 }
 
+test "a permanence stands, though a later stretch gives the limit more days" {
+  lines: List<Str> = [
+    "Delft 2021-01-01 2021-01-10",
+    "Delft 2021-01-11 2024-04-30 study",
+    "Delft 2021-03-01 2024-02-20",
+  ]
+  before = delft("2024-05-01", lines)
+  after = delft("2024-05-01", lines + ["Delft 2024-05-01 2024-05-01"])
+  expect before.chains[0].duration == Usage { days: 1097, allowed: 1096 }
+  expect after.chains[0].duration == Usage { days: 1098, allowed: 1098 }
+  expect before.status == :permanent(day("2024-02-20")) and after.status == before.status
+}
+
 test "an empty dossier has no standings" { expect assess(office(), Dossier {}, 0).is_empty() }
 
 fn Dossier.hire(edit self, first: Day, last: Day, exception: Text? = none) {

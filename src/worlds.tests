@@ -210,7 +210,7 @@ test "a pause that's taken over late doesn't delay the permanence that a contrac
   today = helpers.day("2026-01-01")
   rijswijk = report.assess(helpers.office(), file, today)[0]
   expect rijswijk.status == :permanent(today)
-  expect rijswijk.chains[0].duration == report.Usage { days: 1002, allowed: 1096 }
+  expect rijswijk.chains[0].duration == report.Usage { days: 1002, allowed: 1093 }
   check_standings(Model { rules: helpers.office(), file }, today)
 }
 

@@ -60,3 +60,15 @@ proof fn compare_months(day: Day, shift: Int, other: Int) {
   months_are_in_order(own + shift + 1, other)
   months_are_in_order(other + 1, own + shift)
 }
+
+// Days that make up whole months hold just that many.
+pub proof fn whole_months_fit(length: Period, count: u32, first: Day, end: Day) {
+  require length.unit is :month, count <= length.count, first < end
+  require end == first + Period { count, unit: :month }.days_from(first)
+  claim length.part_within(first, end) == Period { count, unit: :month }
+
+  found = length.part_within(first, end)
+  prove count <= found.count and first + found.days_from(first) <= end
+  compare_months(first, count, month_index(date(first)) + found.count)
+  compare_months(first, found.count, 0)
+}

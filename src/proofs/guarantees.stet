@@ -1,4 +1,5 @@
-// Why a chain stays open through a short gap, and why later terms leave the past alone.
+// Why a chain stays open through a short gap, why later terms leave the past alone, and why whole
+// months fill the limit.
 part of guarantees
 
 // A hire's chain is open from its first link until the break after the hire's own term has passed.
@@ -215,5 +216,84 @@ proof fn is_hired_again(
     rulebook.has_what_belongs(rules, terms_a, a, hire)
     rulebook.has_what_belongs(rules, terms_b, b, twin)
     chain.same_links_same_chain(hire.chain, twin.chain)
+  }
+}
+
+proof fn each_takes_its_months(
+  linked: Chain,
+  gaps_count: Bool,
+  left: Period,
+  stretches: [WholeMonths],
+  day: Day,
+) {
+  require are_stretches(linked, gaps_count, stretches)
+  require left.unit is :month, left.count == stretches.sum(each => each.count)
+  decreases stretches.size
+
+  spec first = stretches[0].span.first
+  spec used = linked.tally(gaps_count, first, day + 1)
+  spec allowed = linked.allowance(gaps_count, left, first, first, day)
+  claim if stretches.any(each => each.span.has(day)) { first <= day and used <= allowed }
+  claim if day == stretches[stretches.size - 1].span.last + 1 and linked.counts(gaps_count, day) {
+    first <= day and used > allowed
+  }
+
+  head = stretches[0]
+  prove left.count == head.count + stretches[1..].sum(each => each.count)
+  if first <= day <= head.span.last + 1 {
+    chain.stretch_runs_on(linked, gaps_count, left, first, day, day)
+    calendar.months_end_before_their_date(Period { ..left, count: head.count }, first, day)
+    calendar.months_end_before_their_date(left, first, day)
+    if linked.counts(gaps_count, day) {
+      tally_of_stretch(linked, gaps_count, first, day + 1, day + 1, day + 1)
+    }
+  }
+
+  if stretches.size > 1 {
+    stop = Span { first: head.span.last + 1, last: stretches[1].span.first - 1 }
+    rest = Period { ..left, count: left.count - head.count }
+    each_takes_its_months(linked, gaps_count, rest, stretches[1..], day)
+    if stop.last < day {
+      calendar.whole_months_fit(left, head.count, first, stop.first)
+      chain.stretch_takes_its_part(linked, gaps_count, left, first, stop, day)
+      tally_of_stretch(linked, gaps_count, first, stop.first, stop.last + 1, day + 1)
+    }
+  }
+}
+
+proof fn tally_of_stretch(
+  linked: Chain,
+  gaps_count: Bool,
+  first: Int,
+  end: Int,
+  next: Int,
+  to: Int,
+) {
+  require first <= end <= next <= to
+  require every day in first..next { linked.counts(gaps_count, day) == (day < end) }
+  decreases to - first
+  claim linked.tally(gaps_count, first, to) == end - first + linked.tally(gaps_count, next, to)
+
+  if first < to {
+    tally_of_stretch(linked, gaps_count, first, min(end, to - 1), min(next, to - 1), to - 1)
+  }
+}
+
+proof fn fixed_units_add_up(
+  linked: Chain,
+  gaps_count: Bool,
+  left: Period,
+  first: Day,
+  at: Day,
+  day: Day,
+) {
+  require left.unit is not :month, first <= at
+  decreases day - at
+  claim linked.allowance(gaps_count, left, first, at, day) == left.days_from(first)
+
+  if at < day {
+    rest = Period { ..left, count: left.count - left.part_within(first, at).count }
+    fixed_units_add_up(linked, gaps_count, left, first, at + 1, day)
+    fixed_units_add_up(linked, gaps_count, rest, at + 1, at + 1, day)
   }
 }
