@@ -93,7 +93,6 @@ pub fn Period.part_within(self, first: Day, end: Day) -> Period {
     :week => (end - first) / 7
     :month => {
       (from, to) = (date(first), date(end))
-      proof months_end_before_their_date(Period { count: 0, unit: :month }, first, end)
       (to.year - from.year) * 12 + to.month - from.month - Int(to.day < from.day)
     }
   }

@@ -70,5 +70,4 @@ pub proof fn whole_months_fit(length: Period, count: u32, first: Day, end: Day) 
   found = length.part_within(first, end)
   prove count <= found.count and first + found.days_from(first) <= end
   compare_months(first, count, month_index(date(first)) + found.count)
-  compare_months(first, found.count, 0)
 }

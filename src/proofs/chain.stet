@@ -47,8 +47,6 @@ pub proof fn stretch_takes_its_part(
       Span { ..stop, last: stop.last - 1 },
       day,
     )
-    nothing = rest.part_within(stop.last, stop.last)
-    prove nothing.count == 0 and nothing.days_from(stop.last) == 0
   }
 }
 

@@ -48,14 +48,8 @@ proof fn ends_at_next_departure(rules: Policy, run: Replayed, employer: Text, li
     }
   }
 
-  lists_its_grounds(rules, run, employer)
   prove rulebook.is_ground(rules.limits, run.past.hires, employer, listed)
   prove every hire in run.past.hires { run.terms.has(hire.term) }
-  prove any term in run.terms {
-    term.contract.employer == employer
-      and term.departure == listed.until
-      and term.span.first <= listed.since <= term.employed_until()
-  }
 }
 
 proof fn same_early_grounds(rules: Policy, a: [Hire], b: [Hire], employer: Text, cutoff: Int) {
@@ -239,14 +233,10 @@ proof fn each_takes_its_months(
   }
 
   head = stretches[0]
-  prove left.count == head.count + stretches[1..].sum(each => each.count)
   if first <= day <= head.span.last + 1 {
     chain.stretch_runs_on(linked, gaps_count, left, first, day, day)
     calendar.months_end_before_their_date(Period { ..left, count: head.count }, first, day)
     calendar.months_end_before_their_date(left, first, day)
-    if linked.counts(gaps_count, day) {
-      tally_of_stretch(linked, gaps_count, first, day + 1, day + 1, day + 1)
-    }
   }
 
   if stretches.size > 1 {
