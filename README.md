@@ -129,8 +129,8 @@ These are proved too:
 
 The proofs stop at the library's answers. These are only tested:
 - Against a day-by-day model, on generated histories in days, weeks and months, around month ends
-  and a leap day: which earlier chains stay listed, and that nothing is listed twice as an employer
-  or an effect. The model also checks the statuses, chains, permanences and renewals above.
+  and a leap day: which earlier chains stay listed, and that nothing is listed twice as an employer,
+  an effect or a loss. The model also checks the statuses, chains, permanences and renewals above.
 - Against the same model and `forecast`: that the longest renewal does the same once it's entered as
   a contract. Rule 5's proof adds it to paperwork that has already been checked and numbered.
 - On generated histories: that a new departure changes no day of permanence up to its own, and ends

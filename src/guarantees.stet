@@ -255,7 +255,9 @@ pub proof fn no_extension_brings_a_leaver_back(
       and if rehire.employer == left.employer {
         rehire.kind is not :extension
       } else {
-        rules.employers.get(left.employer) is some(hirer) and hirer.succeeds.has(rehire.employer)
+        rehire.span.first < work.span.first
+          and rules.employers.get(left.employer) is some(hirer)
+          and hirer.succeeds.has(rehire.employer)
       }
   }
 
