@@ -2,7 +2,8 @@
 
 ## Open questions for the owner
 
-None.
+- Should `due` warn when the longest renewal would set off permanence with another employer? The
+  ticket's wording has no place for it, so today only `report` and `renew` say so.
 
 ## Rules that must always hold
 
@@ -21,6 +22,10 @@ None.
 9. An extension alone never brings someone back to an employer that they left.
 10. Stretches of whole months that add up to the limit never exceed it, and one more day at the end of
     the last always does. A stretch is an unbroken run of days that count toward the chain's duration.
+11. Everything that falls due is on the list, once, and nothing else is.
+12. A contract that begins on the day for a fresh chain is alone in its chain, and a renewal that begins
+    any sooner isn't.
+13. Recording a notice never changes a chain, a status, a permanence or a renewal.
 
 ## Other rules
 
@@ -67,14 +72,34 @@ Reports
 - In "N of M days", M is the limit on the last day of the chain's counted contracts.
 - Contracts that haven't begun are replayed too, so a permanence may lie in the future.
 - A notice is listed until its contract ends, even for an excepted post or a contract that's already
-  renewed. There's none if the worker leaves early or is permanent by the end. Whether notice was
-  given isn't recorded.
+  renewed. There's none if the worker leaves early or is permanent by the end.
+- A notice that has been given keeps its place in the report, with its day and any days that it was late.
+  A contract's earliest notice counts, even outside the contract's days. One that's dated after the
+  report's day hasn't been given yet. One for a contract that needs no notice shows nothing.
 - The longest renewal begins after that employer's last contract or departure, and not before the
   report's date. What it would set off with other employers is listed, and doesn't shorten it.
   Only `renew` says what a contract would take away.
+- When no renewal is left, the day for a fresh chain is the first, from that renewal's day on, on which a
+  new contract with that employer would be alone in its chain. Predecessors' contracts count from the day
+  that they begin, even if that's yet to come. There's no such day if the worker stays permanent with a
+  predecessor, or if the calendar ends first.
+- A fresh chain has that day even under a policy whose limits allow no temporary contract at all.
 - `renew` lists losses last, by the permanence's old first day and then by employer's name. They
   don't affect its verdict or exit code. It says "sets off nothing new" only if nothing is set off or
   taken away.
+
+The list of what falls due
+- It covers `--on` through `--until`. Those default to today, and to the last day of the two months that
+  begin on `--on`, or of the calendar if that's sooner.
+- It has each permanence that begins in those days, and each notice that `report` lists on `--on`, that
+  hasn't been given, and whose deadline is no later than `--until`. One before `--on` is overdue.
+- Work ends on the latest end of a person's contracts with an employer, excepted posts included. A
+  contract that a departure cut short ends on the day of leaving, so its agreed end never hides a rehire's.
+- The end of work is left out if they're permanent there on that day, or leave there on or after it.
+  Otherwise it comes with the end of the longest renewal, or else with the day for a fresh chain.
+- Lines go by date, then by `report`'s order of people and of employers. Then comes a permanence, then
+  notices in `report`'s order, and then the end of work.
+- `--employer` only drops other employers' lines, so anyone's faulty paperwork still stops the run.
 
 Input
 - In names and ids, any run of spaces is one space, and surrounding spaces and characters that don't
@@ -84,5 +109,8 @@ Input
 - So is an extension that begins after a departure from its own employer, unless a contract of any
   kind, with that employer or a predecessor, began strictly between the two days. An excepted post
   will do, and so will an extension that isn't refused itself. The latest such departure is named.
+- A notice row can't be read if it has no id, or has a start or an exception. One that matches none of
+  that person's contracts in both id and employer is refused, by every command.
+- `due` refuses an employer that the policy lacks, and an `--until` before `--on`.
 - A row that can't be read, or a problem in the paperwork of anyone who's asked about, stops the run
   with no report.
