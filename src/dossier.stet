@@ -16,8 +16,15 @@ pub data Contract {
 // A resignation or a dismissal. It ends all of the person's work for that employer.
 pub data Departure { employer: Text, last_day: Day }
 
-// Both lists may be in any order.
-pub data Dossier { contracts: List<Contract> = [], departures: List<Departure> = [] }
+// The worker was told on `day` whether the contract with this id would be renewed.
+pub data GivenNotice { contract: Text, employer: Text, day: Day }
+
+// The lists may be in any order.
+pub data Dossier {
+  contracts: List<Contract> = [],
+  departures: List<Departure> = [],
+  notices: List<GivenNotice> = [],
+}
 
 // A contract as it was really served.
 pub data Term {
@@ -35,6 +42,7 @@ pub type Problem =
   | extends_nothing(Text)
   | never_hired(Departure)
   | extends_after_leaving(id: Text, left: Departure)
+  | stray_notice(GivenNotice)
 
 pub Problem is Shown {
   fn text(self) -> Text {
@@ -45,6 +53,8 @@ pub Problem is Shown {
       :extends_nothing(id) => "extension \"{id}\" has no earlier contract to extend"
       :never_hired(left) => "no contract comes before the departure from {left.employer} on {calendar.date(left.last_day)}"
       :extends_after_leaving(id, left) => "extension \"{id}\" begins after the departure from {left.employer} on {calendar.date(left.last_day)}: remove the row, or record it as a contract"
+      :stray_notice(given) =>
+        "the notice for \"{given.contract}\" matches no contract with \"{given.employer}\""
     }
   }
 }
@@ -57,6 +67,11 @@ pub spec fn Dossier.is_valid(self, rules: Policy) -> Bool {
     and (every contract in @contracts { @accepts(rules, contract) })
     and (every contract in @contracts {
       every left in @departures { not @cancels(rules, left, contract) }
+    })
+    and (every given in @notices {
+      any each in @contracts {
+        each.id == given.contract and each.employer == given.employer
+      }
     })
     and every left in @departures {
       any each in @contracts {
@@ -184,6 +199,10 @@ pub fn Dossier.terms(self, rules: Policy) -> List<Term> {
     }
   }
 
+  if @notices.first_where(given => not @contracts.any(each => given.is_for(each))) is some(stray) {
+    fail Problem.stray_notice(stray)
+  }
+
   prove every at in 0..in_order.size { at == @rank(in_order[at]) } by {
     place_is_rank(in_order, at)
   }
@@ -208,6 +227,10 @@ fn Dossier.term(self, rules: Policy, number: Size, contract: Contract) -> Term {
   departure = @next_departure(contract.employer, contract.span.first)
   last = min(contract.span.last, departure else calendar.last_day)
   Term { number, contract, treatment, span: Span { first: contract.span.first, last }, departure }
+}
+
+fn GivenNotice.is_for(self, contract: Contract) -> Bool {
+  @contract == contract.id and @employer == contract.employer
 }
 
 fn Dossier.next_departure(self, employer: Str, from: Day) -> Day? {

@@ -93,3 +93,13 @@ test "a refusal names the latest departure before the extension" {
   latest = file.departures[1]
   expect file.terms(office()) fails :extends_after_leaving("c3", left) and left == latest
 }
+
+test "a notice has to match a contract in both id and employer, and may have any date" {
+  hired: List<Str> = ["Delft 2024-01-01 2024-12-31", "Gouda 2024-01-01 2024-01-31"]
+  told = each("Delft told c1 2023-01-01", "Delft told c1 2030-01-01", "Gouda told c2 2024-01-15")
+  expect papers(hired + [told, told]).terms(office()) == papers(hired).terms(office())
+
+  file =
+    papers(hired + [told, "{each("Gouda told c1", "Delft told c3", "Ede told c1")} 2024-06-01"])
+  expect file.terms(office()) fails :stray_notice(stray) and stray == file.notices[1]
+}

@@ -1,7 +1,7 @@
 // Short ways for tests to write their inputs.
 import time
 import ./calendar { Day, Period, Span }
-import ./dossier { Contract, Departure, Dossier }
+import ./dossier { Contract, Departure, Dossier, GivenNotice }
 import ./policy { Policy }
 
 pub fn day(text: Str) -> Day {
@@ -19,13 +19,16 @@ pub fn policy_text() -> Text { example_policy.utf8_lossy() }
 // It allows 3 contracts in 36 months, with a break of 6 months.
 pub fn office() -> Policy { Policy.parse(policy_text()) }
 
-// Each line is "EMPLOYER FIRST LAST [EXCEPTION]" or "EMPLOYER left LAST". Ids are c1, c2 and so on.
+// Each line is "EMPLOYER FIRST LAST [EXCEPTION]", "EMPLOYER left LAST" or "EMPLOYER told ID DAY".
+// Ids are c1, c2 and so on.
 pub fn papers(lines: [Str]) -> Dossier {
   var file = Dossier {}
   for line in lines {
     words = line.words().list()
     match words {
       [employer, "left", last] => file.departures.push(Departure { employer, last_day: day(last) })
+      [employer, "told", contract, told] =>
+        file.notices.push(GivenNotice { contract, employer, day: day(told) })
       [employer, first, last, ..] => file.contracts.push(Contract {
         id: "c{file.contracts.size + 1}",
         employer,

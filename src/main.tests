@@ -261,6 +261,20 @@ test "a stretch takes only its whole months, and all its days are used" with sce
   })
 }
 
+test "a notice that matches no contract is refused" with scenarios {
+  with_tool(() => {
+    write_staff([
+      "Anouk,A2,contract,Delft,2026-03-01,2027-02-28,", "Anouk,A2,notice,Gouda,,2027-01-05,",
+    ])
+    command = each(
+      "report policy staff --on 2027-01-01",
+      "renew policy staff --person Anouk --employer Delft --start 2027-03-01 --end 2027-03-31",
+    )
+    expect run_command(command)
+      == refused("Anouk: the notice for \"A2\" matches no contract with \"Gouda\"")
+  })
+}
+
 test "a report with no date is for today" with scenarios {
   with_tool(() => {
     expect run_command("report policy staff") == run_command("report policy staff --on 2027-03-01")

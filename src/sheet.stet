@@ -1,9 +1,9 @@
-// Reads the office's paperwork from CSV, with a row for each contract or departure.
+// Reads the office's paperwork from CSV, with a row for each contract, departure or notice.
 import csv
 import time
 import unicode
 import ./calendar { Span }
-import ./dossier { Contract, Departure, Dossier, Kind }
+import ./dossier { Contract, Departure, Dossier, GivenNotice, Kind }
 
 pub data Person { name: Text, file: Dossier = Dossier {} }
 
@@ -24,8 +24,10 @@ pub table Flaw         | message: Str {
   no_id                | "a contract needs an id"
   no_start             | "a contract needs a start"
   backward             | "the end is before the start"
-  unknown_kind         | "the kind must be contract, extension, placement or departure"
+  unknown_kind         | "the kind must be contract, extension, placement, departure or notice"
   overfilled_departure | "a departure has an end, but no start or exception"
+  no_notice_id         | "a notice needs the id of its contract"
+  overfilled_notice    | "a notice has an end, but no start or exception"
 }
 
 data Row {
@@ -71,18 +73,26 @@ fn visible(cell: Str) -> Text {
   unicode.words(shown).join(" ")
 }
 
+// Such a row may be a contract whose kind was overwritten, which would drop it from the count.
+fn Row.looks_like_contract(self) -> Bool { @start is not none or @exception is not none }
+
 fn add_row(edit file: Dossier, row: Row) {
   if visible(row.person).is_empty() { fail Flaw.no_person }
 
   last = row.end.day_number()
   if row.kind == "departure" {
-    // Such a row may be a contract whose kind was overwritten, which would drop it from the count.
-    if row.start is not none or row.exception is not none { fail Flaw.overfilled_departure }
+    if row.looks_like_contract() { fail Flaw.overfilled_departure }
     return file.departures.push(Departure { employer: row.employer, last_day: last })
   }
 
-  kind = Kind.from_name(row.kind) else fail Flaw.unknown_kind
   id = visible(row.id)
+  if row.kind == "notice" {
+    if id.is_empty() { fail Flaw.no_notice_id }
+    if row.looks_like_contract() { fail Flaw.overfilled_notice }
+    return file.notices.push(GivenNotice { contract: id, employer: row.employer, day: last })
+  }
+
+  kind = Kind.from_name(row.kind) else fail Flaw.unknown_kind
   if id.is_empty() { fail Flaw.no_id }
   first = row.start?.day_number() else fail Flaw.no_start
   if last < first { fail Flaw.backward }

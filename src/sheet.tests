@@ -15,6 +15,15 @@ test "rows are gathered by person, however the name is capitalized" {
   expect bram.file.contracts[0].kind == :placement
 }
 
+test "a notice's row may come before its contract's, and its id is read in the same way" {
+  text = header + """
+    Anouk,c1\u{200b},notice,Delft,,,2024-11-15,
+    anouk,c1,contract,Delft,,2024-01-01,2024-12-31,
+    """
+  expect parse(text).map(person => person.file)
+    == [papers(["Delft 2024-01-01 2024-12-31", "Delft told c1 2024-11-15"])]
+}
+
 test "a doubled or a no-break space doesn't split a person in two" {
   other = each("Eva  de Wit", "Eva de\u{a0}Wit", "Eva de Wit\u{200b}")
   text = header + """
@@ -71,6 +80,9 @@ test "a bad row is refused, with its line" {
     ("Anouk,c1,contract,Delft,,2024-01-02,2024-01-01,", Flaw.backward),
     ("Anouk,c1,loan,Delft,,2024-01-01,2024-12-31,", Flaw.unknown_kind),
     ("Anouk,c1,departure,Delft,,2024-01-01,2024-12-31,", Flaw.overfilled_departure),
+    ("Anouk,\u{200b},notice,Delft,,,2024-12-31,", Flaw.no_notice_id),
+    ("Anouk,c1,notice,Delft,,2024-01-01,2024-12-31,", Flaw.overfilled_notice),
+    ("Anouk,c1,notice,Delft,,,2024-12-31,training", Flaw.overfilled_notice),
   )
   expect parse(header + row) fails BadRow { line: 2, flaw: found } and found == flaw
 }
