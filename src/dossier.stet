@@ -229,6 +229,14 @@ fn Dossier.term(self, rules: Policy, number: Size, contract: Contract) -> Term {
   Term { number, contract, treatment, span: Span { first: contract.span.first, last }, departure }
 }
 
+// The day of this contract's earliest notice, unless that's after `today`.
+pub fn Dossier.notice_day(self, id: Str, today: Day) -> Day? {
+  @notices
+    .filter(given => given.contract == id and given.day <= today)
+    .map(given => given.day)
+    .min()
+}
+
 fn GivenNotice.is_for(self, contract: Contract) -> Bool {
   @contract == contract.id and @employer == contract.employer
 }

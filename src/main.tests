@@ -261,6 +261,60 @@ test "a stretch takes only its whole months, and all its days are used" with sce
   })
 }
 
+test "a report says when notice was given, and how late" with scenarios {
+  with_tool(() => {
+    write_staff([
+      "Eva,E1,notice,Delft,,2027-01-07,",
+      "Eva,E1,contract,Delft,2026-02-01,2027-01-31,",
+      "Eva,E1,notice,Delft,,2027-01-05,",
+      "Femke,F1,contract,Delft,2026-02-01,2027-01-31,",
+      "Femke,F1,notice,Delft,,2027-01-01,",
+      "Gijs,G1,contract,Gouda,2026-02-01,2027-01-31,",
+      "Gijs,G1,notice,Gouda,,2026-12-31,",
+      "Gijs,G2,extension,Gouda,2027-02-01,2028-01-31,",
+      "Gijs,G2,notice,Gouda,,2027-01-08,",
+      "Hanna,H1,contract,Gouda,2026-02-01,2027-01-31,",
+      "Hanna,H1,notice,Gouda,,2027-01-09,",
+      "Hanna,H2,extension,Gouda,2027-02-01,2027-03-31,",
+      "Hanna,H2,notice,Gouda,,2027-01-04,",
+    ])
+    expect run_command("report policy staff --on 2027-01-08") == printed([
+      "On 2027-01-08",
+      "",
+      "Eva at Delft: temporary, on a contract to 2027-01-31",
+      "  chain: 1 of 3 contracts, 365 of 1096 days",
+      "    E1 contract with Delft, 2026-02-01 to 2027-01-31",
+      "  notice for E1 was given on 2027-01-05, 5 days late",
+      "  longest temporary renewal: 2027-02-01 to 2029-01-31",
+      "    a longer one turns permanent, by total duration",
+      "",
+      "Femke at Delft: temporary, on a contract to 2027-01-31",
+      "  chain: 1 of 3 contracts, 365 of 1096 days",
+      "    F1 contract with Delft, 2026-02-01 to 2027-01-31",
+      "  notice for F1 was given on 2027-01-01, 1 day late",
+      "  longest temporary renewal: 2027-02-01 to 2029-01-31",
+      "    a longer one turns permanent, by total duration",
+      "",
+      "Gijs at Gouda: temporary, on a contract to 2027-01-31",
+      "  chain: 2 of 3 contracts, 730 of 1096 days",
+      "    G1 contract with Gouda, 2026-02-01 to 2027-01-31",
+      "    G2 extension with Gouda, 2027-02-01 to 2028-01-31",
+      "  notice for G1 was given on 2026-12-31",
+      "  notice for G2 was given on 2027-01-08",
+      "  longest temporary renewal: 2028-02-01 to 2029-01-31",
+      "    a longer one turns permanent, by total duration",
+      "",
+      "Hanna at Gouda: temporary, on a contract to 2027-01-31",
+      "  chain: 2 of 3 contracts, 424 of 1096 days",
+      "    H1 contract with Gouda, 2026-02-01 to 2027-01-31",
+      "    H2 extension with Gouda, 2027-02-01 to 2027-03-31",
+      "  notice for H1 was due by 2026-12-31",
+      "  longest temporary renewal: 2027-04-01 to 2029-01-31",
+      "    a longer one turns permanent, by total duration",
+    ])
+  })
+}
+
 test "a notice that matches no contract is refused" with scenarios {
   with_tool(() => {
     write_staff([

@@ -1,7 +1,7 @@
 // A slow model of the rules, which lives through one person's paperwork a day at a time. It uses
 // the library's records, and calls none of its code.
 import time
-import ./calendar { Period }
+import ./calendar { Day, Period }
 import ./dossier { Contract, Dossier }
 import ./employment { Permanence }
 import ./policy { Policy, Treatment }
@@ -233,6 +233,15 @@ pub fn Model.status(self, employer: Str, books: Books, today: Int) -> Status {
   }
 
   :not_employed
+}
+
+// The first day, up to `today`, on which the worker was told about this contract.
+pub fn Model.told(self, id: Str, today: Int) -> Day? {
+  for day in (try @file.notices.map(given => given.day).min())..=today {
+    if @file.notices.any(given => given.contract == id and given.day == day) { return day }
+  }
+
+  none
 }
 
 pub fn Model.with_contract(self, added: Contract) -> Model {

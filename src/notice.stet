@@ -4,7 +4,16 @@ import ./dossier { Term }
 import ./employment { Employment, Permanence }
 import ./policy { NoticeRule }
 
-pub data Notice { contract: Text, deadline: Day }
+pub data Notice {
+  contract: Text,
+  deadline: Day,
+  given: Day? = none,  // It's none until the worker has been told.
+}
+
+// It's 0 for a notice that was given in time, or that hasn't been given.
+pub fn Notice.days_late(self) -> Int {
+  if @given is some(day) and @deadline < day { day - @deadline } else { 0 }
+}
 
 // Whether notice that's given on the eve of `next` leaves the whole period before the contract
 // ends.
@@ -43,14 +52,14 @@ pub spec fn needs_notice(rule: NoticeRule, permanences: [Permanence], term: Term
 
 // There's no notice for a contract that won't run out, because the worker leaves or is permanent
 // first.
-pub fn notice_for(rule: NoticeRule, job: Employment, term: Term) -> Notice? {
+pub fn notice_for(rule: NoticeRule, job: Employment, term: Term, given: Day?) -> Notice? {
   claim never panics
   claim (result is not none) == needs_notice(rule, job.permanences, term)
   claim if result is some(due) { is_notice_for(rule, term, due) }
 
   agreed = term.contract.span
   if term.span != agreed or job.permanences.any(each => each.has(agreed.last)) { return none }
-  Notice { contract: term.contract.id, deadline: try deadline(rule, agreed) }
+  Notice { contract: term.contract.id, deadline: try deadline(rule, agreed), given }
 }
 
 // The last day that has the whole notice period after it, or the first day if there's no such day.

@@ -85,12 +85,13 @@ pub fn assess(rules: Policy, file: Dossier, today: Day) -> List<Standing> {
   proof dossier.employers_are_known(rules, file, terms)
   past.employments.map((employer, job) => {
     advice = renewal.longest_after(rules, file, terms, past, employer, today)
-    standing_with(rules, terms, past.hires, employer, job, advice, today)
+    standing_with(rules, file, terms, past.hires, employer, job, advice, today)
   })
 }
 
 fn standing_with(
   rules: Policy,
+  file: Dossier,
   terms: [Term],
   hires: ProofOnly<List<Hire>>,
   employer: Str,
@@ -121,7 +122,7 @@ fn standing_with(
     chains,
     outside: own.filter(term => term.treatment is :outside),
     permanences: job.permanences,
-    notices: notices(rules.notice, job, own, today),
+    notices: notices(rules.notice, file, job, own, today),
     renewal: advice,
   }
 }
@@ -147,22 +148,33 @@ spec fn are_notices(
     and every at in 1..listed.size { listed[at - 1].deadline <= listed[at].deadline }
 }
 
-fn notices(rule: NoticeRule, job: Employment, terms: [Term], today: Day) -> List<Notice> {
+fn notices(
+  rule: NoticeRule,
+  file: Dossier,
+  job: Employment,
+  terms: [Term],
+  today: Day,
+) -> List<Notice> {
   claim are_notices(rule, job.permanences, terms, today, result)
 
   running = terms.filter(term => today <= term.span.last)
-  found = running.filter_map(term => notice.notice_for(rule, job, term))
+  found = running.filter_map(
+    term => notice.notice_for(rule, job, term, file.notice_day(term.contract.id, today))
+  )
   spec unsorted = found
   listed = found.sorted_by(due => due.deadline)
   proof {
     // Sorting keeps each notice that was found. These steps keep the search short.
     prove every due: Notice { listed.has(due) == unsorted.has(due) }
     prove every term in running {
-      notice.notice_for(rule, job, term) is not some(due) or listed.has(due)
+      notice.notice_for(rule, job, term, file.notice_day(term.contract.id, today)) is not some(due)
+        or listed.has(due)
     }
 
     prove every due in listed {
-      any term in running { notice.notice_for(rule, job, term) == due }
+      any term in running {
+        notice.notice_for(rule, job, term, file.notice_day(term.contract.id, today)) == due
+      }
     }
 
     prove every term in running {

@@ -32,6 +32,22 @@ test "a notice is listed until its contract ends" {
     == [Notice { contract: "c2", deadline: day("2022-11-30") }]
 }
 
+test "a contract's earliest notice counts, from its own day on" {
+  lines =
+    career + ["Delft told c2 2022-12-20", "Delft told c2 2022-12-02", "Delft told c2 2023-02-01"]
+  expect delft("2022-12-01", lines).notices == delft("2022-12-01", career).notices
+
+  [told] = delft(each("2022-12-02", "2022-12-31"), lines).notices else panic("there's one notice")
+  expect told.given == day("2022-12-02") and told.days_late() == 2
+}
+
+test "notice may be given before its contract begins, and keeps its place" {
+  listed = delft("2020-12-31", career + ["Delft told c2 2020-06-01"]).notices
+  expect listed.map(due => due.contract) == ["c1", "c2"]
+  expect listed[0].given is none
+  expect listed[1].given == day("2020-06-01") and listed[1].days_late() == 0
+}
+
 test "a summary counts inherited contracts, and overlapping days once" {
   found = delft("2024-01-01", [
     "Flexwerk 2023-01-01 2023-08-31",

@@ -3,6 +3,7 @@ import ./calendar { Day, Span, date }
 import ./chain { Limit, Limits }
 import ./dossier { Contract, Term }
 import ./employment { Permanence }
+import ./notice { Notice }
 import ./renewal { Effect, Forecast, Loss, Renewal }
 import ./report { ChainSummary, Standing, Status }
 
@@ -10,11 +11,7 @@ pub fn standing_lines(limits: Limits, name: Str, standing: Standing, today: Day)
   var details = standing.chains.flat_map(summary => chain_lines(limits, summary))
   for term in standing.outside { details.push("outside any chain: {term_text(term)}") }
   for permanence in standing.permanences { details.push(permanence_text(permanence)) }
-  for due in standing.notices {
-    tense = if due.deadline < today { "was" } else { "is" }
-    details.push("notice for {due.contract} {tense} due by {date(due.deadline)}")
-  }
-
+  for owed in standing.notices { details.push(notice_text(owed, today)) }
   details += renewal_lines(standing.renewal)
   section("{name} at {standing.employer}: {status_text(standing.status)}", details)
 }
@@ -55,6 +52,21 @@ fn term_text(term: Term) -> Text {
   var text = "{contract.id} {contract.kind.name} with {contract.employer}, {span_text(term.span)}"
   if contract.exception is some(name) { text += " ({name})" }
   if term.span != contract.span { text += " (left early)" }
+  text
+}
+
+fn notice_text(owed: Notice, today: Day) -> Text {
+  given = owed.given else {
+    tense = if owed.deadline < today { "was" } else { "is" }
+    return "notice for {owed.contract} {tense} due by {date(owed.deadline)}"
+  }
+
+  var text = "notice for {owed.contract} was given on {date(given)}"
+  late = owed.days_late()
+  if late > 0 {
+    text += ", {late} {if late == 1 { "day" } else { "days" }} late"
+  }
+
   text
 }
 

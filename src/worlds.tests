@@ -3,7 +3,7 @@ import random { Rng }
 import time
 import ./calendar { Day, Period, Span, Unit }
 import ./chain { Limits }
-import ./dossier { Contract, Departure, Dossier }
+import ./dossier { Contract, Departure, Dossier, GivenNotice }
 import ./helpers
 import ./model { Model }
 import ./policy { Employer, NoticeRule, Policy }
@@ -387,4 +387,30 @@ test "a new departure ends permanence only with its employer, and only after its
 test "the order and the ids of the contracts don't affect permanence" (world: World) {
   reversed = World { ..world, jobs: world.jobs.reversed(), leavings: world.leavings.reversed() }
   expect reversed.permanent_days() == world.permanent_days()
+}
+
+// Each contract gets up to two notices, on any days.
+fn World.papers_with_notices(self, edit rng: Rng) -> Dossier {
+  var file = @papers()
+  for contract in file.contracts {
+    for _ in 0..rng.below(3) {
+      day = @day(rng.below(horizon))
+      file.notices.push(GivenNotice { contract: contract.id, employer: contract.employer, day })
+    }
+  }
+
+  file
+}
+
+test "recording notices changes nothing but the days that they were given" (seed: u32) {
+  var rng = random.new(seed)
+  world = crowded_world(edit rng)
+  today = world.day(rng.below(35))
+  slow = Model { rules: world.rules(), file: world.papers_with_notices(edit rng) }
+  var expected = report.assess(slow.rules, world.papers(), today)
+  for edit standing in expected {
+    for edit owed in standing.notices { owed.given = slow.told(owed.contract, today) }
+  }
+
+  expect report.assess(slow.rules, slow.file, today) == expected
 }
