@@ -12,6 +12,8 @@ pub data Permanence {
 
 pub fn Permanence.last_day(self) -> Day { @until else calendar.last_day }
 
+fn Permanence.span(self) -> Span { Span { first: @since, last: @last_day() } }
+
 pub fn Permanence.has(self, day: Day) -> Bool {
   // The rulebook relies on this too. The day of leaving is included, and without one there's no
   // end.
@@ -31,6 +33,10 @@ pub type Employment {
   pub readonly chains: List<Chain> = [],            // The last one is the current one.
   pub readonly permanences: List<Permanence> = [],  // A departure and a rehire can start another.
   pub readonly counted_until: Day? = none,          // The latest end of a counted contract here.
+
+  // From each term's first day to the end of its chain as it was then. `chains` can't tell this,
+  // since a chain may have taken over its earlier links long after they began.
+  pub readonly held: List<Span> = [],
 }
   // An employment becomes permanent only once before each departure.
   claim @permanences.all_distinct(permanence => permanence.until)
@@ -70,9 +76,11 @@ pub spec fn Employment.is_engaged_on(self, day: Day) -> Bool {
 pub fn Employment.engagements(self) -> List<Span> {
   claim every day: Day { is_covered(result, day) == @is_engaged_on(day) }
 
-  @chains.filter_map(kept => kept.extent())
-    + @permanences.map(each => Span { first: each.since, last: each.last_day() })
+  @chains.filter_map(kept => kept.extent()) + @permanences.map(each => each.span())
 }
+
+// The days that were engaged at the time, and not just through a chain that was taken over later.
+pub fn Employment.ties(self) -> List<Span> { @held + @permanences.map(each => each.span()) }
 
 // Whether the chain that `term` begins with exceeds that limit on that day, during counted work.
 pub spec fn Employment.is_set_off(
@@ -158,6 +166,8 @@ pub fn Employment.begin(edit self, limits: Limits, term: Term, take current: Cha
     }
   }
 
+  extent = current.extent() else panic("a chain holds its own term")
+  @held.push(Span { first: term.span.first, last: extent.last })
   @make_current(current)
 }
 

@@ -180,6 +180,7 @@ test "an extension may follow a rehire, or a departure from a predecessor" with 
       "    R3 extension with Gouda, 2027-01-01 to 2027-06-30",
       "  notice for R3 is due by 2027-05-31",
       "  any renewal from 2027-07-01 is permanent at once, by the number of contracts",
+      "    a fresh chain can begin on 2028-01-02",
       "",
       "Vera at Rijswijk: not employed",
       "  chain: 1 of 3 contracts, 365 of 1096 days",
@@ -216,6 +217,7 @@ test "three contracts of twelve months don't exceed 36 months" with scenarios {
       "    E3 contract with Gouda, 2024-01-01 to 2024-12-31",
       "  notice for E3 was due by 2024-11-30",
       "  any renewal from 2025-01-01 is permanent at once, by the number of contracts",
+      "    a fresh chain can begin on 2025-07-02",
     ])
   })
 }
@@ -326,6 +328,37 @@ test "a notice that matches no contract is refused" with scenarios {
     )
     expect run_command(command)
       == refused("Anouk: the notice for \"A2\" matches no contract with \"Gouda\"")
+  })
+}
+
+test "when no renewal is left, a report gives the day for a fresh chain" with scenarios {
+  with_tool(() => {
+    write_staff([
+      "Wim,W1,contract,Gouda,2025-01-01,2025-06-30,",
+      "Wim,W2,extension,Gouda,2025-07-01,2025-12-31,",
+      "Wim,W3,extension,Gouda,2026-01-01,2027-01-31,",
+      "Wim,W3,notice,Gouda,,2026-12-01,",
+      "Pim,P1,contract,Delft,2024-03-01,2027-02-28,",
+    ])
+    expect run_command("report policy staff --on 2027-01-08") == printed([
+      "On 2027-01-08",
+      "",
+      "Wim at Gouda: temporary, on a contract to 2027-01-31",
+      "  chain: 3 of 3 contracts, 761 of 1095 days",
+      "    W1 contract with Gouda, 2025-01-01 to 2025-06-30",
+      "    W2 extension with Gouda, 2025-07-01 to 2025-12-31",
+      "    W3 extension with Gouda, 2026-01-01 to 2027-01-31",
+      "  notice for W3 was given on 2026-12-01",
+      "  any renewal from 2027-02-01 is permanent at once, by the number of contracts",
+      "    a fresh chain can begin on 2027-08-02",
+      "",
+      "Pim at Delft: temporary, on a contract to 2027-02-28",
+      "  chain: 1 of 3 contracts, 1095 of 1095 days",
+      "    P1 contract with Delft, 2024-03-01 to 2027-02-28",
+      "  notice for P1 is due by 2027-01-31",
+      "  any renewal from 2027-03-01 is permanent at once, by total duration",
+      "    a fresh chain can begin on 2027-09-02",
+    ])
   })
 }
 

@@ -88,6 +88,9 @@ pub fn Model.last_day(self) -> Int {
   ends.max() else 0
 }
 
+// The first day that has more than the break between it and all the paperwork.
+pub fn Model.first_day_after_break(self) -> Int { end_of(@rules.break_period, @last_day() + 1) + 2 }
+
 // The limit in days, on a day that adds to the duration.
 fn Model.allowed(self, chain: Members, start: Int, judged: Int) -> Int {
   limit = @rules.limits.duration

@@ -87,6 +87,19 @@ pub fn Policy.unbroken_since(self, work: [Span], day: Day) -> Day {
   since
 }
 
+// The first day, from `from` on, that has none of this work, and more than the break since any.
+// It's none if the calendar ends first.
+pub fn Policy.first_clear_day(self, work: [Span], from: Day) -> Day? {
+  var day = from
+  for span in work.sorted() {
+    if day < span.first { break }
+    gap_start = try Day.of(span.last + 1)
+    day = max(day, try Day.of(gap_start + @break_period.days_from(gap_start) + 1))
+  }
+
+  day
+}
+
 pub proof fn longer_gap_resets(rules: Policy, sooner: Day, last: Day, next: Day) {
   require sooner <= last
   claim if rules.resets(last, next) { rules.resets(sooner, next) }

@@ -3,6 +3,7 @@ import ./calendar { Day, Span }
 import ./chain { Limit, Link }
 import ./dossier { Contract, Dossier, Term }
 import ./employment { Permanence }
+import ./fresh
 import ./guarantees { Replayed }
 import ./history { History }
 import ./policy { Policy }
@@ -30,13 +31,13 @@ pub spec fn Loss.takes_away(self, day: Day) -> Bool {
 
 pub type Renewal =
   | not_needed  // The work has no end, on the paperwork that there is.
-  | none_left(first: Day, limit: Limit)
+  | none_left(first: Day, limit: Limit, fresh_chain: Day?)
   | longest(Longest)
 
 spec fn Renewal.first_day(self) -> Day? {
   match self {
     :not_needed => none
-    :none_left(first, _) => first
+    :none_left(first, _, _) => first
     :longest(found) => found.span.first
   }
 }
@@ -260,7 +261,7 @@ spec fn turns_permanent(
 pub spec fn is_longest(rules: Policy, terms: [Term], employer: Text, advice: Renewal) -> Bool {
   match advice {
     :not_needed => true
-    :none_left(first, limit) =>
+    :none_left(first, limit, _) =>
       turns_permanent(rules, terms, employer, Span { first, last: first }, limit)
     :longest(found) => stays_temporary(rules, terms, employer, found.span) and match found.limit {
       some(limit) => found.span.last < calendar.last_day
@@ -337,7 +338,10 @@ pub fn longest_after(
   reached = endless.employments[employer].lasting_permanence()
   proof endless_renewal_decides(rules, terms, past, employer, span, endless, reached)
   if reached is some(permanence) {
-    if permanence.since == first { return :none_left(first, permanence.limit) }
+    if permanence.since == first {
+      return :none_left(first, permanence.limit, fresh.first_day(rules, past, employer, first))
+    }
+
     span = Span { first, last: permanence.since - 1 }
   }
 

@@ -35,16 +35,16 @@ test "once a contract has run out, a renewal begins today" {
 
 test "no renewal stays temporary once a limit is used up" {
   expect advice("2025-01-01", two_years + ["Delft 2025-01-01 2025-01-31"])
-    == :none_left(day("2025-02-01"), :contracts)
+    == :none_left(day("2025-02-01"), :contracts, day("2025-08-02"))
   expect advice("2025-01-01", ["Delft 2023-01-01 2025-12-31"])
-    == :none_left(day("2026-01-01"), :duration)
+    == :none_left(day("2026-01-01"), :duration, day("2026-07-02"))
 }
 
 test "a worker who is or will be permanent needs no renewal, unless they leave" {
   long = "Delft 2020-01-01 2023-12-31"
   expect advice(each("2021-01-01", "2030-01-01"), [long]) == :not_needed
   expect advice("2024-01-01", [long, "Delft left 2024-03-31"])
-    == :none_left(day("2024-04-01"), :duration)
+    == :none_left(day("2024-04-01"), :duration, day("2024-10-02"))
 }
 
 test "a renewal that stays temporary can still tip a successor's contract over" {

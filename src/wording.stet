@@ -73,9 +73,10 @@ fn notice_text(owed: Notice, today: Day) -> Text {
 fn renewal_lines(advice: Renewal) -> List<Text> {
   match advice {
     :not_needed => []
-    :none_left(first, limit) => [
+    :none_left(first, limit, fresh_chain) => section(
       "any renewal from {date(first)} is permanent at once, by {limit_text(limit)}",
-    ]
+      [fresh_chain_text(fresh_chain)],
+    )
     :longest(found) => {
       var details = found.elsewhere.map(effect_text)
       if found.limit is some(limit) {
@@ -85,6 +86,10 @@ fn renewal_lines(advice: Renewal) -> List<Text> {
       section("longest temporary renewal: {span_text(found.span)}", details)
     }
   }
+}
+
+fn fresh_chain_text(first: Day?) -> Text {
+  first.map(day => "a fresh chain can begin on {date(day)}") else "no fresh chain is possible"
 }
 
 fn effect_text(effect: Effect) -> Text {

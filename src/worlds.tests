@@ -220,6 +220,15 @@ fn offer(employer: Str, first: Day, last: Day) -> Contract {
 
 fn by_employer(effects: [Effect]) -> List<Effect> { effects.sorted_by(each => each.employer[..]) }
 
+// Tries a contract on each day in turn. If there's no day for a fresh chain, it goes on until more
+// than the break after all the paperwork.
+fn check_fresh_chain(slow: Model, employer: Str, first: Day, fresh_chain: Day?) {
+  for day in first..=(fresh_chain else max(first, slow.first_day_after_break())) {
+    chains = slow.with_contract(offer(employer, day, day)).live()[employer].chains
+    expect (chains.last()?.size == 1) == (fresh_chain == day)
+  }
+}
+
 fn check_longest(slow: Model, employer: Str, today: Day) {
   before = slow.live()
   first = slow.first_free_day(employer, today)
@@ -227,9 +236,10 @@ fn check_longest(slow: Model, employer: Str, today: Day) {
   expect (advice is :not_needed) == before[employer].permanences.any(each => each.until is none)
   match advice {
     :not_needed => {}
-    :none_left(day, limit) => {
+    :none_left(day, limit, fresh_chain) => {
       after = slow.with_contract(offer(employer, first, first)).live()
       expect day == first and after[employer].permanence_on(first)?.limit == limit
+      check_fresh_chain(slow, employer, first, fresh_chain)
     }
     :longest(found) => {
       last = found.span.last
@@ -270,6 +280,18 @@ test "renewals agree in crowded worlds too" (seed: u32) {
   var rng = random.new(seed)
   for _ in 0..10 {
     check_renewals(crowded_world(edit rng), crowded_job(edit rng), rng.below(20))
+  }
+}
+
+test "the day for a fresh chain agrees when a predecessor has yet to take over from its own" (
+  seed: u32,
+) {
+  var rng = random.new(seed)
+  for _ in 0..5 {
+    var world = World { ..crowded_world(edit rng), scale: :days, successions: [(:a, :b), (:b, :c)] }
+    world.jobs.retain(job => job.town != :a)
+    world.jobs.push(Job { town: :a, first: 0, extra_marks: world.max_marks - 1, post: :ordinary })
+    check_longest(world.model(), "a", 0)
   }
 }
 
@@ -337,7 +359,7 @@ test "the longest renewal stays temporary, and one more day wouldn't" (world: Wo
   for standing in report.assess(world.rules(), world.papers(), world.day(today)) {
     match standing.renewal {
       :not_needed => expect standing.permanences.any(each => each.has(world.day(horizon)))
-      :none_left(first, _) => expect world.renewed(standing.employer, first, first) == [first]
+      :none_left(first, _, _) => expect world.renewed(standing.employer, first, first) == [first]
       :longest(found) => {
         Span { first, last } = found.span
         for end in first..=last {
