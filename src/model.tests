@@ -271,6 +271,14 @@ pub fn Model.first_free_day(self, employer: Str, today: Int) -> Int {
   today
 }
 
+// Whether this is the last day of all the work for this employer, which then simply runs out.
+pub fn Model.work_ends(self, employer: Str, books: Books, day: Int) -> Bool {
+  @file.contracts.any(each => @runs(each, day) and each.employer == employer)
+    and @first_free_day(employer, day) == day + 1
+    and books.permanence_on(day) is none
+    and not @file.departures.any(left => left.employer == employer and day <= left.last_day)
+}
+
 // The permanences that begin on a day when the worker wouldn't otherwise have been permanent.
 pub fn effects(before: Map<Text, Books>, after: Map<Text, Books>) -> List<Effect> {
   var found = List<Effect>()

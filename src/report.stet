@@ -14,9 +14,10 @@ pub data Standing {
   employer: Text,
   status: Status,
   chains: List<ChainSummary>,
-  outside: List<Term>,            // Posts that an exception keeps out of every chain.
+  outside: List<Term>,  // Posts that an exception keeps out of every chain.
   permanences: List<Permanence>,  // Past, present, and those that signed contracts will bring.
-  notices: List<Notice>,          // For contracts that haven't ended, earliest deadline first.
+  notices: List<Notice>,  // For contracts that haven't ended, earliest deadline first.
+  work_ends: Day?,  // The last day of work, unless the worker is permanent then, or leaves.
   renewal: Renewal,
 }
 
@@ -123,8 +124,16 @@ fn standing_with(
     outside: own.filter(term => term.treatment is :outside),
     permanences: job.permanences,
     notices: notices(rules.notice, file, job, own, today),
+    work_ends: end_of_work(job, own),
     renewal: advice,
   }
+}
+
+fn end_of_work(job: Employment, terms: [Term]) -> Day? {
+  final = try terms.max_by(term => term.span.last)
+  last = final.span.last
+  if final.departure is not none or job.permanences.any(each => each.has(last)) { return none }
+  last
 }
 
 spec fn are_notices(

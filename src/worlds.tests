@@ -4,11 +4,13 @@ import time
 import ./calendar { Day, Period, Span, Unit }
 import ./chain { Limits }
 import ./dossier { Contract, Departure, Dossier, GivenNotice }
+import ./due { Item, Matter }
 import ./helpers
 import ./model { Model }
 import ./policy { Employer, NoticeRule, Policy }
 import ./renewal { Effect }
-import ./report
+import ./report { Standing }
+import ./sheet { Person }
 import ./wording
 
 // A world's times are marks, which its scale turns into days.
@@ -435,4 +437,61 @@ test "recording notices changes nothing but the days that they were given" (seed
   }
 
   expect report.assess(slow.rules, slow.file, today) == expected
+}
+
+// What falls due on one day. The notices and the renewal are those of the report.
+fn matters_on(
+  slow: Model,
+  books: model.Books,
+  standing: Standing,
+  today: Day,
+  day: Day,
+) -> List<Matter> {
+  var found = List<Matter>()
+  if today <= day and books.permanence_on(day) is some(begun) and begun.since == day {
+    found.push(:turns_permanent(begun.limit))
+  }
+
+  for owed in standing.notices {
+    if owed.deadline == day and slow.told(owed.contract, today) is none {
+      found.push(:notice(owed.contract, day < today))
+    }
+  }
+
+  if today <= day and slow.work_ends(standing.employer, books, day) {
+    found.push(:work_ends(match standing.renewal {
+      :longest(renewed) if renewed.span.first == day + 1 => :temporary_to(renewed.span.last)
+      :none_left(first, _, fresh_chain) if first == day + 1 => :none_left(fresh_chain)
+      else => panic("a renewal would begin on the next day")
+    }))
+  }
+
+  found
+}
+
+test "the list is what a walk through the days, the people and their employers finds" (seed: u32) {
+  var rng = random.new(seed)
+  office = crowded_world(edit rng)
+  (rules, mark) = (office.rules(), rng.below(30))
+  days = Span { first: office.day(mark), last: office.day(mark + rng.below(25)) }
+  people = ["Wim", "Anouk", "Kim"].map(name => Person {
+    name,
+    file: World { ..crowded_world(edit rng), scale: office.scale }.papers_with_notices(edit rng),
+  })
+
+  var diary = List.filled(days.last - office.day(0) + 1, List<Item>())
+  for person in people {
+    slow = Model { rules, file: person.file }
+    books = slow.live()
+    for standing in report.assess(rules, person.file, days.first) {
+      employer = standing.employer
+      for at, edit page in diary {
+        day = office.day(0) + at
+        page += matters_on(slow, books[employer], standing, days.first, day)
+          .map(matter => Item { day, person: person.name, employer, matter })
+      }
+    }
+  }
+
+  expect due.list(rules, people, days) == diary.flat_map(page => page)
 }
