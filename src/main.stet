@@ -5,8 +5,9 @@ import printf
 import system
 import time
 import zone
-import ./calendar { Day, Span }
-import ./dossier { Contract }
+import ./calendar { Day, Period, Span }
+import ./dossier { Contract, Problem }
+import ./due
 import ./policy { Policy }
 import ./renewal
 import ./report
@@ -18,6 +19,7 @@ type Command =
   | report(policy: cli.File, contracts: cli.File, Report)  // show status, notices and renewals
   // show what one more contract would set off
   | renew(policy: cli.File, contracts: cli.File, Renew)
+  | due(policy: cli.File, contracts: cli.File, Due)  // list what falls due
 
 data Report {
   on: time.Date?,  // the day to report on, which is today if it's left out
@@ -32,7 +34,18 @@ data Renew {
   exception: Text?,  // one of the policy's exceptions
 } where start <= end, "--end is before --start"
 
+data Due {
+  on: time.Date?,     // the list's first day, which is today if it's left out
+  until: time.Date?,  // its last day, without which it covers two months
+  employer: Text?,    // keep just this employer's lines
+}
+
 Command is cli.Cli
+
+Due is cli.Cli {
+  on as "--on DATE", until as "--until DATE", employer as "--employer NAME"
+}
+
 Report is cli.Cli { on as "--on DATE", person as "--person NAME" }
 
 Renew is cli.Cli {
@@ -100,12 +113,37 @@ fn run_renew(rules: Policy, people: [Person], options: Renew) -> List<Text> {
   wording.forecast_lines(person.name, proposed, outlook)
 }
 
+const default_outlook = Period { count: 2, unit: :month }
+
+fn Due.days(self) -> Span {
+  first = @on?.day_number() else local_today()
+  last =
+    @until?.day_number() else min(first + default_outlook.days_from(first) - 1, calendar.last_day)
+  if last < first {
+    fail BadInput { message: "--until is before --on, which is {calendar.date(first)}" }
+  }
+
+  Span { first, last }
+}
+
+fn run_due(rules: Policy, people: [Person], options: Due) -> List<Text> {
+  days = options.days()
+  if options.employer is some(name) and not rules.employers.has(name) {
+    fail BadInput { message: "{Problem.unknown_employer(name)}" }
+  }
+
+  var items = due.list(rules, people, days) catch e { fail BadInput { message: "{e}" } }
+  if options.employer is some(name) { items.retain(item => item.employer == name) }
+  wording.due_lines(days, items)
+}
+
 fn run(command: Command) -> List<Text> {
   match command {
     :report(rules, contracts, options) =>
       run_report(read_policy(rules), read_people(contracts), options)
     :renew(rules, contracts, options) =>
       run_renew(read_policy(rules), read_people(contracts), options)
+    :due(rules, contracts, options) => run_due(read_policy(rules), read_people(contracts), options)
   }
 }
 

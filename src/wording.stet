@@ -2,6 +2,7 @@
 import ./calendar { Day, Span, date }
 import ./chain { Limit, Limits }
 import ./dossier { Contract, Term }
+import ./due { Item, Matter }
 import ./employment { Permanence }
 import ./notice { Notice }
 import ./renewal { Effect, Forecast, Loss, Renewal }
@@ -26,6 +27,25 @@ pub fn forecast_lines(name: Str, proposed: Contract, outlook: Forecast) -> List<
   }
 
   section("{name} at {proposed.employer}, {span_text(proposed.span)}: {verdict}", details)
+}
+
+pub fn due_lines(days: Span, items: [Item]) -> List<Text> {
+  var lines: List<Text> = ["Due from {span_text(days)}"]
+  for item in items {
+    lines.push("{date(item.day)} {item.person} at {item.employer}: {matter_text(item.matter)}")
+  }
+
+  if items.is_empty() { lines.push("nothing is due") }
+  lines
+}
+
+fn matter_text(matter: Matter) -> Text {
+  match matter {
+    :turns_permanent(limit) => "turns permanent, by {limit_text(limit)}"
+    :notice(id, is_overdue) => "notice for {id} is {if is_overdue { "overdue" } else { "due" }}"
+    :work_ends(:temporary_to(last)) => "work ends; a renewal stays temporary to {date(last)}"
+    :work_ends(:none_left(first)) => "work ends; no renewal is left; {fresh_chain_text(first)}"
+  }
 }
 
 fn section(heading: Str, lines: [Text]) -> List<Text> {

@@ -17,6 +17,8 @@ awk 'BEGIN {
     for (person = 0; person < 10000; person++)
       printf "p%d,%d,contract,%s,%d-01-01,%d-11-30,\n",
         person, year, year < 2017 ? "Flexwerk" : "Delft", year, year
+  for (person = 0; person < 10000; person += 2)
+    printf "p%d,2017,notice,Delft,,2017-10-01,\n", person
   for (shift = 0; shift < 2000; shift++) {
     date = sprintf("%d-%02d-%02d", 2015 + int(shift / 240), int(shift / 20) % 12 + 1, shift % 20 + 1)
     printf "daily,%d,placement,Flexwerk,%s,%s,\n", shift, date, date
@@ -26,6 +28,11 @@ awk 'BEGIN {
 "$PROGRAM" report policy.json staff.csv --on 2024-01-01 > out
 test "$(grep -c 'at Delft: permanent since 2018-01-01$' out)" = 10000
 grep -qx 'daily at Flexwerk: permanent since 2015-01-04' out
+
+"$PROGRAM" due policy.json staff.csv --on 2017-11-15 > out
+test "$(grep -c '^2017-10-31 p[0-9]*[13579] at Delft: notice for 2017 is overdue$' out)" = 5000
+test "$(grep -c '^2018-01-01 .* turns permanent, by the number of contracts$' out)" = 10000
+test "$(wc -l < out)" -eq 15001
 
 code=0
 "$PROGRAM" report policy.json missing.csv > out 2> err || code=$?
