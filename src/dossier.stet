@@ -154,6 +154,16 @@ pub spec fn departures_agree(terms: [Term]) -> Bool {
   }
 }
 
+// The terms are numbered from 0, and only these departures end them.
+pub spec fn are_terms(terms: [Term], departures: [Departure]) -> Bool {
+  departures_agree(terms) and every at, term in terms {
+    term.number == at
+      and (term.departure is none or any left in departures {
+        left.employer == term.contract.employer and term.departure == left.last_day
+      })
+  }
+}
+
 // Checks the paperwork, and numbers its terms from 0 in the order that they begin.
 pub fn Dossier.terms(self, rules: Policy) -> List<Term> {
   claim succeeds == @is_valid(rules)
@@ -229,8 +239,21 @@ fn Dossier.term(self, rules: Policy, number: Size, contract: Contract) -> Term {
   Term { number, contract, treatment, span: Span { first: contract.span.first, last }, departure }
 }
 
+// By each day up to `today`, the worker had been told just if a notice is dated no later.
+pub spec fn Dossier.is_notice_day(self, id: Text, today: Day, found: Day?) -> Bool {
+  opaque
+
+  every day: Day {
+    (found is some(told) and told <= day)
+      == any given in @notices { given.contract == id and given.day <= min(day, today) }
+  }
+}
+
 // The day of this contract's earliest notice, unless that's after `today`.
 pub fn Dossier.notice_day(self, id: Str, today: Day) -> Day? {
+  claim never panics
+  claim @is_notice_day(id, today, result)
+
   @notices
     .filter(given => given.contract == id and given.day <= today)
     .map(given => given.day)
@@ -291,4 +314,25 @@ pub proof fn ids_differ(rules: Policy, file: Dossier, terms: [Term]) {
 pub proof fn employers_are_known(rules: Policy, file: Dossier, terms: [Term]) {
   require file.is_valid(rules), file.has_terms(rules, terms)
   claim every term in terms { rules.employers.has(term.contract.employer) }
+}
+
+pub proof fn terms_ignore_notices(
+  rules: Policy,
+  a: Dossier,
+  of_a: [Term],
+  b: Dossier,
+  of_b: [Term],
+) {
+  require a.has_terms(rules, of_a), b.has_terms(rules, of_b)
+  require a.contracts == b.contracts, a.departures == b.departures
+  claim of_a == of_b
+
+  prove of_a.size == of_b.size
+  prove every contract: Contract { a.rank(contract) == b.rank(contract) }
+  prove every term in of_a {
+    any twin in of_b { twin.contract == term.contract }
+  }
+
+  prove every at in 0..of_a.size { of_a[at].contract == of_b[at].contract }
+  prove every at in 0..of_a.size { of_a[at] == of_b[at] }
 }

@@ -52,14 +52,14 @@ pub spec fn needs_notice(rule: NoticeRule, permanences: [Permanence], term: Term
 
 // There's no notice for a contract that won't run out, because the worker leaves or is permanent
 // first.
-pub fn notice_for(rule: NoticeRule, job: Employment, term: Term, given: Day?) -> Notice? {
+pub fn notice_for(rule: NoticeRule, job: Employment, term: Term) -> Notice? {
   claim never panics
   claim (result is not none) == needs_notice(rule, job.permanences, term)
   claim if result is some(due) { is_notice_for(rule, term, due) }
 
   agreed = term.contract.span
   if term.span != agreed or job.permanences.any(each => each.has(agreed.last)) { return none }
-  Notice { contract: term.contract.id, deadline: try deadline(rule, agreed), given }
+  Notice { contract: term.contract.id, deadline: try deadline(rule, agreed) }
 }
 
 // The last day that has the whole notice period after it, or the first day if there's no such day.

@@ -5,7 +5,7 @@ import ./history
 fn due(lines: [Str]) -> Day? {
   terms = papers(lines).terms(office())
   job = history.replay(office(), terms).employments["Delft"]
-  notice_for(office().notice, job, terms[0], given: none)?.deadline
+  notice_for(office().notice, job, terms[0])?.deadline
 }
 
 test "notice is due a month before the end" {

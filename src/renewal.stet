@@ -1,7 +1,7 @@
 // What another contract would set off. Each answer comes from replaying the history with it added.
 import ./calendar { Day, Span }
 import ./chain { Limit, Link }
-import ./dossier { Contract, Dossier, Term }
+import ./dossier { Contract, Departure, Dossier, Term }
 import ./employment { Permanence }
 import ./fresh
 import ./guarantees { Replayed }
@@ -284,7 +284,7 @@ pub fn longest(rules: Policy, file: Dossier, employer: Str, today: Day) -> Renew
   claim succeeds == (rules.employers.has(employer) and file.is_valid(rules))
   claim if succeeds { is_longest(rules, file.terms(rules), employer, result) }
   claim if succeeds {
-    result == longest_after(rules, file, file.terms(rules), was, employer, today)
+    result == longest_after(rules, file.departures, file.terms(rules), was, employer, today)
   }
 
   // It begins on the first day that it can. It's left out only if there's no such day, or if a
@@ -292,7 +292,7 @@ pub fn longest(rules: Policy, file: Dossier, employer: Str, today: Day) -> Renew
   claim if succeeds {
     every day: Day {
       (result.first_day() is some(first) and first <= day)
-        == (may_begin(file, file.terms(rules), employer, today, day)
+        == (may_begin(file.departures, file.terms(rules), employer, today, day)
           and every each in was.permanences(employer) { each.until is not none })
     }
   }
@@ -304,24 +304,24 @@ pub fn longest(rules: Policy, file: Dossier, employer: Str, today: Day) -> Renew
   if not rules.employers.has(employer) { fail dossier.Problem.unknown_employer(employer) }
 
   terms = file.terms(rules)
-  longest_after(rules, file, terms, history.replay(rules, terms), employer, today)
+  longest_after(rules, file.departures, terms, history.replay(rules, terms), employer, today)
 }
 
 // The same, for a caller that has already replayed the dossier.
 pub fn longest_after(
   rules: Policy,
-  file: Dossier,
+  departures: [Departure],
   terms: [Term],
   past: History,
   employer: Str,
   today: Day,
 ) -> Renewal {
-  proved require file.has_terms(rules, terms) and dossier.departures_agree(terms)
+  proved require dossier.are_terms(terms, departures)
   proved require past.replays(rules, terms)
   claim is_longest(rules, terms, employer, result)
   claim every day: Day {
     (result.first_day() is some(first) and first <= day)
-      == (may_begin(file, terms, employer, today, day)
+      == (may_begin(departures, terms, employer, today, day)
         and every each in past.permanences(employer) { each.until is not none })
   }
 
@@ -330,7 +330,7 @@ pub fn longest_after(
   }
 
   if past.employments.get(employer)?.lasting_permanence() is not none { return :not_needed }
-  first = first_free_day(file, terms, employer, today) else return :not_needed
+  first = first_free_day(departures, terms, employer, today) else return :not_needed
 
   // A renewal without an end shows on which day a limit would be exceeded.
   var span = Span { first, last: calendar.last_day }
@@ -358,16 +358,22 @@ spec fn is_free(terms: [Term], employer: Text, first: Int) -> Bool {
   }
 }
 
-spec fn may_begin(file: Dossier, terms: [Term], employer: Text, today: Day, day: Day) -> Bool {
+spec fn may_begin(
+  departures: [Departure],
+  terms: [Term],
+  employer: Text,
+  today: Day,
+  day: Day,
+) -> Bool {
   today <= day
     and (every term in terms { term.contract.employer != employer or term.span.last < day })
-    and every left in file.departures { left.employer != employer or left.last_day < day }
+    and every left in departures { left.employer != employer or left.last_day < day }
 }
 
 // It's none if the paperwork runs to the end of the calendar.
-fn first_free_day(file: Dossier, terms: [Term], employer: Str, today: Day) -> Day? {
+fn first_free_day(departures: [Departure], terms: [Term], employer: Str, today: Day) -> Day? {
   claim every day: Day {
-    (result is some(first) and first <= day) == may_begin(file, terms, employer, today, day)
+    (result is some(first) and first <= day) == may_begin(departures, terms, employer, today, day)
   }
 
   var first: Int = today
@@ -375,7 +381,7 @@ fn first_free_day(file: Dossier, terms: [Term], employer: Str, today: Day) -> Da
     if term.contract.employer == employer { first = max(first, term.span.last + 1) }
   }
 
-  for left in file.departures {
+  for left in departures {
     if left.employer == employer { first = max(first, left.last_day + 1) }
   }
 

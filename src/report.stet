@@ -1,7 +1,7 @@
 // Where a person stands with each employer. This is the library's main entry.
 import ./calendar { Day }
 import ./chain { Chain, Limits }
-import ./dossier { Dossier, Term }
+import ./dossier { Departure, Dossier, Term }
 import ./employment { Employment, Permanence }
 import ./guarantees
 import ./history { History }
@@ -9,6 +9,8 @@ import ./notice { Notice }
 import ./policy { NoticeRule, Policy }
 import ./renewal { Renewal }
 import ./rulebook { Hire }
+
+part proofs/report
 
 pub data Standing {
   employer: Text,
@@ -77,22 +79,102 @@ pub fn assess(rules: Policy, file: Dossier, today: Day) -> List<Standing> {
   // No renewal is left out, or loses its warnings.
   claim if succeeds {
     every standing in result {
-      standing.renewal == renewal.longest(rules, file, standing.employer, today)
+      rules.employers.has(standing.employer)
+        and if renewal.longest(rules, file, standing.employer, today) returns advice {
+          standing.renewal == advice
+        }
     }
   }
 
+  claim if succeeds {
+    every standing in result {
+      every due in standing.notices { file.is_notice_day(due.contract, today, due.given) }
+    }
+  }
+
+  claim if succeeds {
+    differ_only_in_given(standings(rules, served, file.departures, today), result)
+  }
+
   terms = file.terms(rules)
-  past = history.replay(rules, terms)
   proof dossier.employers_are_known(rules, file, terms)
+  var found = standings(rules, terms, file.departures, today)
+  spec unmarked = found
+  mark_given(edit found, file, today)
+  spec hires = history.replay(rules, terms).hires
+  prove every at in 0..found.size { found[at].is_right(rules, terms, hires, today) } by {
+    stays_right(rules, terms, hires, today, unmarked[at], found[at])
+  }
+
+  prove every standing in found {
+    rules.employers.has(standing.employer) and any was in unmarked {
+      was.employer == standing.employer and was.renewal == standing.renewal
+    }
+  }
+
+  found
+}
+
+// Rule 13. Recording a notice changes no chain, status, permanence or renewal, nor any deadline.
+pub proof fn notices_change_nothing_else(
+  rules: Policy,
+  before: Dossier,
+  after: Dossier,
+  today: Day,
+) {
+  require before.is_valid(rules), after.is_valid(rules)
+  require before.contracts == after.contracts, before.departures == after.departures
+  claim if assess(rules, before, today) returns was {
+    if assess(rules, after, today) returns now { differ_only_in_given(was, now) }
+  }
+
+  dossier.terms_ignore_notices(rules, before, before.terms(rules), after, after.terms(rules))
+}
+
+spec fn differ_only_in_given(a: [Standing], b: [Standing]) -> Bool {
+  a.size == b.size and every at in 0..a.size { a[at].differs_only_in_given(b[at]) }
+}
+
+spec fn Standing.differs_only_in_given(self, other: Standing) -> Bool {
+  other == Standing { ..self, notices: other.notices }
+    and other.notices.size == @notices.size
+    and every at, due in @notices {
+      other.notices[at].contract == due.contract and other.notices[at].deadline == due.deadline
+    }
+}
+
+fn mark_given(edit found: [Standing], file: Dossier, today: Day) {
+  claim differ_only_in_given(old found, found)
+  claim every standing in found {
+    every due in standing.notices { file.is_notice_day(due.contract, today, due.given) }
+  }
+
+  for edit standing in found {
+    for edit due in standing.notices { due.given = file.notice_day(due.contract, today) }
+  }
+}
+
+// This isn't shown the notices that were given, so they can't change any of its answers.
+fn standings(rules: Policy, terms: [Term], departures: [Departure], today: Day) -> List<Standing> {
+  proved require dossier.are_terms(terms, departures)
+  spec was = history.replay(rules, terms)
+  claim every standing in result {
+    standing.is_right(rules, terms, was.hires, today)
+      and standing.renewal
+        == renewal.longest_after(rules, departures, terms, was, standing.employer, today)
+  }
+
+  claim result.map(standing => standing.employer) == was.employments.keys()
+
+  past = history.replay(rules, terms)
   past.employments.map((employer, job) => {
-    advice = renewal.longest_after(rules, file, terms, past, employer, today)
-    standing_with(rules, file, terms, past.hires, employer, job, advice, today)
+    advice = renewal.longest_after(rules, departures, terms, past, employer, today)
+    standing_with(rules, terms, past.hires, employer, job, advice, today)
   })
 }
 
 fn standing_with(
   rules: Policy,
-  file: Dossier,
   terms: [Term],
   hires: ProofOnly<List<Hire>>,
   employer: Str,
@@ -123,7 +205,7 @@ fn standing_with(
     chains,
     outside: own.filter(term => term.treatment is :outside),
     permanences: job.permanences,
-    notices: notices(rules.notice, file, job, own, today),
+    notices: notices(rules.notice, job, own, today),
     work_ends: end_of_work(job, own),
     renewal: advice,
   }
@@ -157,33 +239,22 @@ spec fn are_notices(
     and every at in 1..listed.size { listed[at - 1].deadline <= listed[at].deadline }
 }
 
-fn notices(
-  rule: NoticeRule,
-  file: Dossier,
-  job: Employment,
-  terms: [Term],
-  today: Day,
-) -> List<Notice> {
+fn notices(rule: NoticeRule, job: Employment, terms: [Term], today: Day) -> List<Notice> {
   claim are_notices(rule, job.permanences, terms, today, result)
 
   running = terms.filter(term => today <= term.span.last)
-  found = running.filter_map(
-    term => notice.notice_for(rule, job, term, file.notice_day(term.contract.id, today))
-  )
+  found = running.filter_map(term => notice.notice_for(rule, job, term))
   spec unsorted = found
   listed = found.sorted_by(due => due.deadline)
   proof {
     // Sorting keeps each notice that was found. These steps keep the search short.
     prove every due: Notice { listed.has(due) == unsorted.has(due) }
     prove every term in running {
-      notice.notice_for(rule, job, term, file.notice_day(term.contract.id, today)) is not some(due)
-        or listed.has(due)
+      notice.notice_for(rule, job, term) is not some(due) or listed.has(due)
     }
 
     prove every due in listed {
-      any term in running {
-        notice.notice_for(rule, job, term, file.notice_day(term.contract.id, today)) == due
-      }
+      any term in running { notice.notice_for(rule, job, term) == due }
     }
 
     prove every term in running {
