@@ -66,6 +66,10 @@ pub spec fn Chain.extends_over(self, day: Int) -> Bool {
   @links.any(link => link.span.first <= day) and @links.any(link => day <= link.span.last)
 }
 
+pub spec fn Chain.lasts_until(self, day: Int) -> Bool {
+  any link in @links { day <= link.span.last }
+}
+
 pub fn Chain.extent(self) -> Span? {
   claim every day: Day {
     @extends_over(day) == (result is some(span) and span.first <= day <= span.last)

@@ -80,7 +80,13 @@ pub fn Employment.engagements(self) -> List<Span> {
 }
 
 // The days that were engaged at the time, and not just through a chain that was taken over later.
-pub fn Employment.ties(self) -> List<Span> { @held + @permanences.map(each => each.span()) }
+pub fn Employment.ties(self) -> List<Span> {
+  claim every day: Day {
+    is_covered(result, day) == (is_covered(@held, day) or @is_permanent_on(day))
+  }
+
+  @held + @permanences.map(each => each.span())
+}
 
 // Whether the chain that `term` begins with exceeds that limit on that day, during counted work.
 pub spec fn Employment.is_set_off(
@@ -117,6 +123,10 @@ pub spec fn Employment.takes_in(
       if was.permanences.has(ground) or @is_set_off(limits, term, current, ground) {
         any kept in @permanences { kept.prevails_over(ground) }
       }
+    })
+    and (every day: Day {
+      is_covered(@held, day)
+        == (is_covered(was.held, day) or term.span.first <= day and current.lasts_until(day))
     })
     and @counted_until
       == if term.treatment is :counted {

@@ -47,6 +47,9 @@ pub spec fn records(limits: Limits, hires: [Hire], employer: Text, job: Employme
         job.counted_until is some(last) and hire.term.span.last <= last
       }
     })
+    and (every day: Day {
+      is_covered(job.held, day) == rulebook.is_held(hires, employer, day)
+    })
     and (job.counted_until is none or any hire in hires {
       counts_at(employer, hire) and job.counted_until == hire.term.span.last
     })

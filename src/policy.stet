@@ -87,11 +87,28 @@ pub fn Policy.unbroken_since(self, work: [Span], day: Day) -> Day {
   since
 }
 
-// The first day, from `from` on, that has none of this work, and more than the break since any.
-// It's none if the calendar ends first.
+// The day has none of this work, and comes more than the break after any.
+pub spec fn Policy.is_clear(self, work: [Span], day: Day) -> Bool {
+  every span in work { day < span.first or @resets(span.last, day) }
+}
+
+// The first such day from `from` on. It's none if the calendar ends first.
 pub fn Policy.first_clear_day(self, work: [Span], from: Day) -> Day? {
+  claim if result is some(found) { from <= found and @is_clear(work, found) }
+  claim every sooner: Day {
+    if from <= sooner and (result is not some(found) or sooner < found) {
+      not @is_clear(work, sooner)
+    }
+  }
+
   var day = from
-  for span in work.sorted() {
+  in_order = work.sorted_by(span => span.first)
+  for at, span in in_order {
+    invariant from <= day and every i in 0..at { @resets(in_order[i].last, day) }
+    invariant every sooner: Day {
+      if from <= sooner < day { not @is_clear(work, sooner) }
+    }
+
     if day < span.first { break }
     gap_start = try Day.of(span.last + 1)
     day = max(day, try Day.of(gap_start + @break_period.days_from(gap_start) + 1))
@@ -108,4 +125,12 @@ pub proof fn longer_gap_resets(rules: Policy, sooner: Day, last: Day, next: Day)
     calendar.period_fits(rules.break_period, sooner + 1, next - 2)
     calendar.period_fits(rules.break_period, last + 1, next - 2)
   }
+}
+
+pub proof fn predecessors_are_known(rules: Policy, employer: Text) {
+  claim if rules.employers.get(employer) is some(hirer) {
+    every name in hirer.succeeds { rules.employers.keys().has(name) }
+  }
+
+  prove names_only_each_other(rules.employers)
 }

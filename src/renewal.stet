@@ -261,8 +261,13 @@ spec fn turns_permanent(
 pub spec fn is_longest(rules: Policy, terms: [Term], employer: Text, advice: Renewal) -> Bool {
   match advice {
     :not_needed => true
-    :none_left(first, limit, _) =>
-      turns_permanent(rules, terms, employer, Span { first, last: first }, limit)
+    :none_left(first, limit, fresh_chain) => turns_permanent(
+      rules,
+      terms,
+      employer,
+      Span { first, last: first },
+      limit,
+    ) and fresh.is_first_day(rules, terms, employer, first, fresh_chain)
     :longest(found) => stays_temporary(rules, terms, employer, found.span) and match found.limit {
       some(limit) => found.span.last < calendar.last_day
         and turns_permanent(

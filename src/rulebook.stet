@@ -151,6 +151,15 @@ pub spec fn is_engaged(limits: Limits, hires: [Hire], employer: Text, day: Day) 
     or any hire in hires { hire.employer() == employer and hire.chain.extends_over(day) }
 }
 
+// The day lies within a chain that this employer already had by then.
+pub spec fn is_held(hires: [Hire], employer: Text, day: Day) -> Bool {
+  opaque
+
+  any hire in hires {
+    hire.employer() == employer and hire.day() <= day and hire.chain.lasts_until(day)
+  }
+}
+
 // Rule 3. A worker is permanent from any day that's a ground for it, until leaving.
 pub spec fn is_permanent(limits: Limits, hires: [Hire], employer: Text, day: Day) -> Bool {
   any ground: Permanence {
