@@ -55,7 +55,9 @@ pub spec fn needs_notice(rule: NoticeRule, permanences: [Permanence], term: Term
 pub fn notice_for(rule: NoticeRule, job: Employment, term: Term) -> Notice? {
   claim never panics
   claim (result is not none) == needs_notice(rule, job.permanences, term)
-  claim if result is some(due) { is_notice_for(rule, term, due) }
+  claim if result is some(due) {
+    is_notice_for(rule, term, due) and due.contract == term.contract.id
+  }
 
   agreed = term.contract.span
   if term.span != agreed or job.permanences.any(each => each.has(agreed.last)) { return none }

@@ -59,6 +59,26 @@ pub spec fn Standing.is_right(
     and renewal.is_longest(rules, terms, @employer, @renewal)
 }
 
+// Work ends with the last of this employer's terms, unless the worker is permanent on that day, or
+// leaves on or after it.
+pub spec fn Standing.has_right_end(self, terms: [Term], departures: [Departure]) -> Bool {
+  opaque
+
+  own = terms.filter(term => term.contract.employer == @employer)
+  every day: Day {
+    (@work_ends == day)
+      == (is_latest_end(own, day)
+        and (every each in @permanences { not each.has(day) })
+        and every left in departures { left.employer != @employer or left.last_day < day })
+  }
+}
+
+pub spec fn Standing.has_no_repeats(self) -> Bool {
+  opaque
+
+  @permanences.all_distinct(each => each.since) and @notices.all_distinct(due => due.contract)
+}
+
 // Returns a standing for each of the person's employers, in the order that they first hired.
 pub fn assess(rules: Policy, file: Dossier, today: Day) -> List<Standing> {
   spec served = file.terms(rules)
@@ -73,6 +93,13 @@ pub fn assess(rules: Policy, file: Dossier, today: Day) -> List<Standing> {
     every name: Text {
       result.any(standing => standing.employer == name)
         == served.any(term => term.contract.employer == name)
+    }
+  }
+
+  claim if succeeds { result.all_distinct(standing => standing.employer) }
+  claim if succeeds {
+    every standing in result {
+      standing.has_right_end(served, file.departures) and standing.has_no_repeats()
     }
   }
 
@@ -98,12 +125,17 @@ pub fn assess(rules: Policy, file: Dossier, today: Day) -> List<Standing> {
 
   terms = file.terms(rules)
   proof dossier.employers_are_known(rules, file, terms)
+  proof dossier.ids_differ(rules, file, terms)
   var found = standings(rules, terms, file.departures, today)
   spec unmarked = found
   mark_given(edit found, file, today)
   spec hires = history.replay(rules, terms).hires
-  prove every at in 0..found.size { found[at].is_right(rules, terms, hires, today) } by {
-    stays_right(rules, terms, hires, today, unmarked[at], found[at])
+  prove every at in 0..found.size {
+    found[at].is_right(rules, terms, hires, today)
+      and found[at].has_right_end(terms, file.departures)
+      and found[at].has_no_repeats()
+  } by {
+    stays_right(rules, terms, file.departures, hires, today, unmarked[at], found[at])
   }
 
   prove every standing in found {
@@ -157,9 +189,12 @@ fn mark_given(edit found: [Standing], file: Dossier, today: Day) {
 // This isn't shown the notices that were given, so they can't change any of its answers.
 fn standings(rules: Policy, terms: [Term], departures: [Departure], today: Day) -> List<Standing> {
   proved require dossier.are_terms(terms, departures)
+    and terms.all_distinct(term => term.contract.id)
   spec was = history.replay(rules, terms)
   claim every standing in result {
     standing.is_right(rules, terms, was.hires, today)
+      and standing.has_right_end(terms, departures)
+      and standing.has_no_repeats()
       and standing.renewal
         == renewal.longest_after(rules, departures, terms, was, standing.employer, today)
   }
@@ -169,13 +204,14 @@ fn standings(rules: Policy, terms: [Term], departures: [Departure], today: Day) 
   past = history.replay(rules, terms)
   past.employments.map((employer, job) => {
     advice = renewal.longest_after(rules, departures, terms, past, employer, today)
-    standing_with(rules, terms, past.hires, employer, job, advice, today)
+    standing_with(rules, terms, departures, past.hires, employer, job, advice, today)
   })
 }
 
 fn standing_with(
   rules: Policy,
   terms: [Term],
+  departures: [Departure],
   hires: ProofOnly<List<Hire>>,
   employer: Str,
   job: Employment,
@@ -184,9 +220,11 @@ fn standing_with(
 ) -> Standing {
   proved require rulebook.is_history(rules, terms, hires)
     and history.records(rules.limits, hires, employer, job)
-  proved require every at, term in terms { term.number == at }
+  proved require dossier.are_terms(terms, departures)
+    and terms.all_distinct(term => term.contract.id)
   proved require renewal.is_longest(rules, terms, employer, advice)
   claim result.employer == employer and result.is_right(rules, terms, hires, today)
+  claim result.has_right_end(terms, departures) and result.has_no_repeats()
   claim result.renewal == old advice
 
   prove every hire in hires {
@@ -198,6 +236,7 @@ fn standing_with(
   chains = job.chains.map(each => summarize(rules.limits, terms, each))
   prove every at in 0..chains.size { chains[at].is_of(rules.limits, terms, job.chains[at]) }
   prove are_chains(rules.limits, terms, hires, employer, chains)
+  proof begin_on_different_days(rules, terms, hires, employer, job.permanences)
   own = terms.filter(term => term.contract.employer == employer)
   Standing {
     employer,
@@ -206,16 +245,15 @@ fn standing_with(
     outside: own.filter(term => term.treatment is :outside),
     permanences: job.permanences,
     notices: notices(rules.notice, job, own, today),
-    work_ends: end_of_work(job, own),
+    work_ends: end_of_work(employer, job, own, departures),
     renewal: advice,
   }
 }
 
-fn end_of_work(job: Employment, terms: [Term]) -> Day? {
-  final = try terms.max_by(term => term.span.last)
-  last = final.span.last
-  if final.departure is not none or job.permanences.any(each => each.has(last)) { return none }
-  last
+fn end_of_work(employer: Str, job: Employment, terms: [Term], departures: [Departure]) -> Day? {
+  last = try terms.max_by(term => term.span.last)?.span.last
+  leaves = departures.any(left => left.employer == employer and last <= left.last_day)
+  if leaves or job.permanences.any(each => each.has(last)) { none } else { last }
 }
 
 spec fn are_notices(
@@ -241,12 +279,18 @@ spec fn are_notices(
 
 fn notices(rule: NoticeRule, job: Employment, terms: [Term], today: Day) -> List<Notice> {
   claim are_notices(rule, job.permanences, terms, today, result)
+  claim if terms.all_distinct(term => term.contract.id) { result.all_distinct(due => due.contract) }
 
   running = terms.filter(term => today <= term.span.last)
   found = running.filter_map(term => notice.notice_for(rule, job, term))
   spec unsorted = found
   listed = found.sorted_by(due => due.deadline)
   proof {
+    if terms.all_distinct(term => term.contract.id) {
+      prove running.all_distinct(term => term.contract.id)
+      prove unsorted.all_distinct(due => due.contract)
+    }
+
     // Sorting keeps each notice that was found. These steps keep the search short.
     prove every due: Notice { listed.has(due) == unsorted.has(due) }
     prove every term in running {
