@@ -281,36 +281,33 @@ fn notices(rule: NoticeRule, job: Employment, terms: [Term], today: Day) -> List
   claim are_notices(rule, job.permanences, terms, today, result)
   claim if terms.all_distinct(term => term.contract.id) { result.all_distinct(due => due.contract) }
 
-  running = terms.filter(term => today <= term.span.last)
-  found = running.filter_map(term => notice.notice_for(rule, job, term))
-  spec unsorted = found
-  listed = found.sorted_by(due => due.deadline)
-  proof {
-    if terms.all_distinct(term => term.contract.id) {
-      prove running.all_distinct(term => term.contract.id)
-      prove unsorted.all_distinct(due => due.contract)
-    }
-
-    // Sorting keeps each notice that was found. These steps keep the search short.
-    prove every due: Notice { listed.has(due) == unsorted.has(due) }
-    prove every term in running {
-      notice.notice_for(rule, job, term) is not some(due) or listed.has(due)
-    }
-
-    prove every due in listed {
-      any term in running { notice.notice_for(rule, job, term) == due }
-    }
-
-    prove every term in running {
-      if notice.needs_notice(rule, job.permanences, term) {
-        any due in listed { notice.is_notice_for(rule, term, due) }
+  var found = List<Notice>()
+  for at, term in terms {
+    invariant every i in 0..at {
+      if today <= terms[i].span.last and notice.needs_notice(rule, job.permanences, terms[i]) {
+        any due in found { notice.is_notice_for(rule, terms[i], due) }
       }
     }
 
-    prove every at in 1..listed.size { listed[at - 1].deadline <= listed[at].deadline }
+    invariant every due in found {
+      any i in 0..at {
+        today <= terms[i].span.last
+          and notice.needs_notice(rule, job.permanences, terms[i])
+          and notice.is_notice_for(rule, terms[i], due)
+          and due.contract == terms[i].contract.id
+      }
+    }
+
+    invariant if terms.all_distinct(each => each.contract.id) {
+      found.all_distinct(due => due.contract)
+    }
+
+    if today <= term.span.last and notice.notice_for(rule, job, term) is some(due) {
+      found.push(due)
+    }
   }
 
-  listed
+  found.sorted_by(due => due.deadline)
 }
 
 spec fn is_status(permanences: [Permanence], terms: [Term], today: Day, given: Status) -> Bool {
