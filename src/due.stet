@@ -69,16 +69,9 @@ pub fn list(rules: Policy, people: [Person], days: Span) -> List<Item> {
 
   var items = List<Item>()
   for at, person in people {
-    invariant every i in 0..at { people[i].file.is_valid(rules) }
     invariant every item: Item {
       items.has(item) == any i in 0..at { is_due_for(rules, people[i], days, item) }
     }
-
-    invariant every item in items {
-      any i in 0..at { item.person == people[i].name }
-    }
-
-    invariant if people.all_distinct(each => each.name) { items.all_distinct(item => item) }
 
     items += person_items(rules, person, days) catch problem {
       fail FaultyPaperwork { person: person.name, problem }
@@ -123,7 +116,6 @@ pub proof fn no_permanence_comes_unannounced(
       prove rulebook.are_permanences(rules.limits, past.hires, employer, standing.permanences)
       prove any each in standing.permanences { each.has(day) }
       if standing.permanences.first_where(each => each.has(day)) is some(begun) {
-        prove not begun.has(days.first)
         matter = Matter.turns_permanent(begun.limit)
         item = Item { day: begun.since, person: person.name, employer, matter }
         prove is_due_for(rules, person, days, item)

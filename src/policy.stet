@@ -131,6 +131,4 @@ pub proof fn predecessors_are_known(rules: Policy, employer: Text) {
   claim if rules.employers.get(employer) is some(hirer) {
     every name in hirer.succeeds { rules.employers.keys().has(name) }
   }
-
-  prove names_only_each_other(rules.employers)
 }

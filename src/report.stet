@@ -298,10 +298,6 @@ fn notices(rule: NoticeRule, job: Employment, terms: [Term], today: Day) -> List
       }
     }
 
-    invariant if terms.all_distinct(each => each.contract.id) {
-      found.all_distinct(due => due.contract)
-    }
-
     if today <= term.span.last and notice.notice_for(rule, job, term) is some(due) {
       found.push(due)
     }

@@ -124,16 +124,6 @@ proof fn tie_begins_with_a_hire(
       is_ground(rules.limits, earlier, name, ground)
     }
   }
-
-  prove every ground: Permanence, work: Hire {
-    if is_ground(rules.limits, past, name, ground)
-        and ground.has(last)
-        and past.has(work)
-        and work.employer() == name
-        and work.term.span.has(ground.since) {
-      leads_to(rules, hires, work, last, day)
-    }
-  }
 }
 
 proof fn reaches_back(
@@ -157,7 +147,6 @@ proof fn reaches_back(
 
   (earlier, starting) = (hired_before(hires, day), starting_on(terms, day))
   rulebook.has_what_belongs(rules, terms, hires, added)
-  prove rulebook.draws_on(rules, starting, added.employer(), work.employer())
   prove rulebook.inherits(rules, starting, added.employer(), work.employer())
   if work.day() < day {
     rulebook.has_own_link(rules, terms, hires, work)
@@ -216,7 +205,6 @@ proof fn is_no_longer_open(rules: Policy, past: [Hire], earlier: [Hire], name: T
 
   claim not is_open(rules, earlier, name, day)
 
-  rulebook.grounds_remain(rules.limits, earlier, past, name)
   prove every work: Hire, last: Day {
     if earlier.has(work)
         and work.employer() == name
@@ -225,12 +213,7 @@ proof fn is_no_longer_open(rules: Policy, past: [Hire], earlier: [Hire], name: T
       rules.resets(last, day)
     }
   } by {
-    prove is_held(past, name, max(last, work.day()))
     policy.longer_gap_resets(rules, last, max(last, work.day()), day)
-  }
-
-  prove every last: Day {
-    if last < day and is_engaged(rules.limits, earlier, name, last) { rules.resets(last, day) }
   }
 }
 
@@ -271,7 +254,6 @@ proof fn nothing_else_belongs(rules: Policy, terms: [Term], hires: [Hire], added
       not rulebook.is_unbroken(rules, earlier, starting, employer, from, day)
     }
   } by {
-    prove not rulebook.is_unbroken(rules, earlier, starting, employer, day - 1, day)
     if rulebook.is_unbroken(rules, earlier, starting, employer, from, day) {
       rulebook.unbroken_from_later(rules, earlier, starting, employer, from, day - 1, day)
     }

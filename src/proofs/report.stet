@@ -16,15 +16,7 @@ proof fn stays_right(
   claim now.is_right(rules, terms, hires, today)
   claim now.has_right_end(terms, departures) and now.has_no_repeats()
 
-  prove every at in 0..was.notices.size {
-    every term: Term {
-      notice.is_notice_for(rules.notice, term, was.notices[at])
-        == notice.is_notice_for(rules.notice, term, now.notices[at])
-    }
-  }
-
   own = terms.filter(term => term.contract.employer == was.employer)
-  prove are_notices(rules.notice, was.permanences, own, today, was.notices)
   prove are_notices(rules.notice, was.permanences, own, today, now.notices)
 }
 
@@ -38,13 +30,4 @@ proof fn begin_on_different_days(
   require rulebook.is_history(rules, terms, hires), dossier.departures_agree(terms)
   require rulebook.are_permanences(rules.limits, hires, employer, listed)
   claim listed.all_distinct(each => each.since)
-
-  prove every hire in hires { terms.has(hire.term) }
-  prove every each in listed {
-    any term in terms {
-      term.contract.employer == employer
-        and term.span.has(each.since)
-        and term.departure == each.until
-    }
-  }
 }
