@@ -2,7 +2,8 @@
 
 A library, with a small command, that links fixed-term contracts, extensions and agency placements
 into chains. For each person and employer, it reports the status, the day that permanence begins,
-the notice deadlines, and the longest renewal that would stay temporary.
+the notice deadlines, and the longest renewal that would stay temporary. For the whole office, it
+lists what falls due.
 
 NOTES.md has the open questions, and the rules in detail.
 
@@ -32,8 +33,24 @@ If the contract would remove or delay a permanence, with any employer, `renew` e
 **`report` can't spot a backdated row,** since a sheet doesn't say when a row was signed. A pause that's
 entered for an old gap can make a permanent worker temporary, so try such a row with `renew` first.
 
-With no options, `report` covers everyone as of today. The exit code is 2 for bad input, 3 if the
-output couldn't be written, and 141 if its reader left early, as with `| head`.
+With no options, `report` covers everyone as of today. When no renewal is left, it says how long to wait:
+
+      any renewal from 2027-02-01 is permanent at once, by the number of contracts
+        a fresh chain can begin on 2027-08-02
+
+`due` is the work list. It has each permanence that begins, each notice that's still to be given, and
+each end of work, from `--on` through `--until`. By default, that's the two months from today.
+`--employer` keeps one employer's lines.
+
+    $ out/chains due examples/policy.json examples/contracts.csv --on 2027-01-08
+    Due from 2027-01-08 to 2027-03-07
+    2027-01-31 Anouk at Delft: notice for A2 is due
+    2027-02-28 Anouk at Delft: work ends; a renewal stays temporary to 2027-12-31
+
+**`due` doesn't say what a contract would set off with another employer,** so try it with `renew` first.
+
+The exit code is 2 for bad input, 3 if the output couldn't be written, and 141 if its reader left
+early, as with `| head`.
 
 **The policy** is JSON, as in examples/policy.json. Periods are in days, weeks or months.
 
@@ -47,8 +64,11 @@ output couldn't be written, and 141 if its reader left early, as with `| head`.
 
 **The contracts** are CSV, as in examples/contracts.csv, with rows in any order. The columns are
 `person`, `id`, `kind`, `employer`, `start`, `end` and `exception`, and others are ignored. No two
-may have the same name. The kind is `contract`, `extension`, `placement` or `departure`. A departure
-has no start, and its end is the last day of work. **Only a departure ends permanent employment.**
+may have the same name. The kind is `contract`, `extension`, `placement`, `departure` or `notice`. A
+departure has no start, and its end is the last day of work. **Only a departure ends permanent
+employment.** A notice has its contract's id and employer, no start, and the day it was given as its end:
+
+    Anouk,A2,notice,Delft,,2027-01-05,
 
 A contract or placement that begins after a departure is always a rehire, so remove the row of one that
 was signed and then fell through. An extension there is refused, unless a rehire came in between.
@@ -83,6 +103,9 @@ pub fn show(policy_json: Str, start: time.Date, end: time.Date) {
 `renewal.longest` also answers for an employer that hasn't hired the person yet, and `sheet.parse`
 reads dossiers from CSV.
 
+`due.list` gives the work list as items. A standing's notices have the day that each was `given`, and
+`days_late()`. A renewal that's `:none_left` holds the day for a fresh chain, if there is one.
+
 ## What's proved, and what's tested
 
 src/rulebook.stet defines the chains and the permanences of a whole history. `history.replay` and
@@ -116,6 +139,13 @@ the rules in NOTES.md.
    or placement there, or follows work for a predecessor that began after the departure.
 10. Stretches of whole months that add up to the limit never exceed it, and one more day at the end of
     the last always does.
+11. The list holds just what falls due by each person's report, in order of date, and each item once,
+    provided that no two people have one name. Whoever turns permanent during its days is on it. The
+    order of ties, the default days and `--employer` are only tested.
+12. A contract that begins on the day for a fresh chain is alone in its chain. A renewal that begins
+    any sooner isn't, and if there's no such day, none is.
+13. Recording notices changes nothing in a person's standings but the days that they were given. That
+    day is the contract's earliest, unless it's after the report's. The days late are only tested.
 
 These are proved too:
 - The limit that's judged and reported is shared among a chain's stretches as NOTES.md says. A limit in
@@ -125,14 +155,15 @@ These are proved too:
 - A period in days or weeks has its exact length, and one in months holds just the days before its
   date comes round.
 - Each contract is replayed once, as its exception says, up to the first departure that applies. The
-  library refuses paperwork just for an unknown name, or for one of the four faults in NOTES.md.
+  library refuses paperwork just for an unknown name, or for one of the five faults in NOTES.md.
 
 The proofs stop at the library's answers. These are only tested:
 - Against a day-by-day model, on generated histories in days, weeks and months, around month ends
-  and a leap day: which earlier chains stay listed, and that nothing is listed twice as an employer,
-  an effect or a loss. The model also checks the statuses, chains, permanences and renewals above.
+  and a leap day: which earlier chains stay listed, and that nothing is listed twice as an effect
+  or a loss. The model also checks the statuses, chains, permanences, renewals and lists above.
 - Against the same model and `forecast`: that the longest renewal does the same once it's entered as
-  a contract. Rule 5's proof adds it to paperwork that has already been checked and numbered.
+  a contract, and against the model, that one on the day for a fresh chain does. The proofs of rules
+  5 and 12 add it to paperwork that has already been checked and numbered.
 - On generated histories: that a new departure changes no day of permanence up to its own, and ends
   none that has begun with another employer.
 - By examples, and with generated spacing in names: which problem a refusal names, reading the files,
