@@ -2,8 +2,10 @@
 
 ## Open questions for the owner
 
-- Should `due` warn when the longest renewal would set off permanence with another employer? The
-  ticket's wording has no place for it, so today only `report` and `renew` say so.
+- May a deadline on a closed day ever move later? The ticket asks for the nearest open day, which for a
+  Sunday is the Monday. But notice on that Monday doesn't leave the whole period, and `report` would call
+  it "1 day late". That breaks rule 7, which the ticket doesn't name, so today a deadline only moves
+  earlier: a Sunday's goes to the Friday. To allow the Monday, rule 7 has to be loosened.
 
 ## Rules that must always hold
 
@@ -26,6 +28,9 @@
 12. A contract that begins on the day for a fresh chain is alone in its chain, and a renewal that begins
     any sooner isn't.
 13. Recording a notice never changes a chain, a status, a permanence or a renewal.
+14. A deadline on an open day never moves, and one that moves lands on an open day within its contract.
+15. Closed days never change a chain, a status, a permanence or a renewal.
+16. `due` names every permanence that a renewal it offers would set off, and no other.
 
 ## Other rules
 
@@ -73,6 +78,9 @@ Reports
 - Contracts that haven't begun are replayed too, so a permanence may lie in the future.
 - A notice is listed until its contract ends, even for an excepted post or a contract that's already
   renewed. There's none if the worker leaves early or is permanent by the end.
+- A deadline on a closed day moves to the nearest earlier open day within its contract. If there's none,
+  it stays, even if a later day is open (rule 7). The moved day is the deadline in `report` and `due`, and
+  orders a report's notices, given or not. Days late are still counted from the unmoved day.
 - A notice that has been given keeps its place in the report, with its day and any days that it was late.
   A contract's earliest notice counts, even outside the contract's days. One that's dated after the
   report's day hasn't been given yet. One for a contract that needs no notice shows nothing.
@@ -97,9 +105,12 @@ The list of what falls due
   contract that a departure cut short ends on the day of leaving, so its agreed end never hides a rehire's.
 - The end of work is left out if they're permanent there on that day, or leave there on or after it.
   Otherwise it comes with the end of the longest renewal, or else with the day for a fresh chain.
+- The renewal that's offered is the longest, and it comes with all that `report` says it would set off, in
+  the same order, even after `--until`. Nothing is said of a shorter one, or of a fresh chain's contract.
 - Lines go by date, then by `report`'s order of people and of employers. Then comes a permanence, then
   notices in `report`'s order, and then the end of work.
-- `--employer` only drops other employers' lines, so anyone's faulty paperwork still stops the run.
+- `--employer` only drops other employers' lines, so anyone's faulty paperwork still stops the run, and a
+  line that's kept still says what its renewal would set off elsewhere.
 
 Input
 - In names and ids, any run of spaces is one space, and surrounding spaces and characters that don't
@@ -111,6 +122,9 @@ Input
   will do, and so will an extension that isn't refused itself. The latest such departure is named.
 - A notice row can't be read if it has no id, or has a start or an exception. One that matches none of
   that person's contracts in both id and employer is refused, by every command.
+- No day is closed unless the policy's `notice` has `closed_weekends` or `holidays`. Holidays may repeat, in
+  any order. Every command refuses a value of the wrong kind there, `null` included, or a date that
+  doesn't exist, and names the field.
 - `due` refuses an employer that the policy lacks, and an `--until` before `--on`.
 - A row that can't be read, or a problem in the paperwork of anyone who's asked about, stops the run
   with no report.
