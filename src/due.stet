@@ -5,7 +5,7 @@ import ./dossier { Problem }
 import ./history
 import ./notice { Notice }
 import ./policy { Policy }
-import ./renewal { Renewal }
+import ./renewal { Effect, Renewal }
 import ./report { Standing }
 import ./rulebook
 import ./sheet { Person }
@@ -17,7 +17,9 @@ pub type Matter =
   | notice(contract: Text, is_overdue: Bool)
   | work_ends(Prospect)
 
-pub type Prospect = temporary_to(Day) | none_left(fresh_chain: Day?)
+pub type Prospect =
+  | temporary_to(last: Day, elsewhere: List<Effect>)  // The longest renewal, and what it sets off.
+  | none_left(fresh_chain: Day?)
 
 pub data FaultyPaperwork { person: Text, problem: Problem }
 
@@ -36,7 +38,7 @@ spec fn falls_due(person: Text, standing: Standing, days: Span, item: Item) -> B
     :work_ends(next) => days.has(item.day)
       and standing.work_ends == item.day
       and match standing.renewal {
-        :longest(found) => next == :temporary_to(found.span.last)
+        :longest(found) => next == :temporary_to(found.span.last, found.elsewhere)
         :none_left(_, _, fresh_chain) => next == :none_left(fresh_chain)
         :not_needed => next == :none_left(none)
       }
@@ -176,7 +178,7 @@ fn standing_items(person: Str, standing: Standing, days: Span) -> List<Item> {
 
 fn prospect(advice: Renewal) -> Prospect {
   match advice {
-    :longest(found) => :temporary_to(found.span.last)
+    :longest(found) => :temporary_to(found.span.last, found.elsewhere)
     :none_left(_, _, fresh_chain) => :none_left(fresh_chain)
     :not_needed => :none_left(none)  // The work ends on the calendar's last day.
   }

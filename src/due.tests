@@ -6,7 +6,7 @@ fn matters(first: Str, last: Str, lines: [Str]) -> List<(Day, Matter)> {
 }
 
 fn ends(last: Str, renewable_to: Str) -> (Day, Matter) {
-  (day(last), :work_ends(:temporary_to(day(renewable_to))))
+  (day(last), :work_ends(:temporary_to(day(renewable_to), [])))
 }
 
 test "the list includes its first and last days" {

@@ -416,6 +416,41 @@ test "due keeps to the days and the employer that it's given" with scenarios {
   })
 }
 
+test "due warns of what a renewal would set off, even with an employer that's left out"
+    with scenarios {
+  with_tool(() => {
+    write_staff([
+      "Daan,D1,placement,Flexwerk,2026-09-01,2026-10-31,",
+      "Daan,D2,placement,Flexwerk,2026-11-01,2027-01-31,",
+      "Daan,D3,contract,Delft,2027-03-01,2028-02-29,",
+    ])
+    expect run_command("due policy staff --on 2027-01-08 --employer Flexwerk") == printed([
+      "Due from 2027-01-08 to 2027-03-07",
+      "2027-01-31 Daan at Flexwerk: work ends; a renewal stays temporary to 2029-08-31; sets off at Delft: permanent from 2027-03-01, by the number of contracts",
+    ])
+  })
+}
+
+test "due has all of a report's warnings on one line, in the same words and order" with scenarios {
+  with_tool(() => {
+    write_staff([
+      "Daan,D1,placement,Flexwerk,2026-09-01,2026-10-31,",
+      "Daan,D2,placement,Flexwerk,2026-11-01,2027-01-31,",
+      "Daan,D3,contract,Delft,2027-04-01,2028-02-29,",
+      "Daan,D4,contract,Gouda,2027-03-01,2030-02-28,",
+      "Daan,,departure,Gouda,,2029-12-31,",
+    ])
+    gouda = "sets off at Gouda: permanent from 2027-03-01, by the number of contracts, until leaving on 2029-12-31 (instead of from 2029-09-01)"
+    delft = "sets off at Delft: permanent from 2027-04-01, by the number of contracts"
+    expect run_command("report policy staff --on 2027-01-08").stdout
+      .contains("2027-02-01 to 2029-08-31\n    {gouda}\n    {delft}\n")
+    expect run_command("due policy staff --on 2027-01-08 --until 2027-01-31") == printed([
+      "Due from 2027-01-08 to 2027-01-31",
+      "2027-01-31 Daan at Flexwerk: work ends; a renewal stays temporary to 2029-08-31; {gouda}; {delft}",
+    ])
+  })
+}
+
 test "due says how long to wait when no renewal is left" with scenarios {
   with_tool(() => {
     write_staff([

@@ -43,7 +43,11 @@ fn matter_text(matter: Matter) -> Text {
   match matter {
     :turns_permanent(limit) => "turns permanent, by {limit_text(limit)}"
     :notice(id, is_overdue) => "notice for {id} is {if is_overdue { "overdue" } else { "due" }}"
-    :work_ends(:temporary_to(last)) => "work ends; a renewal stays temporary to {date(last)}"
+    :work_ends(:temporary_to(last, elsewhere)) => {
+      var text = "work ends; a renewal stays temporary to {date(last)}"
+      for effect in elsewhere { text += "; {effect_text(effect)}" }
+      text
+    }
     :work_ends(:none_left(first)) => "work ends; no renewal is left; {fresh_chain_text(first)}"
   }
 }

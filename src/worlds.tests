@@ -460,7 +460,8 @@ fn matters_on(
 
   if today <= day and slow.work_ends(standing.employer, books, day) {
     found.push(:work_ends(match standing.renewal {
-      :longest(renewed) if renewed.span.first == day + 1 => :temporary_to(renewed.span.last)
+      :longest(renewed) if renewed.span.first == day + 1 =>
+        :temporary_to(renewed.span.last, renewed.elsewhere)
       :none_left(first, _, fresh_chain) if first == day + 1 => :none_left(fresh_chain)
       else => panic("a renewal would begin on the next day")
     }))
@@ -494,4 +495,18 @@ test "the list is what a walk through the days, the people and their employers f
   }
 
   expect due.list(rules, people, days) == diary.flat_map(page => page)
+}
+
+test "a renewal on the list sets off just what its item says, once it's signed" (seed: u32) {
+  var rng = random.new(seed)
+  for _ in 0..5 {
+    world = World { ..crowded_world(edit rng), successions: [(:a, :b), (:a, :c), (:b, :c)] }
+    slow = world.model()
+    days = Span { first: world.day(0), last: world.day(horizon) }
+    for item in due.list(slow.rules, [Person { name: "Eva", file: slow.file }], days) {
+      :work_ends(:temporary_to(last, elsewhere)) = item.matter else continue
+      signed = slow.with_contract(offer(item.employer, item.day + 1, last))
+      expect by_employer(elsewhere) == model.effects(slow.live(), signed.live())
+    }
+  }
 }
