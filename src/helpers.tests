@@ -16,6 +16,11 @@ const example_policy: [u8] = embed "../examples/policy.json"
 
 pub fn policy_text() -> Text { example_policy.utf8_lossy() }
 
+// The same, with more fields in its `notice`.
+pub fn policy_text_with(fields: Str) -> Text {
+  policy_text().replace(`"min_contract"`, fields + `, "min_contract"`)
+}
+
 // It allows 3 contracts in 36 months, with a break of 6 months.
 pub fn office() -> Policy { Policy.parse(policy_text()) }
 

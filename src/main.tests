@@ -1,6 +1,6 @@
 // These tests run the real main on a simulated machine.
 import server/scenarios { CommandResult, run_command, write_file }
-import ./helpers { day, office, policy_text }
+import ./helpers { day, office, policy_text, policy_text_with }
 
 const example_contracts: [u8] = embed "../examples/contracts.csv"
 const example_report: [u8] = embed "../examples/report.txt"
@@ -554,6 +554,33 @@ test "a policy that's missing or wrong gives no report" with scenarios {
     write_file("policy", policy_text().replace(`["Delft"]`, `["Delf"]`))
     expect run_command("report policy staff")
       == refused("policy: an employer succeeds one that isn't listed")
+  })
+}
+
+test "every command refuses a mistake in the closed days, and names the field" with scenarios {
+  with_tool(() => {
+    (field, value) = each(
+      ("closed_weekends", `"true"`),
+      ("closed_weekends", "1"),
+      ("closed_weekends", "null"),
+      ("holidays", `["2027-02-30"]`),
+      ("holidays", `["2027-04-27", "27-04-2027"]`),
+      ("holidays", `"2027-04-27"`),
+      ("holidays", "[20935]"),
+      ("holidays", "[null]"),
+      ("holidays", `{}`),
+      ("holidays", "null"),
+    )
+    write_file("policy", policy_text_with("\"{field}\": {value}"))
+    outcome = run_command(
+      each(
+        "report policy staff",
+        "due policy staff --on 2027-01-08",
+        "renew policy staff --person Anouk --employer Delft --start 2027-03-01 --end 2027-03-31",
+      )
+    )
+    expect outcome.exit_code == 2 and outcome.stdout.is_empty()
+    expect outcome.stderr.contains("notice.{field}")
   })
 }
 

@@ -1,5 +1,6 @@
 // The rules that the personnel office supplies.
 import json { Json }
+import time
 import ./calendar { Day, Period, Span }
 import ./chain { Limits }
 import ./coverage { is_covered }
@@ -15,7 +16,19 @@ pub data Policy {
 pub Policy is Json { break_period as "break" }
 
 // Notice is due `period` before the end of any contract that lasts at least `min_contract`.
-pub data NoticeRule { period: Period, min_contract: Period }
+pub data NoticeRule {
+  period: Period,
+  min_contract: Period,
+  closed_weekends: Bool = false,
+  holidays: List<time.Date> = [],  // A Set would refuse a date that the JSON repeats.
+}
+
+const saturday = 6  // The week runs from Monday, which is 1, to Sunday.
+
+pub fn NoticeRule.is_closed(self, day: Day) -> Bool {
+  when = calendar.date(day)
+  @closed_weekends and when.weekday() >= saturday or @holidays.has(when)
+}
 
 // An employer takes over the chains of those that it succeeds.
 pub data Employer { succeeds: List<Text> = [] }

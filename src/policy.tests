@@ -1,4 +1,4 @@
-import ./helpers { day, office, period, policy_text }
+import ./helpers { day, office, period, policy_text, policy_text_with }
 
 test "a gap of exactly the break doesn't reset a chain, and one more day does" {
   expect not office().resets(day("2023-12-31"), day("2024-07-01"))
@@ -24,4 +24,21 @@ test "a mistake in a policy is refused" {
   expect refusal("36 months", "3 years").contains("days, weeks or months")
   expect refusal(`"contracts": 3`, `"contracts": -1`).contains("limits.contracts")
   expect refusal(`, "gaps_count": true`, "").contains("gaps_count")
+}
+
+// The days of the month that are closed, from Friday 23 to Friday 30 April 2027.
+fn closed_days(text: Str) -> List<Int> {
+  rule = Policy.parse(text).notice
+  [23, 24, 25, 26, 27, 28, 29, 30].filter(nth => rule.is_closed(day("2027-04-{nth}")))
+}
+
+test "the office is closed just when the policy says so" {
+  expect closed_days(policy_text()).is_empty()
+  expect closed_days(policy_text_with(`"closed_weekends": false, "holidays": []`)).is_empty()
+
+  weekends = `"closed_weekends": true`
+  holidays = `"holidays": ["2027-04-27", "2027-04-25", "2026-04-28", "2027-04-27"]`
+  expect closed_days(policy_text_with(weekends)) == [24, 25]
+  expect closed_days(policy_text_with(holidays)) == [25, 27]
+  expect closed_days(policy_text_with("{weekends}, {holidays}")) == [24, 25, 27]
 }
