@@ -3,7 +3,6 @@ import ./calendar { Day, Span }
 import ./chain { Limit }
 import ./dossier { Problem }
 import ./history
-import ./notice { Notice }
 import ./policy { Policy }
 import ./renewal { Effect, Renewal }
 import ./report { Standing }
@@ -34,7 +33,9 @@ spec fn falls_due(person: Text, standing: Standing, days: Span, item: Item) -> B
       and any each in standing.permanences { each.since == item.day and each.limit == limit }
     :notice(contract, is_overdue) => item.day <= days.last
       and is_overdue == (item.day < days.first)
-      and standing.notices.has(Notice { contract, deadline: item.day, given: none })
+      and any owed in standing.notices {
+        owed.contract == contract and owed.deadline == item.day and owed.given is none
+      }
     :work_ends(next) => days.has(item.day)
       and standing.work_ends == item.day
       and match standing.renewal {

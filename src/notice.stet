@@ -6,13 +6,14 @@ import ./policy { NoticeRule }
 
 pub data Notice {
   contract: Text,
-  deadline: Day,
+  deadline: Day,       // It's `late_after`, or an earlier day if the office is closed on that one.
+  late_after: Day,     // The deadline as it would be with no closed days.
   given: Day? = none,  // It's none until the worker has been told.
 }
 
 // It's 0 for a notice that was given in time, or that hasn't been given.
 pub fn Notice.days_late(self) -> Int {
-  if @given is some(day) and @deadline < day { day - @deadline } else { 0 }
+  if @given is some(day) and @late_after < day { day - @late_after } else { 0 }
 }
 
 // Whether notice that's given on the eve of `next` leaves the whole period before the contract
@@ -35,10 +36,25 @@ pub spec fn is_deadline(rule: NoticeRule, agreed: Span, due: Day) -> Bool {
   }
 }
 
+// Rule 14. `due` is the contract's last open day up to `from`, or is `from` if there's no such day.
+pub spec fn is_moved(rule: NoticeRule, agreed: Span, from: Day, due: Day) -> Bool {
+  opaque
+
+  if any day: Day { agreed.first <= day <= from and not rule.is_closed(day) } {
+    agreed.first <= due <= from and not rule.is_closed(due) and every day: Day {
+      if due < day <= from { rule.is_closed(day) }
+    }
+  } else {
+    due == from
+  }
+}
+
 pub spec fn is_notice_for(rule: NoticeRule, term: Term, due: Notice) -> Bool {
   opaque
 
-  due.contract == term.contract.id and is_deadline(rule, term.contract.span, due.deadline)
+  due.contract == term.contract.id
+    and is_deadline(rule, term.contract.span, due.late_after)
+    and is_moved(rule, term.contract.span, due.late_after, due.deadline)
 }
 
 pub spec fn needs_notice(rule: NoticeRule, permanences: [Permanence], term: Term) -> Bool {
@@ -61,7 +77,23 @@ pub fn notice_for(rule: NoticeRule, job: Employment, term: Term) -> Notice? {
 
   agreed = term.contract.span
   if term.span != agreed or job.permanences.any(each => each.has(agreed.last)) { return none }
-  Notice { contract: term.contract.id, deadline: try deadline(rule, agreed) }
+  late_after = try deadline(rule, agreed)
+  Notice {
+    contract: term.contract.id,
+    deadline: move_to_open_day(rule, agreed, late_after),
+    late_after,
+  }
+}
+
+// A later open day may be nearer, but notice on it wouldn't leave the whole period (rule 7).
+fn move_to_open_day(rule: NoticeRule, agreed: Span, from: Day) -> Day {
+  claim is_moved(rule, agreed, from, result)
+
+  for day in reverse agreed.first..=from {
+    if not rule.is_closed(day) { return day }
+  }
+
+  from
 }
 
 // The last day that has the whole notice period after it, or the first day if there's no such day.

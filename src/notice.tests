@@ -41,3 +41,33 @@ test "for every end date, the deadline leaves the whole period, and a day later 
     expect told + 1 + length.days_from(told + 2) > last
   }
 }
+
+// Where a contract's deadline lands, in an office that's closed on weekends and these holidays.
+fn moved(first: Str, last: Str, holidays: [Str]) -> Day {
+  rule = NoticeRule {
+    period: period("1 month"),
+    min_contract: period("0 days"),
+    closed_weekends: true,
+    holidays: holidays.map(text => calendar.date(day(text))),
+  }
+
+  agreed = span(first, last)
+  move_to_open_day(rule, agreed, deadline(rule, agreed) else panic("every contract needs notice"))
+}
+
+test "a deadline on a closed day moves earlier, even if a later open day is nearer" {
+  friday = day("2027-01-29")
+  expect moved("2026-03-01", "2027-02-28", []) == friday
+  expect moved("2026-03-02", "2027-03-01", []) == friday + 3
+  expect moved("2026-03-02", "2027-03-01", ["2027-02-01"]) == friday
+  expect moved("2026-03-02", "2027-03-01", ["2027-02-01", "2027-01-29"]) == friday - 1
+}
+
+test "a deadline stays if its contract has no earlier open day" {
+  sunday = day("2027-01-31")
+  expect moved("2027-01-29", "2027-02-28", []) == sunday - 2
+  expect moved("2027-01-29", "2027-02-28", ["2027-01-29"]) == sunday
+  expect moved("2027-01-30", "2027-02-28", []) == sunday
+  expect moved("2027-01-31", "2027-02-10", []) == sunday
+  expect moved("0000-01-01", "0000-01-10", ["0000-01-01"]) == day("0000-01-01")
+}

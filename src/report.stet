@@ -171,7 +171,7 @@ spec fn Standing.differs_only_in_given(self, other: Standing) -> Bool {
   other == Standing { ..self, notices: other.notices }
     and other.notices.size == @notices.size
     and every at, due in @notices {
-      other.notices[at].contract == due.contract and other.notices[at].deadline == due.deadline
+      other.notices[at] == Notice { ..due, given: other.notices[at].given }
     }
 }
 

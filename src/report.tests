@@ -29,7 +29,7 @@ test "the status follows a career from day to day" {
 test "a notice is listed until its contract ends" {
   expect delft("2021-03-31", career).notices.map(due => due.contract) == ["c1", "c2"]
   expect delft("2021-04-01", career).notices
-    == [Notice { contract: "c2", deadline: day("2022-11-30") }]
+    == [Notice { contract: "c2", deadline: day("2022-11-30"), late_after: day("2022-11-30") }]
 }
 
 test "a contract's earliest notice counts, from its own day on" {
