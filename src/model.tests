@@ -4,6 +4,7 @@ import time
 import ./calendar { Day, Period }
 import ./dossier { Contract, Dossier }
 import ./employment { Permanence }
+import ./notice { Notice }
 import ./policy { Policy, Treatment }
 import ./renewal { Effect }
 import ./report { Status, Usage }
@@ -236,6 +237,25 @@ pub fn Model.status(self, employer: Str, books: Books, today: Int) -> Status {
   }
 
   :not_employed
+}
+
+fn Model.is_open(self, day: Int) -> Bool {
+  is_weekend = day.floor_mod(7) is 2 | 3  // Day 0 was a Thursday.
+  not (@rules.notice.closed_weekends and is_weekend)
+    and @rules.notice.holidays.all(holiday => holiday.day_number() != day)
+}
+
+// Of the days that rule 7 allows, the deadline is the open one that's nearest to the last.
+pub fn Model.notice(self, contract: Contract) -> Notice {
+  agreed = contract.span
+  var allowed: List<Day> = [agreed.first]
+  for day in agreed.first + 1..=agreed.last {
+    if end_of(@rules.notice.period, day + 1) <= agreed.last { allowed.push(day) }
+  }
+
+  late_after = allowed[allowed.size - 1]
+  nearest = allowed.filter(day => @is_open(day)).min_by(day => (day - late_after).abs())
+  Notice { contract: contract.id, deadline: nearest else late_after, late_after }
 }
 
 // The first day, up to `today`, on which the worker was told about this contract.

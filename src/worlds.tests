@@ -7,6 +7,7 @@ import ./dossier { Contract, Departure, Dossier, GivenNotice }
 import ./due { Item, Matter }
 import ./helpers
 import ./model { Model }
+import ./notice { Notice }
 import ./policy { Employer, NoticeRule, Policy }
 import ./renewal { Effect }
 import ./report { Standing }
@@ -439,6 +440,40 @@ test "recording notices changes nothing but the days that they were given" (seed
   expect report.assess(slow.rules, slow.file, today) == expected
 }
 
+// The office may be closed on no days, on a few, or on nearly all.
+fn World.rules_with_closed_days(self, edit rng: Rng) -> Policy {
+  var rules = @rules()
+  rules.notice.closed_weekends = rng.chance(0.5)
+  rules.notice.holidays =
+    List.filled_by(pick(edit rng, [0, 20, 150]), _ => calendar.date(@day(rng.below(horizon))))
+  rules
+}
+
+test "closed days move deadlines as the model does, and change nothing else" (seed: u32) {
+  var rng = random.new(seed)
+  world = crowded_world(edit rng)
+  (file, today) = (world.papers_with_notices(edit rng), world.day(rng.below(35)))
+  var slow = Model { rules: world.rules_with_closed_days(edit rng), file }
+  slow.rules.notice.period = world.period(rng.below(12))  // Some contracts are shorter than this.
+
+  var expected = report.assess(world.rules(), file, today)
+  for edit standing in expected {
+    standing.notices = file.terms(slow.rules)
+      .filter(term => standing.notices.any(owed => owed.contract == term.contract.id))
+      .map(term => Notice {
+        ..slow.notice(term.contract),
+        given: slow.told(term.contract.id, today),
+      })
+      .sorted_by(owed => owed.deadline)
+  }
+
+  expect report.assess(slow.rules, file, today) == expected
+
+  proposed = world.contract("new", crowded_job(edit rng))
+  expect renewal.forecast(slow.rules, file, proposed)
+    == renewal.forecast(world.rules(), file, proposed)
+}
+
 // What falls due on one day. The notices and the renewal are those of the report.
 fn matters_on(
   slow: Model,
@@ -473,7 +508,7 @@ fn matters_on(
 test "the list is what a walk through the days, the people and their employers finds" (seed: u32) {
   var rng = random.new(seed)
   office = crowded_world(edit rng)
-  (rules, mark) = (office.rules(), rng.below(30))
+  (rules, mark) = (office.rules_with_closed_days(edit rng), rng.below(30))
   days = Span { first: office.day(mark), last: office.day(mark + rng.below(25)) }
   people = ["Wim", "Anouk", "Kim"].map(name => Person {
     name,
