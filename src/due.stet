@@ -127,6 +127,18 @@ pub proof fn no_permanence_comes_unannounced(
   }
 }
 
+// Rule 16. An item that offers a renewal names every permanence that it would set off, and no
+// other.
+pub proof fn offers_name_their_effects(rules: Policy, person: Person, days: Span, item: Item) {
+  require person.file.is_valid(rules), is_due_for(rules, person, days, item)
+
+  claim if item.matter is :work_ends(:temporary_to(last, elsewhere))
+      and report.assess(rules, person.file, days.first) returns _
+      and renewal.longest(rules, person.file, item.employer, days.first) returns advice {
+    advice is :longest(found) and found.span.last == last and found.elsewhere == elsewhere
+  }
+}
+
 fn person_items(rules: Policy, person: Person, days: Span) -> List<Item> {
   claim succeeds == person.file.is_valid(rules)
   claim if succeeds {

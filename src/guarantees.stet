@@ -4,7 +4,7 @@ import ./chain { Chain, Limits, Link }
 import ./dossier { Contract, Departure, Dossier, Term }
 import ./employment { Permanence }
 import ./history { History }
-import ./policy { Policy }
+import ./policy { NoticeRule, Policy }
 import ./rulebook {
   Hire, belongs, has_linked, hired_before, is_engaged, is_history, is_open, is_permanent,
   is_unbroken, stands_for, starting_on,
@@ -237,6 +237,41 @@ pub proof fn permanence_once_begun_stands(
   same_early_grounds(rules, before.past.hires, after.past.hires, employer, cutoff)
   lists_its_grounds(rules, before, employer)
   lists_its_grounds(rules, after, employer)
+}
+
+// Rule 15. Closed days change no chain and no permanence, and nor does any other rule of notice.
+pub proof fn closed_days_change_no_history(
+  rules: Policy,
+  notice: NoticeRule,
+  before: Replayed,
+  after: Replayed,
+) {
+  spec other = Policy { ..rules, notice }
+
+  require before.is_by(rules), after.is_by(other), before.file == after.file
+
+  claim every hire: Hire { before.past.hires.has(hire) == after.past.hires.has(hire) }
+  claim every employer: Text, day: Day {
+    before.past.is_permanent_on(employer, day) == after.past.is_permanent_on(employer, day)
+  }
+
+  dossier.terms_ignore_notices(rules, before.file, before.terms, after.file, after.terms)
+  rulebook.history_ignores_notice(rules, notice, after.terms, after.past.hires)
+  same_past(
+    rules,
+    before.terms,
+    before.past.hires,
+    after.terms,
+    after.past.hires,
+    calendar.last_day + 1,
+  )
+  prove every employer: Text, day: Day {
+    is_permanent(rules.limits, before.past.hires, employer, day)
+      == is_permanent(rules.limits, after.past.hires, employer, day)
+  } by {
+    rulebook.grounds_remain(rules.limits, before.past.hires, after.past.hires, employer)
+    rulebook.grounds_remain(rules.limits, after.past.hires, before.past.hires, employer)
+  }
 }
 
 // Rule 9. An extension alone never brings someone back. Any work for an employer after leaving it

@@ -57,6 +57,21 @@ pub spec fn is_notice_for(rule: NoticeRule, term: Term, due: Notice) -> Bool {
     and is_moved(rule, term.contract.span, due.late_after, due.deadline)
 }
 
+// Rules 7 and 14. A deadline moves only from a closed day to an open one in its contract, and
+// nobody who keeps to it is late.
+pub proof fn moving_does_no_harm(rule: NoticeRule, term: Term, due: Notice) {
+  require is_notice_for(rule, term, due)
+
+  spec agreed = term.contract.span
+  claim agreed.has(due.deadline)
+  claim due.deadline == due.late_after
+    or rule.is_closed(due.late_after) and not rule.is_closed(due.deadline)
+  claim if due.given is some(day) and day <= due.deadline { due.days_late() == 0 }
+  claim due.late_after == agreed.first and due.deadline == agreed.first or every next: Day {
+    if next - 1 <= due.deadline { leaves_period(rule, agreed, next) }
+  }
+}
+
 pub spec fn needs_notice(rule: NoticeRule, permanences: [Permanence], term: Term) -> Bool {
   opaque
 

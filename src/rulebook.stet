@@ -4,7 +4,7 @@ import ./calendar { Day }
 import ./chain { Chain, Limits, Link }
 import ./dossier { Term }
 import ./employment { Permanence }
-import ./policy { Policy }
+import ./policy { NoticeRule, Policy }
 
 part proofs/rulebook
 

@@ -312,3 +312,57 @@ pub proof fn has_own_link(rules: Policy, terms: [Term], hires: [Hire], hire: Hir
   starting = starting_on(terms, hire.day())
   inherits_in_turn(rules, starting, hire.employer(), hire.employer())
 }
+
+pub proof fn history_ignores_notice(
+  rules: Policy,
+  notice: NoticeRule,
+  terms: [Term],
+  hires: [Hire],
+) {
+  require is_history(Policy { ..rules, notice }, terms, hires)
+  claim is_history(rules, terms, hires)
+
+  prove every hire in hires { is_hired(rules, terms, hires, hire) } by {
+    (earlier, starting) = (hired_before(hires, hire.day()), starting_on(terms, hire.day()))
+    prove every link: Link {
+      belongs(rules, earlier, starting, hire.employer(), hire.day(), link)
+        == belongs(Policy { ..rules, notice }, earlier, starting, hire.employer(), hire.day(), link)
+    } by {
+      reach_ignores_notice(rules, notice, earlier, starting, link.span.first, hire.day())
+    }
+  }
+}
+
+proof fn reach_ignores_notice(
+  rules: Policy,
+  notice: NoticeRule,
+  earlier: [Hire],
+  starting: [Term],
+  from: Day,
+  to: Day,
+) {
+  spec other = Policy { ..rules, notice }
+
+  decreases to - from
+
+  claim every name: Text, source: Text {
+    inherits(rules, starting, name, source) == inherits(other, starting, name, source)
+  }
+
+  claim every name: Text {
+    is_unbroken(rules, earlier, starting, name, from, to)
+      == is_unbroken(other, earlier, starting, name, from, to)
+  }
+
+  if from < to {
+    reach_ignores_notice(rules, notice, earlier, starting, from + 1, to)
+    prove every name: Text {
+      is_open(rules, earlier, name, from + 1) == is_open(other, earlier, name, from + 1)
+    }
+
+    prove every name: Text {
+      is_bridged(rules, earlier, starting, name, from + 1)
+        == is_bridged(other, earlier, starting, name, from + 1)
+    }
+  }
+}
