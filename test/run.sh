@@ -34,6 +34,15 @@ test "$(grep -c '^2017-10-31 p[0-9]*[13579] at Delft: notice for 2017 is overdue
 test "$(grep -c '^2018-01-01 .* turns permanent, by the number of contracts$' out)" = 10000
 test "$(wc -l < out)" -eq 15001
 
+# With 30 and 31 October closed for a century, that Tuesday's deadlines go back to the Friday.
+holidays=$(awk 'BEGIN {
+  for (year = 2000; year < 2100; year++) printf "\"%d-10-30\", \"%d-10-31\",", year, year
+}')
+closed="\"closed_weekends\": true, \"holidays\": [${holidays%,}]"
+sed "s/\"min_contract\"/$closed, &/" policy.json > closed.json
+"$PROGRAM" due closed.json staff.csv --on 2017-11-15 > moved
+sed 's/^2017-10-31 /2017-10-27 /' out | cmp - moved
+
 code=0
 "$PROGRAM" report policy.json missing.csv > out 2> err || code=$?
 test "$code" = 2
