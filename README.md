@@ -47,7 +47,13 @@ each end of work, from `--on` through `--until`. By default, that's the two mont
     2027-01-31 Anouk at Delft: notice for A2 is due
     2027-02-28 Anouk at Delft: work ends; a renewal stays temporary to 2027-12-31
 
-**`due` doesn't say what a contract would set off with another employer,** so try it with `renew` first.
+If that renewal would make the person permanent with another employer, its line goes on to say so, even
+with `--employer`:
+
+    ...stays temporary to 2029-08-31; sets off at Delft: permanent from 2027-03-01, by the number of contracts
+
+**That warning is for the longest renewal,** so try a shorter one, or a contract that begins a fresh chain,
+with `renew` first.
 
 The exit code is 2 for bad input, 3 if the output couldn't be written, and 141 if its reader left
 early, as with `| head`.
@@ -58,9 +64,13 @@ early, as with `| head`.
 |-|-|
 | `limits` | The most `contracts` and the longest `duration` that stay temporary, and whether `gaps_count` toward that duration. |
 | `break` | The longest gap that leaves a chain whole. |
-| `notice` | Notice is due `period` before the end of a contract that lasts at least `min_contract`. |
+| `notice` | Notice is due `period` before the end of a contract that lasts at least `min_contract`. The office is closed on Saturdays and Sundays if `closed_weekends` is `true`, and on any `holidays`, such as `["2027-04-27"]`. Both may be left out. |
 | `employers` | Every employer, and those that it `succeeds`, whose chains it takes over. |
 | `exceptions` | For each name: `outside` (in no chain), `pause` (holds a chain together, and adds nothing to it) or `counted` (like any contract). |
+
+**A deadline on a closed day moves to the nearest earlier open day** within its contract, and stays if
+there's none. It never moves later, even from a Sunday, since notice then wouldn't leave the whole period.
+Days late are still counted from the unmoved day.
 
 **The contracts** are CSV, as in examples/contracts.csv, with rows in any order. The columns are
 `person`, `id`, `kind`, `employer`, `start`, `end` and `exception`, and others are ignored. No two
@@ -103,8 +113,9 @@ pub fn show(policy_json: Str, start: time.Date, end: time.Date) {
 `renewal.longest` also answers for an employer that hasn't hired the person yet, and `sheet.parse`
 reads dossiers from CSV.
 
-`due.list` gives the work list as items. A standing's notices have the day that each was `given`, and
-`days_late()`. A renewal that's `:none_left` holds the day for a fresh chain, if there is one.
+`due.list` gives the work list as items, where `:temporary_to(last, elsewhere)` holds what a renewal would
+set off. A standing's notices have the moved `deadline`, the unmoved one as `late_after`, the day that each
+was `given`, and `days_late()`. A renewal that's `:none_left` holds the day for a fresh chain, if there is one.
 
 ## What's proved, and what's tested
 
@@ -131,8 +142,9 @@ the rules in NOTES.md.
    other. A proposed contract is called temporary just if the worker is permanent there on none of
    its days, up to any recorded departure.
 6. An `outside` post is in no chain, and a `pause` never counts as a contract.
-7. Each contract that needs notice and hasn't ended has a deadline. That's the last day that leaves
-   the whole notice period, or the contract's first day if it's too short for that.
+7. Each contract that needs notice and hasn't ended has a deadline. Before any move, that's the last
+   day that leaves the whole notice period, and after one it still leaves it. If the contract is too
+   short for that, it's the first day.
 8. A forecast's losses hold exactly the days of permanence that the contract would take away, with any
    employer, and each holds at least one. Their order, and printing them, are only tested.
 9. In paperwork that's accepted, any work for an employer after leaving it begins with a new contract
@@ -146,6 +158,13 @@ the rules in NOTES.md.
     any sooner isn't, and if there's no such day, none is.
 13. Recording notices changes nothing in a person's standings but the days that they were given. That
     day is the contract's earliest, unless it's after the report's. The days late are only tested.
+14. A deadline on an open day stays. One on a closed day goes to the nearest earlier open day in its
+    contract, or stays if there's none. Notice that's given by then is never late. Which days a policy
+    closes is only tested.
+15. Closed days change no contract's chain, and no day of permanence. That the reported statuses, renewals
+    and forecasts are the same too is only tested.
+16. An item that offers a renewal holds just the permanences that rule 5 lists for it, in the same order.
+    Printing them is only tested.
 
 These are proved too:
 - The limit that's judged and reported is shared among a chain's stretches as NOTES.md says. A limit in
@@ -160,7 +179,7 @@ These are proved too:
 The proofs stop at the library's answers. These are only tested:
 - Against a day-by-day model, on generated histories in days, weeks and months, around month ends
   and a leap day: which earlier chains stay listed, and that nothing is listed twice as an effect
-  or a loss. The model also checks the statuses, chains, permanences, renewals and lists above.
+  or a loss. The model also checks the statuses, chains, permanences, deadlines, renewals and lists above.
 - Against the same model and `forecast`: that the longest renewal does the same once it's entered as
   a contract, and against the model, that one on the day for a fresh chain does. The proofs of rules
   5 and 12 add it to paperwork that has already been checked and numbered.
