@@ -356,13 +356,5 @@ proof fn reach_ignores_notice(
 
   if from < to {
     reach_ignores_notice(rules, notice, earlier, starting, from + 1, to)
-    prove every name: Text {
-      is_open(rules, earlier, name, from + 1) == is_open(other, earlier, name, from + 1)
-    }
-
-    prove every name: Text {
-      is_bridged(rules, earlier, starting, name, from + 1)
-        == is_bridged(other, earlier, starting, name, from + 1)
-    }
   }
 }
