@@ -124,16 +124,19 @@ src/rulebook.stet defines the chains and the permanences of a whole history. `hi
 worker. The proofs cover every policy and dossier, for calls that return. The numbers are those of
 the rules in NOTES.md.
 
+A dossier is one person's paperwork, once it has been read. **Reading the files, deciding which rows
+belong to one person, and printing the answers are only tested.**
+
 1. When a contract begins, earlier work for its employer or a predecessor is left out of its chain
    only if more than the break lies between them, or if it's an `outside` post. No chain reaches back
    across a longer gap with no temporary or permanent work anywhere. An employer takes over only from
-   those that it succeeds, including what they're taking over on the same day.
+   those that it succeeds, but their chains come with all that they've taken over, even on that day.
 2. A chain's duration, and the "N of M days" that's reported for it, look at each day once, however
    contracts overlap.
-3. A worker is permanent from the first day of a counted contract on which its chain exceeds either
-   limit, until their next departure, and on no other day. The limit that's named is exceeded on that
-   day, and is the number of contracts if both are. "Its chain" is any that the employer has had since
-   that contract began.
+3. A worker turns permanent on the first day that they're on a counted contract and its chain exceeds
+   either limit. They're permanent from then until their next departure, and on no other day. The limit
+   that's named is exceeded on that first day, and is the number of contracts if both are. "Its chain"
+   is any that the employer has had since that contract began.
 4. Adding contracts that begin later than all the others takes away no day of permanence, and nor does
    reordering the rows. Once a permanence has begun, no contract that begins on a later day changes
    it. A backdated contract can.
@@ -142,20 +145,20 @@ the rules in NOTES.md.
    other. A proposed contract is called temporary just if the worker is permanent there on none of
    its days, up to any recorded departure.
 6. An `outside` post is in no chain, and a `pause` never counts as a contract.
-7. Each contract that needs notice and hasn't ended has a deadline. Before any move, that's the last
-   day that leaves the whole notice period, and after one it still leaves it. If the contract is too
-   short for that, it's the first day.
+7. Each contract that needs notice and hasn't ended has a deadline. It's the last day that leaves
+   the whole notice period, or an earlier one by rule 14. If the contract is too short for that period,
+   it's the contract's first day.
 8. A forecast's losses hold exactly the days of permanence that the contract would take away, with any
-   employer, and each holds at least one. Their order, and printing them, are only tested.
+   employer, and each holds at least one. Their order is only tested.
 9. In paperwork that's accepted, any work for an employer after leaving it begins with a new contract
    or placement there, or follows work for a predecessor that began after the departure.
 10. Stretches of whole months that add up to the limit never exceed it, and one more day at the end of
     the last always does.
-11. The list holds just what falls due by each person's report, in order of date, and each item once,
+11. The `due` list holds just what falls due by each person's report, in order of date, and each item once,
     provided that no two people have one name. Whoever turns permanent during its days is on it. The
     order of ties, the default days and `--employer` are only tested.
-12. A contract that begins on the day for a fresh chain is alone in its chain. A renewal that begins
-    any sooner isn't, and if there's no such day, none is.
+12. A contract that begins on the day for a fresh chain is alone in its chain, though another employer
+    may still count it. A renewal that begins any sooner isn't alone, and if there's no such day, none is.
 13. Recording notices changes nothing in a person's standings but the days that they were given. That
     day is the contract's earliest, unless it's after the report's. The days late are only tested.
 14. A deadline on an open day stays. One on a closed day goes to the nearest earlier open day in its
@@ -163,8 +166,8 @@ the rules in NOTES.md.
     closes is only tested.
 15. Closed days change no contract's chain, and no day of permanence. That the reported statuses, renewals
     and forecasts are the same too is only tested.
-16. An item that offers a renewal holds just the permanences that rule 5 lists for it, in the same order.
-    Printing them is only tested.
+16. A `due` item that offers the longest renewal holds just the permanences that rule 5 lists for it, in
+    the same order. A shorter renewal may set off others.
 
 These are proved too:
 - The limit that's judged and reported is shared among a chain's stretches as NOTES.md says. A limit in
@@ -173,8 +176,8 @@ These are proved too:
   contracts, counted ones first, with their latest end.
 - A period in days or weeks has its exact length, and one in months holds just the days before its
   date comes round.
-- Each contract is replayed once, as its exception says, up to the first departure that applies. The
-  library refuses paperwork just for an unknown name, or for one of the five faults in NOTES.md.
+- Each contract is replayed once, as its exception says, up to the first departure that applies. A
+  dossier is refused just for an unknown name, or for one of the five faults in NOTES.md.
 
 The proofs stop at the library's answers. These are only tested:
 - Against a day-by-day model, on generated histories in days, weeks and months, around month ends
