@@ -66,3 +66,77 @@ All but the first are named in README.md or NOTES.md. Each was tried, and could 
 - Speed: `due` takes 0.6 s for 2,000 people with ten contracts each. The slowest case took 12 s: 200
   people with 150 weekly placements each, among six employers that all succeed each other, under a limit
   of 999 contracts.
+
+## 2027-01-08, at 060124a
+
+A second review of the same code, so the bug and the list above still stand. It found two small bugs in
+reading and printing, and neither gives a wrong date or status. The policy and the day are as above.
+
+### Bug: a small semicolon sheet is refused if a note has commas on several lines
+
+    person;id;kind;employer;start;end;exception;note
+    1001;1;contract;Delft;2026-03-01;2027-02-28;;"Parks: Mon, Tue
+    Roads: Wed, Thu
+    Archive: Fri, Sat"
+
+- **Right answer:** from `due`, a notice on 2027-01-31 and an end of work on 2027-02-28. That's what it
+  gives once the note's commas are gone. Semicolon sheets are otherwise read, and README.md says that other
+  columns are ignored.
+- **What it did:** all three commands exit with 2, and say `the first row has no column "person"`, though
+  it has.
+- With names like `Vries, J. de` on every row and one such note, sheets of up to 17 rows were refused.
+  Those of 18 or more were read.
+
+### Bug, cosmetic: a character that doesn't show is printed as `�`
+
+- **Input:** one contract for `Anouk`, with a left-to-right mark (U+200E) before the name, as pasting can
+  leave. Or one for `Eva de Wit`, with a line break in the cell in place of the first space.
+- **Right answer:** `Anouk` and `Eva de Wit`. NOTES.md says that in names, characters that don't show are
+  ignored, and any run of spaces is one space.
+- **What it did:** it printed `�Anouk` and `Eva�de Wit`. `--person Anouk` finds her, but the name as it's
+  printed gives "there are no contracts".
+
+### For the owner to decide
+
+Each was tried, and follows from the rules as they're written. The numbers go on from the list above.
+
+11. **A renewal that starts on the Monday can turn permanent by the day that `due` offers.** With
+    `gaps_count` false, take Delft from 2026-02-01 to Friday 2027-01-29. `due` says "a renewal stays
+    temporary to 2029-01-31", and names no first day. That holds from the Saturday. From Monday 2027-02-01,
+    `renew` says "permanent from 2029-01-31", with two days less work, since the new stretch has shorter months.
+12. **Two renewals on one list can each be safe, and not both.** Take Delft and Rijswijk, each from
+    2026-03-01 to 2027-02-28. `due` offers each a renewal to 2029-02-28, with no warning. Sign both, and the
+    worker is permanent with both from 2027-03-01.
+13. **A personnel number that loses its leading zero is another person.** Take the `Yılmaz` sheet above, with
+    `0123` three times and then `123`, as a spreadsheet may save it. `due` offers a permanent worker a renewal
+    to 2029-08-31. README.md advises numbers as the safe choice.
+14. **A contract that begins on the day of a departure lasts one day.** Take Delft from 2025-03-01 to
+    2026-03-01, a departure on that day, and a contract from that day to 2027-02-28. `report` says "not
+    employed" and "left early", and `due` says "nothing is due".
+15. **A permanence from a row that's entered late is never on the list.** Enter a fourth contract, from
+    2027-01-01, a week after it began. `due` says "nothing is due", and only `report` shows the permanence.
+16. **A row that's entered again under another id counts again,** even as `a3` beside `A3` with the same
+    employer and days. A third contract becomes a fourth, and its notice and its end leave `due`. `renew`
+    also counts a contract twice if it's in the sheet already.
+17. **A pause can set off a permanence.** Take Delft for all of 2026 and 2027, and three ten-day Flexwerk
+    placements in 2026, from March on. The worker is temporary. A `study` row at Delft from 2027-02-01 takes
+    the placements over, and makes them permanent on that day, by the number of contracts.
+18. **A repeated option drops the first.** `due --employer Delft --employer Gouda` says "nothing is due"
+    when Delft has two lines, and its heading names no employer.
+
+### What else was tried
+
+- 200 drawn offices of 20 people, with drawn successors and many tied dates, changing one thing at a time:
+  the order of the rows or of the policy, doubled departures and notices, a shift of 400 years, an unrelated
+  employer, closed days, `--on`, `--person`, `--employer` and the release build. Nothing changed that shouldn't.
+- 1,600 drawn proposals, many backdated, against `report` once they were entered. All 247 effects agreed.
+  None had a loss, so two losses were tried by hand.
+- 2,500 valid sheets with four separators, shuffled columns, awkward names, and a sheet inside a note. Seven
+  were refused, as in the first bug, and none was misread.
+- Near-duplicate columns, other date formats, a sheet that's doubled or cut short, mistyped policies, and
+  today's date in other time zones. A cut just before the last row's exception can't be seen, and loses it.
+- The library, with empty dossiers, a first hire, an unknown employer and clashing ids.
+- Speed of `due`, in the release build: 1.2 s for 2,000 people with 156 weekly placements each, 8.5 s for a
+  million rows, and 15 s for 2,000 people among 342 municipalities that all succeed each other. One person
+  who starts with 40 of those on the same day, three years running, takes 81 s under a limit of 999
+  contracts, and with 80 it was stopped at 100 s. No real worker does that, and with ten it's 0.7 s.
