@@ -643,6 +643,64 @@ test "a Sunday's deadline moves to the Friday, since notice on the Monday is lat
   })
 }
 
+// Four back-to-back contracts, which make one worker permanent from 2026-09-01.
+fn four_contracts(first_three: Str, last: Str) -> Text {
+  [
+    "{first_three},C1,contract,Delft,2025-03-01,2025-08-31,",
+    "{first_three},C2,contract,Delft,2025-09-01,2026-02-28,",
+    "{first_three},C3,contract,Delft,2026-03-01,2026-08-31,",
+    "{last},C4,contract,Delft,2026-09-01,2027-02-28,",
+  ].join("\n")
+}
+
+fn report_of_four_contracts(name: Str) -> CommandResult {
+  printed([
+    "On 2027-01-08",
+    "",
+    "{name} at Delft: permanent since 2026-09-01",
+    "  chain: 4 of 3 contracts, 730 of 1096 days",
+    "    C1 contract with Delft, 2025-03-01 to 2025-08-31",
+    "    C2 contract with Delft, 2025-09-01 to 2026-02-28",
+    "    C3 contract with Delft, 2026-03-01 to 2026-08-31",
+    "    C4 contract with Delft, 2026-09-01 to 2027-02-28",
+    "  permanent from 2026-09-01, by the number of contracts",
+  ])
+}
+
+test "a personnel number that loses its leading zero keeps its permanence" with scenarios {
+  with_tool(() => {
+    write_staff([four_contracts("0123", "123"), "1230,C1,contract,Delft,2026-03-01,2027-02-28,"])
+    expect run_command("report policy staff --on 2027-01-08 --person 00123")
+      == report_of_four_contracts("0123")
+  })
+}
+
+test "leading zeros are ignored in a number of any length, but not after a letter" with scenarios {
+  with_tool(() => {
+    write_staff([
+      "000,C1,contract,Delft,2026-03-01,2026-08-31,",
+      "0,C2,contract,Delft,2026-09-01,2027-02-28,",
+      "00,C2,notice,Delft,,2027-01-05,",
+      "A0123,C1,contract,Delft,2026-03-01,2027-02-28,",
+      "A123,C1,contract,Delft,2026-03-01,2027-02-28,",
+      "1234567890123456789012345,C1,contract,Delft,2026-03-01,2026-08-31,",
+      "01234567890123456789012345,C2,contract,Delft,2026-09-01,2027-02-28,",
+    ])
+    expect run_command("due policy staff --on 2027-01-08") == printed([
+      "Due from 2027-01-08 to 2027-03-07",
+      "2027-01-31 A0123 at Delft: notice for C1 is due",
+      "2027-01-31 A123 at Delft: notice for C1 is due",
+      "2027-01-31 1234567890123456789012345 at Delft: notice for C2 is due",
+      "2027-02-28 000 at Delft: work ends; a renewal stays temporary to 2029-02-28",
+      "2027-02-28 A0123 at Delft: work ends; a renewal stays temporary to 2029-02-28",
+      "2027-02-28 A123 at Delft: work ends; a renewal stays temporary to 2029-02-28",
+      "2027-02-28 1234567890123456789012345 at Delft: work ends; a renewal stays temporary to 2029-02-28",
+    ])
+    expect run_command("report policy staff --person ''")
+      == refused("there are no contracts for \"\"")
+  })
+}
+
 test "a report with no date is for today" with scenarios {
   with_tool(() => {
     expect run_command("report policy staff") == run_command("report policy staff --on 2027-03-01")
