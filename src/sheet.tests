@@ -72,6 +72,61 @@ test "only what shows tells people, or their contracts, apart" (seed: u32) {
   expect parse(header + row_of("Eva", blank)) fails BadRow { flaw: :no_id, .. }
 }
 
+// Each item holds the ways to spell one person. Everyone gets a row of each kind, in any order, and
+// under any of their spellings. The sheet has to be read as if it had one plain name for each.
+fn expect_people(people: [List<Text>], edit rng: Rng) {
+  var rows = List<(Int, Text)>()
+  for who in 0..people.size {
+    rows.push((who, "1,contract,E{who},,2024-01-01,2024-12-31,"))
+    rows.push((who, "01,extension,E{who},,2025-01-01,2025-12-31,"))
+    rows.push((who, "001,placement,E{who},,2023-01-01,2023-12-31,"))
+    rows.push((who, "01,notice,E{who},,,2025-11-01,"))
+    rows.push((who, ",departure,E{who},,,2025-11-30,"))
+  }
+
+  rng.shuffle(edit rows)
+  var plain = Text(header), typed = Text(header), first_spellings = Map<Int, Text>()
+  for (who, rest) in rows {
+    name = people[who][rng.below(people[who].size)]
+    if not first_spellings.has(who) { first_spellings[who] = name }
+    plain += "person {who},{rest}\n"
+    typed += "{name},{rest}\n"
+  }
+
+  found = parse(typed)
+  expect found.map(person => person.name) == first_spellings.values()
+  expect found.map(person => person.file) == parse(plain).map(person => person.file)
+  for person in found {
+    expect person.file.contracts.map(each => each.id).sorted().join(" ") == "001 01 1"
+  }
+
+  for who, spellings in people {
+    for name in spellings {
+      expect found.filter(person => person.is_named(name)).map(person => person.name)
+        == [first_spellings[who]]
+    }
+  }
+}
+
+test "leading zeros never split a number, and no other zero is ignored" (seed: u32) {
+  var rng = random.new(seed)
+  var digits = "{rng.between(1, 9)}"
+  for _ in 0..rng.below(40) { digits += "{rng.below(10)}" }
+
+  numbers: [Str; 5] = ["0", digits, "{digits}0", "{digits}00", "10{digits}000"]
+  var people = numbers.map(number => List.filled_by(4, n => "0".repeat(n * n * n) + number))
+
+  // With anything but the digits 0 to 9 in it, a person isn't a number.
+  for other in ["A", "+", "-", ".", " 1", "e1", "\u{661}", "\u{ff11}"] {
+    for name in ["{digits}{other}", "0{digits}{other}", "0{other}{digits}", "00{other}{digits}"] {
+      people.push([name])
+    }
+  }
+
+  people += [["A{digits}"], ["A0{digits}"], ["+{digits}"], ["-{digits}"]]
+  expect_people(people, edit rng)
+}
+
 test "a bad row is refused, with its line" {
   (row, flaw) = each(
     (" ,c1,contract,Delft,,2024-01-01,2024-12-31,", Flaw.no_person),
