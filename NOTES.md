@@ -31,6 +31,8 @@
 14. A deadline on an open day never moves, and one that moves lands on an open day within its contract.
 15. Closed days never change a chain, a status, a permanence or a renewal.
 16. `due` names every permanence that a renewal it offers would set off, and no other.
+17. Writing some of a person's rows with more or fewer leading zeros on their number never changes a
+    chain, a status or a date.
 
 ## Other rules
 

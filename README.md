@@ -84,7 +84,12 @@ A contract or placement that begins after a departure is always a rehire, so rem
 was signed and then fell through. An extension there is refused, unless a rehire came in between.
 
 **Put a personnel number in the `person` column.** That column alone identifies a person, so two people
-with one name are merged, and two spellings, such as 't and ’t, are two people.
+with one name are merged, and two spellings, such as 't and ’t, are two people. In every kind of row, and
+in `--person`:
+- Where a person is written in the digits 0 to 9 alone, leading zeros are ignored. So `00123` and `123` are
+  one person, but `A0123` and `A123` are two. Zeros in a contract's id always count.
+
+**Two people who differ only in these ways are merged.**
 
 ## The library
 

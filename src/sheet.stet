@@ -55,7 +55,7 @@ pub fn parse(text: Str) -> List<Person> {
     if reader.row.all(cell => cell.is_blank()) { continue }
     row = reader.decode<Row>(csv.RecordOptions { trim_cells: true })
 
-    // A stray capital or space mustn't split one person's chain in two.
+    // A stray capital, space or zero mustn't split one person's chain in two.
     edit person = people.get_or_insert(person_key(row.person), Person { name: row.person })
     add_row(edit person.file, row) catch flaw { fail BadRow { line: reader.line, flaw } }
   }
@@ -65,7 +65,15 @@ pub fn parse(text: Str) -> List<Person> {
 
 pub fn Person.is_named(self, name: Str) -> Bool { person_key(@name) == person_key(name) }
 
-fn person_key(name: Str) -> Text { unicode.name_key(visible(name)) }
+fn person_key(name: Str) -> Text { without_leading_zeros(unicode.name_key(visible(name))) }
+
+// Spreadsheets drop them from a personnel number, which may be too long for an Int.
+fn without_leading_zeros(name: Str) -> Str {
+  if not name.bytes.all(byte => byte.is_digit()) { return name }
+  var digits = name
+  while digits.size > 1 and digits.strip_prefix("0") is some(rest) { digits = rest }
+  digits
+}
 
 // What a reader sees in a cell: its words, with one plain space between them.
 fn visible(cell: Str) -> Text {
