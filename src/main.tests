@@ -701,6 +701,35 @@ test "leading zeros are ignored in a number of any length, but not after a lette
   })
 }
 
+test "a Turkish name in capitals keeps its permanence" with scenarios {
+  with_tool(() => {
+    write_staff([four_contracts("Yılmaz", "YILMAZ")])
+    expect run_command("report policy staff --on 2027-01-08 --person yilmaz")
+      == report_of_four_contracts("Yılmaz")
+  })
+}
+
+test "the dot on an i doesn't tell people apart, but other accents do" with scenarios {
+  with_tool(() => {
+    write_staff([
+      "Çelik,C1,contract,Delft,2025-09-01,2026-02-28,",
+      "Çelik,C2,contract,Delft,2026-03-01,2026-08-31,",
+      "ÇELİK,C3,contract,Delft,2026-09-01,2027-02-28,",
+      "Celik,C1,contract,Delft,2026-03-01,2027-02-28,",
+      "İpek,C1,contract,Delft,2026-03-01,2027-02-28,",
+      "ipek,C1,notice,Delft,,2027-01-05,",
+    ])
+    expect run_command("due policy staff --on 2027-01-08") == printed([
+      "Due from 2027-01-08 to 2027-03-07",
+      "2027-01-31 Çelik at Delft: notice for C3 is due",
+      "2027-01-31 Celik at Delft: notice for C1 is due",
+      "2027-02-28 Çelik at Delft: work ends; no renewal is left; a fresh chain can begin on 2027-09-02",
+      "2027-02-28 Celik at Delft: work ends; a renewal stays temporary to 2029-02-28",
+      "2027-02-28 İpek at Delft: work ends; a renewal stays temporary to 2029-02-28",
+    ])
+  })
+}
+
 test "a report with no date is for today" with scenarios {
   with_tool(() => {
     expect run_command("report policy staff") == run_command("report policy staff --on 2027-03-01")
