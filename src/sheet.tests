@@ -127,6 +127,56 @@ test "leading zeros never split a number, and no other zero is ignored" (seed: u
   expect_people(people, edit rng)
 }
 
+const cased: List<Char> = chars_where(c => unicode.is_upper(c) or unicode.is_lower(c))
+
+test "every letter is the same in capitals and in small letters, in Turkish too" {
+  for letter in cased {
+    for accent in ["", "\u{301}", "\u{307}", "\u{323}"] {
+      name = "a{letter}{accent}z"
+      person = Person { name }
+      expect person.is_named(unicode.upper(name)) and person.is_named(unicode.lower(name))
+      expect person.is_named(unicode.upper(name.replace("i", "İ")))
+      expect person.is_named(unicode.lower(name.replace("I", "ı").replace("İ", "i")))
+    }
+  }
+}
+
+// Each item is one letter, in all the ways that it's typed here. Accents may be typed separately.
+const letters: List<Str> = [
+  "i I ı İ I\u{307} i\u{307} ı\u{307}",
+  "î Î ı\u{302} İ\u{302}",
+  "ï Ï i\u{308} ı\u{308}",
+  "ị Ị ı\u{323} İ\u{323}",
+  "c C",
+  "ç Ç C\u{327}",
+  "z Z",
+  "ż Ż z\u{307}",
+  "l L",
+  "ß ẞ ss SS",
+  "σ ς Σ",
+]
+
+test "case and the dot on an i never split a name, and other accents always do" (seed: u32) {
+  var rng = random.new(seed), people = List<List<Text>>()
+  (front, back) = (rng.below(letters.size), rng.below(letters.size))
+  for middle in letters {
+    var spellings = List<Text>()
+    for _ in 0..6 {
+      var name = ""
+      for letter in [letters[front], middle, letters[back]] {
+        ways = letter.words().list()
+        name += ways[rng.below(ways.size)]
+      }
+
+      spellings.push(name)
+    }
+
+    people.push(spellings)
+  }
+
+  expect_people(people, edit rng)
+}
+
 test "a bad row is refused, with its line" {
   (row, flaw) = each(
     (" ,c1,contract,Delft,,2024-01-01,2024-12-31,", Flaw.no_person),
