@@ -31,8 +31,8 @@
 14. A deadline on an open day never moves, and one that moves lands on an open day within its contract.
 15. Closed days never change a chain, a status, a permanence or a renewal.
 16. `due` names every permanence that a renewal it offers would set off, and no other.
-17. Writing some of a person's rows with more or fewer leading zeros on their number never changes a
-    chain, a status or a date.
+17. Writing some of a person's rows in capitals or in small letters, or with more or fewer leading zeros
+    on their number, never changes a chain, a status or a date.
 
 ## Other rules
 
@@ -117,6 +117,8 @@ The list of what falls due
 Input
 - In names and ids, any run of spaces is one space, and surrounding spaces and characters that don't
   show are ignored. Names ignore case too. Employers and exceptions match the policy exactly.
+- An accent may be typed as a separate character, and so may the dot of an `İ`. Other accents on any of the
+  four i's count, so `î` isn't `i`.
 - These are refused: an id that one person has twice, an extension with no earlier contract at its
   employer or a predecessor, and a departure with no contract before it.
 - So is an extension that begins after a departure from its own employer, unless a contract of any

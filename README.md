@@ -88,6 +88,8 @@ with one name are merged, and two spellings, such as 't and ’t, are two people
 in `--person`:
 - Where a person is written in the digits 0 to 9 alone, leading zeros are ignored. So `00123` and `123` are
   one person, but `A0123` and `A123` are two. Zeros in a contract's id always count.
+- Case is ignored, and `i`, `I`, `ı` and `İ` are one letter. So `Yılmaz`, `YILMAZ` and `Yilmaz` are one
+  person. Other accents count, so `Çelik` and `Celik` are two.
 
 **Two people who differ only in these ways are merged.**
 

@@ -65,7 +65,23 @@ pub fn parse(text: Str) -> List<Person> {
 
 pub fn Person.is_named(self, name: Str) -> Bool { person_key(@name) == person_key(name) }
 
-fn person_key(name: Str) -> Text { without_leading_zeros(unicode.name_key(visible(name))) }
+fn person_key(name: Str) -> Text {
+  without_leading_zeros(with_one_i(unicode.name_key(visible(name))))
+}
+
+const dot_above = '\u{307}'
+
+// Turkish pairs i with İ and ı with I, and a sheet doesn't say what language a name is in.
+// In lower case, İ is an i and a separate dot, which another accent may come before.
+fn with_one_i(lower_case: Str) -> Text {
+  var merged = "", is_on_i = false
+  for c in unicode.nfd(lower_case.replace("ı", "i")).chars {
+    if unicode.category(c) is not :nonspacing_mark { is_on_i = c == 'i' }
+    if not (is_on_i and c == dot_above) { merged.push_char(c) }
+  }
+
+  merged
+}
 
 // Spreadsheets drop them from a personnel number, which may be too long for an Int.
 fn without_leading_zeros(name: Str) -> Str {

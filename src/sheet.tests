@@ -132,7 +132,11 @@ const cased: List<Char> = chars_where(c => unicode.is_upper(c) or unicode.is_low
 test "every letter is the same in capitals and in small letters, in Turkish too" {
   for letter in cased {
     for accent in ["", "\u{301}", "\u{307}", "\u{323}"] {
-      name = "a{letter}{accent}z"
+      var name = "a{letter}{accent}z"
+
+      // In capitals, Greek's iota subscript is a letter, which would take an accent that follows.
+      if accent != "" and unicode.nfd(name).contains("\u{345}") { name = unicode.nfd(name) }
+
       person = Person { name }
       expect person.is_named(unicode.upper(name)) and person.is_named(unicode.lower(name))
       expect person.is_named(unicode.upper(name.replace("i", "İ")))
