@@ -730,6 +730,29 @@ test "the dot on an i doesn't tell people apart, but other accents do" with scen
   })
 }
 
+test "every command refuses an option that's given twice" with scenarios {
+  with_tool(() => {
+    report_line = "report policy staff --on 2027-01-08 --person Anouk"
+    due_line = "due policy staff --on 2027-01-08 --until 2027-03-01 --employer Delft"
+    renew_line = "renew policy staff --person Anouk --employer Delft --start 2027-03-01 --end 2030-01-01 --exception study"
+    (command, option, same, other) = each(
+      (report_line, "--on", "2027-01-08", "2027-01-09"),
+      (report_line, "--person", "Anouk", "Bram"),
+      (due_line, "--on", "2027-01-08", "2027-01-09"),
+      (due_line, "--until", "2027-03-01", "2027-04-01"),
+      (due_line, "--employer", "Delft", "Gouda"),
+      (renew_line, "--person", "Anouk", "Bram"),
+      (renew_line, "--employer", "Delft", "Gouda"),
+      (renew_line, "--start", "2027-03-01", "2031-01-01"),
+      (renew_line, "--end", "2030-01-01", "2027-04-01"),
+      (renew_line, "--exception", "study", "training"),
+    )
+    expect run_command(command).exit_code == 0
+    expect run_command("{command} {option}{each(" ", "=")}{each(same, other)}")
+      == refused("{option} was given twice (see --help)")
+  })
+}
+
 test "a report with no date is for today" with scenarios {
   with_tool(() => {
     expect run_command("report policy staff") == run_command("report policy staff --on 2027-03-01")
