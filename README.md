@@ -56,7 +56,7 @@ with `--employer`:
 with `renew` first.
 
 The exit code is 2 for bad input, 3 if the output couldn't be written, and 141 if its reader left
-early, as with `| head`.
+early, as with `| head`. An option that's given twice is bad input, even with the same value.
 
 **The policy** is JSON, as in examples/policy.json. Periods are in days, weeks or months.
 

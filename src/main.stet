@@ -148,7 +148,7 @@ fn run(command: Command) -> List<Text> {
 }
 
 fn main() -> u8 {
-  command = cli.read<Command>("chains") catch e { return cli.report(e) }
+  command = cli.read<Command>("chains", reject_repeats: true) catch e { return cli.report(e) }
   lines = run(command) catch e {
     return io.report(2, "chains: {system.unquoted_line(e.message)}")
   }
