@@ -753,6 +753,27 @@ test "every command refuses an option that's given twice" with scenarios {
   })
 }
 
+test "a semicolon sheet is read, though a note has a comma on each of its lines" with scenarios {
+  with_tool(() => {
+    text = """
+      person;id;kind;employer;start;end;exception;note
+      1001;C1;contract;Delft;2026-03-01;2027-02-28;;"Parks: Mon, Tue
+      Roads: Wed, Thu
+      Archive: Fri, Sat"
+      """
+    write_file("staff", text + "\n")
+    expect run_command("due policy staff --on 2027-01-08") == printed([
+      "Due from 2027-01-08 to 2027-03-07",
+      "2027-01-31 1001 at Delft: notice for C1 is due",
+      "2027-02-28 1001 at Delft: work ends; a renewal stays temporary to 2029-02-28",
+    ])
+
+    write_file("staff", text.replace("employer", "office"))
+    expect run_command("due policy staff --on 2027-01-08")
+      == refused("staff: the first row has no column \"employer\"")
+  })
+}
+
 test "a report with no date is for today" with scenarios {
   with_tool(() => {
     expect run_command("report policy staff") == run_command("report policy staff --on 2027-03-01")
