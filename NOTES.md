@@ -33,6 +33,8 @@
 16. `due` names every permanence that a renewal it offers would set off, and no other.
 17. Writing some of a person's rows in capitals or in small letters, or with more or fewer leading zeros
     on their number, never changes a chain, a status or a date.
+18. A sheet gives the same answers with any of the four separators, whatever a properly quoted cell in an
+    ignored column holds.
 
 ## Other rules
 
@@ -119,6 +121,9 @@ Input
   show are ignored. Names ignore case too. Employers and exceptions match the policy exactly.
 - An accent may be typed as a separate character, and so may the dot of an `İ`. Other accents on any of the
   four i's count, so `î` isn't `i`.
+- The separator is the one that finds the most of the seven columns in the first row. A tie goes to the first
+  of comma, semicolon, tab and bar. The columns' names match exactly, and the first that's missing is named.
+- An empty row is skipped. One that has text only in an ignored column isn't empty, and can't be read.
 - These are refused: an id that one person has twice, an extension with no earlier contract at its
   employer or a predecessor, and a departure with no contract before it.
 - So is an extension that begins after a departure from its own employer, unless a contract of any

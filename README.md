@@ -72,11 +72,12 @@ early, as with `| head`. An option that's given twice is bad input, even with th
 there's none. It never moves later, even from a Sunday, since notice then wouldn't leave the whole period.
 Days late are still counted from the unmoved day.
 
-**The contracts** are CSV, as in examples/contracts.csv, with rows in any order. The columns are
-`person`, `id`, `kind`, `employer`, `start`, `end` and `exception`, and others are ignored. No two
-may have the same name. The kind is `contract`, `extension`, `placement`, `departure` or `notice`. A
-departure has no start, and its end is the last day of work. **Only a departure ends permanent
-employment.** A notice has its contract's id and employer, no start, and the day it was given as its end:
+**The contracts** are CSV, as in examples/contracts.csv, with rows in any order. The first row sets the
+separator, which is a comma, a semicolon, a tab or a bar. The columns are `person`, `id`, `kind`,
+`employer`, `start`, `end` and `exception`, and others are ignored. No two may have the same name. The
+kind is `contract`, `extension`, `placement`, `departure` or `notice`. A departure has no start, and its
+end is the last day of work. **Only a departure ends permanent employment.** A notice has its contract's
+id and employer, no start, and the day it was given as its end:
 
     Anouk,A2,notice,Delft,,2027-01-05,
 

@@ -45,10 +45,8 @@ Row is csv.Csv
 // Returns the people in the order that they first appear.
 pub fn parse(text: Str) -> List<Person> {
   var people = Map<Text, Person>()
-  var reader = csv.named_reader(text, csv.guess_separator(text))
-  for name in csv.column_names<Row>() {
-    if not reader.names.has(name) { fail MissingColumn { name } }
-  }
+  var reader = csv.named_reader(text, header_separator(text))
+  if missing_columns(reader.names).first() is some(name) { fail MissingColumn { name } }
 
   while reader.next() {
     // Spreadsheets export their empty rows.
@@ -61,6 +59,24 @@ pub fn parse(text: Str) -> List<Person> {
   }
 
   people.values()
+}
+
+const separators: List<csv.Separator> = [',', ';', '\t', '|']
+
+// The separator that finds the most of our columns in the first row. Later rows have no say, since
+// their notes may hold anything. If none can read that row, the guess only affects the message.
+fn header_separator(text: Str) -> csv.Separator {
+  readings = separators.filter_map(separator => {
+    var reader = csv.reader(text, separator)
+    _ = reader.next() catch _ { return none }
+    (separator, missing_columns(reader.row).size)
+  })
+
+  readings.min_by(((_, missing)) => missing)?.0 else csv.guess_separator(text)
+}
+
+fn missing_columns(names: [Text]) -> List<Text> {
+  csv.column_names<Row>().filter(name => not names.has(name))
 }
 
 pub fn Person.is_named(self, name: Str) -> Bool { person_key(@name) == person_key(name) }
