@@ -774,6 +774,31 @@ test "a semicolon sheet is read, though a note has a comma on each of its lines"
   })
 }
 
+test "a name is printed without what doesn't show, and is found by that" with scenarios {
+  with_tool(() => {
+    write_staff([
+      "\u{200e}Anouk,C1,contract,Delft,2026-03-01,2027-02-28,",
+      "\"Eva\nde  Wit\",C1,contract,Delft,2026-03-01,2027-02-28,",
+      "Bram\u{1},C1,contract,Delft,2026-03-01,2026-08-31,",
+      "Bram,C2,contract,Delft,2026-09-01,2027-02-28,",
+    ])
+    for name in ["Anouk", "Eva de Wit", "Bram"] {
+      expect run_command("report policy staff --on 2027-01-08 --person '{name}'").stdout
+        .starts_with("On 2027-01-08\n\n{name} at Delft: temporary, on a contract to 2027-02-28\n")
+    }
+
+    expect run_command("due policy staff --on 2027-01-08") == printed([
+      "Due from 2027-01-08 to 2027-03-07",
+      "2027-01-31 Anouk at Delft: notice for C1 is due",
+      "2027-01-31 Eva de Wit at Delft: notice for C1 is due",
+      "2027-01-31 Bram at Delft: notice for C2 is due",
+      "2027-02-28 Anouk at Delft: work ends; a renewal stays temporary to 2029-02-28",
+      "2027-02-28 Eva de Wit at Delft: work ends; a renewal stays temporary to 2029-02-28",
+      "2027-02-28 Bram at Delft: work ends; a renewal stays temporary to 2029-02-28",
+    ])
+  })
+}
+
 test "a report with no date is for today" with scenarios {
   with_tool(() => {
     expect run_command("report policy staff") == run_command("report policy staff --on 2027-03-01")
