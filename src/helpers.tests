@@ -12,6 +12,11 @@ pub fn span(first: Str, last: Str) -> Span { Span { first: day(first), last: day
 
 pub fn period(text: Str) -> Period { Period.read(text) else panic("not a period") }
 
+// It looks through Unicode's basic plane.
+pub fn chars_where(is_wanted: fn(Char) -> Bool) -> List<Char> {
+  List.filled_by(0x10000, code => u32(code)).filter_map(code => Char.of(code)).filter(is_wanted)
+}
+
 const example_policy: [u8] = embed "../examples/policy.json"
 
 pub fn policy_text() -> Text { example_policy.utf8_lossy() }

@@ -1,6 +1,7 @@
 // These tests run the real main on a simulated machine.
+import shlex
 import server/scenarios { CommandResult, run_command, write_file }
-import ./helpers { day, office, policy_text, policy_text_with }
+import ./helpers { chars_where, day, office, policy_text, policy_text_with }
 
 const example_contracts: [u8] = embed "../examples/contracts.csv"
 const example_report: [u8] = embed "../examples/report.txt"
@@ -796,6 +797,31 @@ test "a name is printed without what doesn't show, and is found by that" with sc
       "2027-02-28 Eva de Wit at Delft: work ends; a renewal stays temporary to 2029-02-28",
       "2027-02-28 Bram at Delft: work ends; a renewal stays temporary to 2029-02-28",
     ])
+  })
+}
+
+// Characters that the command won't print as they are, and some that it will.
+const awkward: List<Char> = chars_where(c => c.is_unsafe_to_print())
+  + "\u{10fe80}\u{10feff}0iIıİ -'\",\u{a0}\u{200b}\u{307}\u{fffd}".char_list()
+
+test "--person finds each person, and no other, by the name that's printed" with scenarios {
+  with_tool(() => {
+    var rows = List<Text>()
+    for at, c in awkward {
+      name = "{c}{at}{c}{c}x{c}".replace("\"", "\"\"")
+      rows.push("\"{name}\",{at},contract,Delft,2026-03-01,2027-02-28,")
+    }
+
+    for some_rows in rows.chunks(20) {
+      write_staff([some_rows.join("\n")])
+      sections = run_command("report policy staff --on 2027-01-08").stdout.trim().split_text("\n\n")
+      expect sections.size == 1 + some_rows.size
+      for section in sections[1..] {
+        (name, _) = section.cut_text(" at Delft: ")
+        expect run_command("report policy staff --on 2027-01-08 {shlex.join(["--person", name])}")
+          == printed([sections[0], "", section])
+      }
+    }
   })
 }
 

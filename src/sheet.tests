@@ -1,5 +1,5 @@
 import random { Rng }
-import ./helpers { papers }
+import ./helpers { chars_where, papers }
 
 const header = "person,id,kind,employer,department,start,end,exception\n"
 
@@ -33,18 +33,16 @@ test "a doubled or a no-break space doesn't split a person in two" {
   expect parse(text).map(person => person.file.contracts.size) == [2]
 }
 
-fn chars_where(is_wanted: fn(Char) -> Bool) -> List<Char> {
-  List.filled_by(0x10000, code => u32(code)).filter_map(code => Char.of(code)).filter(is_wanted)
-}
-
 const spaces: List<Char> = chars_where(c => unicode.trim("{c}").is_empty())
-const unseen: List<Char> = chars_where(unicode.is_default_ignorable)
+const ignorable: List<Char> = chars_where(unicode.is_default_ignorable)
+const controls: List<Char> = chars_where(c => unicode.category(c) is :control and not c.is_space())
 
 // Each space becomes any run of spaces, and characters that don't show may turn up anywhere.
 fn retyped(text: Str, edit rng: Rng) -> Text {
   var typed = ""
   for c in text.chars {
-    if rng.chance(0.2) { typed.push_char(unseen[rng.below(unseen.size)]) }
+    if rng.chance(0.2) { typed.push_char(ignorable[rng.below(ignorable.size)]) }
+    if rng.chance(0.2) { typed.push_char(controls[rng.below(controls.size)]) }
     if c == ' ' {
       for _ in 0..=rng.below(3) { typed.push_char(spaces[rng.below(spaces.size)]) }
     } else {
@@ -70,6 +68,14 @@ test "only what shows tells people, or their contracts, apart" (seed: u32) {
   blank = retyped(" ", edit rng)
   expect parse(header + row_of(blank, "c1")) fails BadRow { flaw: :no_person, .. }
   expect parse(header + row_of("Eva", blank)) fails BadRow { flaw: :no_id, .. }
+}
+
+test "a person keeps their first row's spelling, as far as it shows" (seed: u32) {
+  var rng = random.new(seed)
+  for name in ["Eva DE Wit", "00123", "İpek YILMAZ", "C\u{327}elik"] {
+    rows = row_of(retyped(" {name} ", edit rng), "c1") + row_of(unicode.lower(name), "c2")
+    expect parse(header + rows).map(person => person.name) == [Text(name)]
+  }
 }
 
 // Each item holds the ways to spell one person. Everyone gets a row of each kind, in any order, and
