@@ -35,6 +35,7 @@
     on their number, never changes a chain, a status or a date.
 18. A sheet gives the same answers with any of the four separators, whatever a properly quoted cell in an
     ignored column holds.
+19. `--person` finds each person, and only that person, by the name that's printed for them.
 
 ## Other rules
 
@@ -117,8 +118,9 @@ The list of what falls due
   line that's kept still says what its renewal would set off elsewhere.
 
 Input
-- In names and ids, any run of spaces is one space, and surrounding spaces and characters that don't
-  show are ignored. Names ignore case too. Employers and exceptions match the policy exactly.
+- In names and ids, any run of spaces, tabs or line breaks is one space, and surrounding spaces and
+  characters that don't show are ignored. Those include every other control character, and the private
+  U+10FE80 to U+10FEFF, which the command can't print. Employers and exceptions match the policy exactly.
 - An accent may be typed as a separate character, and so may the dot of an `İ`. Other accents on any of the
   four i's count, so `î` isn't `i`.
 - The separator is the one that finds the most of the seven columns in the first row. A tie goes to the first

@@ -94,6 +94,9 @@ in `--person`:
 
 **Two people who differ only in these ways are merged.**
 
+A person is printed as their first row spells them, with its capitals and zeros. Surrounding spaces and
+characters that don't show are left out, and each run of spaces, tabs or line breaks is one space.
+
 ## The library
 
 The library reads no files and no clock. A day is a number, which `date.day_number()` gives and

@@ -54,7 +54,8 @@ pub fn parse(text: Str) -> List<Person> {
     row = reader.decode<Row>(csv.RecordOptions { trim_cells: true })
 
     // A stray capital, space or zero mustn't split one person's chain in two.
-    edit person = people.get_or_insert(person_key(row.person), Person { name: row.person })
+    edit person =
+      people.get_or_insert_by(person_key(row.person), () => Person { name: visible(row.person) })
     add_row(edit person.file, row) catch flaw { fail BadRow { line: reader.line, flaw } }
   }
 
@@ -109,8 +110,13 @@ fn without_leading_zeros(name: Str) -> Str {
 
 // What a reader sees in a cell: its words, with one plain space between them.
 fn visible(cell: Str) -> Text {
-  shown = unicode.split_where(cell, unicode.is_default_ignorable).join("")
+  shown = unicode.split_where(cell, is_unseen).join("")
   unicode.words(shown).join(" ")
+}
+
+// Tabs and line breaks are control characters too, but they show as space.
+fn is_unseen(c: Char) -> Bool {
+  unicode.is_default_ignorable(c) or c.is_unsafe_to_print() and not c.is_space()
 }
 
 // Such a row may be a contract whose kind was overwritten, which would drop it from the count.
