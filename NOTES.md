@@ -2,10 +2,7 @@
 
 ## Open questions for the owner
 
-- May a deadline on a closed day ever move later? The ticket asks for the nearest open day, which for a
-  Sunday is the Monday. But notice on that Monday doesn't leave the whole period, and `report` would call
-  it "1 day late". That breaks rule 7, which the ticket doesn't name, so today a deadline only moves
-  earlier: a Sunday's goes to the Friday. To allow the Monday, rule 7 has to be loosened.
+None.
 
 ## Rules that must always hold
 

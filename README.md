@@ -5,7 +5,7 @@ into chains. For each person and employer, it reports the status, the day that p
 the notice deadlines, and the longest renewal that would stay temporary. For the whole office, it
 lists what falls due.
 
-NOTES.md has the open questions, and the rules in detail.
+NOTES.md has the rules in detail.
 
 ## The command
 
