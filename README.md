@@ -199,8 +199,11 @@ The proofs stop at the library's answers. These are only tested:
   5 and 12 add it to paperwork that has already been checked and numbered.
 - On generated histories: that a new departure changes no day of permanence up to its own, and ends
   none that has begun with another employer.
-- By examples, and with generated spacing in names: which problem a refusal names, reading the files,
-  the wording and the exit codes.
+- Rules 17 and 18, on generated sheets: that case, leading zeros, spacing and characters that don't show
+  never split a person, that near misses stay apart, and that separators and notes change nothing.
+- Rule 19, through the command, on names with control characters, direction marks and odd spaces.
+- By examples: which problem a refusal names, the rest of reading the files and the options, the wording
+  and the exit codes.
 
 That a chain holds the running contract, and none that has yet to begin, is checked on every call.
 It isn't proved that a call never panics.
