@@ -120,6 +120,7 @@ Input
   U+10FE80 to U+10FEFF, which the command can't print. Employers and exceptions match the policy exactly.
 - An accent may be typed as a separate character, and so may the dot of an `İ`. Other accents on any of the
   four i's count, so `î` isn't `i`.
+- A name that looks like an option has to be joined to `--person`, as in `--person=--x`.
 - The separator is the one that finds the most of the seven columns in the first row. A tie goes to the first
   of comma, semicolon, tab and bar. The columns' names match exactly, and the first that's missing is named.
 - An empty row is skipped. One that has text only in an ignored column isn't empty, and can't be read.
