@@ -1,9 +1,5 @@
 # Notes
 
-## Open questions for the owner
-
-None.
-
 ## Rules that must always hold
 
 1. A gap resets a chain only when it's longer than the break. A gap of exactly the break doesn't.
@@ -24,15 +20,16 @@ None.
 11. Everything that falls due is on the list, once, and nothing else is.
 12. A contract that begins on the day for a fresh chain is alone in its chain, and a renewal that begins
     any sooner isn't.
-13. Recording a notice never changes a chain, a status, a permanence or a renewal.
-14. A deadline on an open day never moves, and one that moves lands on an open day within its contract.
-15. Closed days never change a chain, a status, a permanence or a renewal.
-16. `due` names every permanence that a renewal it offers would set off, and no other.
-17. Writing some of a person's rows in capitals or in small letters, or with more or fewer leading zeros
+13. Neither a recorded notice nor a closed day ever changes a chain, a status, a permanence or a renewal.
+14. A deadline on an open day never moves. One on a closed day moves to the nearest earlier open day within
+    its contract, and stays if there's none. Days late are counted from the unmoved day.
+15. `due` names every permanence that a renewal it offers would set off, even after `--until`, and no other.
+    They're in the same order as in `report`.
+16. Writing some of a person's rows in capitals or in small letters, or with more or fewer leading zeros
     on their number, never changes a chain, a status or a date.
-18. A sheet gives the same answers with any of the four separators, whatever a properly quoted cell in an
+17. A sheet gives the same answers with any of the four separators, whatever a properly quoted cell in an
     ignored column holds.
-19. `--person` finds each person, and only that person, by the name that's printed for them.
+18. `--person` finds each person, and only that person, by the name that's printed for them.
 
 ## Other rules
 
@@ -69,71 +66,58 @@ Employers
 - A placement's employer is the agency. Departments play no part.
 
 Departures
-- A permanent worker whose departure was never recorded stays permanent after the paperwork's end date.
-- A departure cuts short that employer's running contracts, and ends permanence. A contract that
-  begins after it is a rehire, which continues the chain unless the break has passed.
-- A recorded departure cuts a proposed contract short too, and `renew` says so.
-- A departure doesn't lengthen a temporary contract that had already run out.
+- A departure cuts short that employer's running contracts. It cuts a proposed one short too, and `renew`
+  says so. It doesn't lengthen a temporary contract that had already run out.
+- A rehire continues the chain unless the break has passed.
 
 Reports
 - In "N of M days", M is the limit on the last day of the chain's counted contracts.
 - Contracts that haven't begun are replayed too, so a permanence may lie in the future.
 - A notice is listed until its contract ends, even for an excepted post or a contract that's already
   renewed. There's none if the worker leaves early or is permanent by the end.
-- A deadline on a closed day moves to the nearest earlier open day within its contract. If there's none,
-  it stays, even if a later day is open (rule 7). The moved day is the deadline in `report` and `due`, and
-  orders a report's notices, given or not. Days late are still counted from the unmoved day.
-- A notice that has been given keeps its place in the report, with its day and any days that it was late.
-  A contract's earliest notice counts, even outside the contract's days. One that's dated after the
+- Notices are in order of their deadlines, after any move. One that has been given keeps its place, and
+  shows its day and any days that it was late.
+- A contract's earliest notice counts, even outside the contract's days. One that's dated after the
   report's day hasn't been given yet. One for a contract that needs no notice shows nothing.
 - The longest renewal begins after that employer's last contract or departure, and not before the
   report's date. What it would set off with other employers is listed, and doesn't shorten it.
-  Only `renew` says what a contract would take away.
-- When no renewal is left, the day for a fresh chain is the first, from that renewal's day on, on which a
-  new contract with that employer would be alone in its chain. Predecessors' contracts count from the day
-  that they begin, even if that's yet to come. There's no such day if the worker stays permanent with a
-  predecessor, or if the calendar ends first.
-- A fresh chain has that day even under a policy whose limits allow no temporary contract at all.
-- `renew` lists losses last, by the permanence's old first day and then by employer's name. They
-  don't affect its verdict or exit code. It says "sets off nothing new" only if nothing is set off or
-  taken away.
+- The day for a fresh chain is no sooner than a renewal could begin. Predecessors' contracts count from the
+  day that they begin, even if that's yet to come. There's no such day if the worker stays permanent with a
+  predecessor, or if the calendar ends first. It's given even if the limits allow no temporary contract.
+- `renew` lists losses by the permanence's old first day and then by employer's name. It says "sets off
+  nothing new" only if nothing is set off or taken away.
 
 The list of what falls due
-- It covers `--on` through `--until`. Those default to today, and to the last day of the two months that
-  begin on `--on`, or of the calendar if that's sooner.
-- It has each permanence that begins in those days, and each notice that `report` lists on `--on`, that
-  hasn't been given, and whose deadline is no later than `--until`. One before `--on` is overdue.
+- Without `--until`, it covers the two months that begin on `--on`, or what's left of the calendar.
+- Its notices are those that `report` lists on `--on`, that haven't been given, and whose deadlines are no
+  later than `--until`. One before `--on` is overdue.
 - Work ends on the latest end of a person's contracts with an employer, excepted posts included. A
   contract that a departure cut short ends on the day of leaving, so its agreed end never hides a rehire's.
 - The end of work is left out if they're permanent there on that day, or leave there on or after it.
   Otherwise it comes with the end of the longest renewal, or else with the day for a fresh chain.
-- The renewal that's offered is the longest, and it comes with all that `report` says it would set off, in
-  the same order, even after `--until`. Nothing is said of a shorter one, or of a fresh chain's contract.
 - Lines go by date, then by `report`'s order of people and of employers. Then comes a permanence, then
   notices in `report`'s order, and then the end of work.
-- `--employer` only drops other employers' lines, so anyone's faulty paperwork still stops the run, and a
-  line that's kept still says what its renewal would set off elsewhere.
 
 Input
 - In names and ids, any run of spaces, tabs or line breaks is one space, and surrounding spaces and
   characters that don't show are ignored. Those include every other control character, and the private
   U+10FE80 to U+10FEFF, which the command can't print. Employers and exceptions match the policy exactly.
-- An accent may be typed as a separate character, and so may the dot of an `İ`. Other accents on any of the
-  four i's count, so `î` isn't `i`.
+- An accent may be typed as a separate character, and so may the dot of an `İ`.
 - A name that looks like an option has to be joined to `--person`, as in `--person=--x`.
 - The separator is the one that finds the most of the seven columns in the first row. A tie goes to the first
   of comma, semicolon, tab and bar. The columns' names match exactly, and the first that's missing is named.
 - An empty row is skipped. One that has text only in an ignored column isn't empty, and can't be read.
-- These are refused: an id that one person has twice, an extension with no earlier contract at its
-  employer or a predecessor, and a departure with no contract before it.
-- So is an extension that begins after a departure from its own employer, unless a contract of any
-  kind, with that employer or a predecessor, began strictly between the two days. An excepted post
-  will do, and so will an extension that isn't refused itself. The latest such departure is named.
-- A notice row can't be read if it has no id, or has a start or an exception. One that matches none of
-  that person's contracts in both id and employer is refused, by every command.
-- No day is closed unless the policy's `notice` has `closed_weekends` or `holidays`. Holidays may repeat, in
-  any order. Every command refuses a value of the wrong kind there, `null` included, or a date that
-  doesn't exist, and names the field.
+- A notice row can't be read if it has no id, or has a start or an exception.
+- A person's paperwork is refused for any of five faults:
+  - An id that they have twice.
+  - An extension with no earlier contract at its employer or a predecessor.
+  - A departure with no contract before it.
+  - An extension that begins after a departure from its own employer, unless a contract of any kind, with
+    that employer or a predecessor, began strictly between the two days. An excepted post will do, and so
+    will an extension that isn't refused itself. The latest such departure is named.
+  - A notice that matches none of their contracts in both id and employer.
+- Holidays may repeat, in any order. A value of the wrong kind in `closed_weekends` or `holidays`, `null`
+  included, or a date that doesn't exist, is refused, and the field is named.
 - `due` refuses an employer that the policy lacks, and an `--until` before `--on`.
 - A row that can't be read, or a problem in the paperwork of anyone who's asked about, stops the run
-  with no report.
+  with no report. `due` asks about everyone, even with `--employer`.

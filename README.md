@@ -68,16 +68,15 @@ early, as with `| head`. An option that's given twice is bad input, even with th
 | `employers` | Every employer, and those that it `succeeds`, whose chains it takes over. |
 | `exceptions` | For each name: `outside` (in no chain), `pause` (holds a chain together, and adds nothing to it) or `counted` (like any contract). |
 
-**A deadline on a closed day moves to the nearest earlier open day** within its contract, and stays if
-there's none. It never moves later, even from a Sunday, since notice then wouldn't leave the whole period.
-Days late are still counted from the unmoved day.
+**A deadline on a closed day moves earlier, and never later,** even from a Sunday, since notice then
+wouldn't leave the whole period. Rule 14 in NOTES.md says where it lands.
 
 **The contracts** are CSV, as in examples/contracts.csv, with rows in any order. The first row sets the
 separator, which is a comma, a semicolon, a tab or a bar. The columns are `person`, `id`, `kind`,
 `employer`, `start`, `end` and `exception`, and others are ignored. No two may have the same name. The
 kind is `contract`, `extension`, `placement`, `departure` or `notice`. A departure has no start, and its
-end is the last day of work. **Only a departure ends permanent employment.** A notice has its contract's
-id and employer, no start, and the day it was given as its end:
+end is the last day of work. **Only a departure ends permanent employment,** and the paperwork's end date
+doesn't. A notice has its contract's id and employer, no start, and the day it was given as its end:
 
     Anouk,A2,notice,Delft,,2027-01-05,
 
@@ -172,12 +171,12 @@ belong to one person, and printing the answers are only tested.**
     may still count it. A renewal that begins any sooner isn't alone, and if there's no such day, none is.
 13. Recording notices changes nothing in a person's standings but the days that they were given. That
     day is the contract's earliest, unless it's after the report's. The days late are only tested.
+    Closed days change no contract's chain, and no day of permanence. That they leave the reported
+    statuses, renewals and forecasts the same too is only tested.
 14. A deadline on an open day stays. One on a closed day goes to the nearest earlier open day in its
     contract, or stays if there's none. Notice that's given by then is never late. Which days a policy
     closes is only tested.
-15. Closed days change no contract's chain, and no day of permanence. That the reported statuses, renewals
-    and forecasts are the same too is only tested.
-16. A `due` item that offers the longest renewal holds just the permanences that rule 5 lists for it, in
+15. A `due` item that offers the longest renewal holds just the permanences that rule 5 lists for it, in
     the same order. A shorter renewal may set off others.
 
 These are proved too:
@@ -199,9 +198,9 @@ The proofs stop at the library's answers. These are only tested:
   5 and 12 add it to paperwork that has already been checked and numbered.
 - On generated histories: that a new departure changes no day of permanence up to its own, and ends
   none that has begun with another employer.
-- Rules 17 and 18, on generated sheets: that case, leading zeros, spacing and characters that don't show
+- Rules 16 and 17, on generated sheets: that case, leading zeros, spacing and characters that don't show
   never split a person, that near misses stay apart, and that separators and notes change nothing.
-- Rule 19, through the command, on names with control characters, direction marks and odd spaces.
+- Rule 18, through the command, on names with control characters, direction marks and odd spaces.
 - By examples: which problem a refusal names, the rest of reading the files and the options, the wording
   and the exit codes.
 

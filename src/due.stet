@@ -127,7 +127,7 @@ pub proof fn no_permanence_comes_unannounced(
   }
 }
 
-// Rule 16. An item that offers a renewal names every permanence that it would set off, and no
+// Rule 15. An item that offers a renewal names every permanence that it would set off, and no
 // other.
 pub proof fn offers_name_their_effects(rules: Policy, person: Person, days: Span, item: Item) {
   require person.file.is_valid(rules), is_due_for(rules, person, days, item)

@@ -239,7 +239,7 @@ pub proof fn permanence_once_begun_stands(
   lists_its_grounds(rules, after, employer)
 }
 
-// Rule 15. Closed days change no chain and no permanence, and nor does any other rule of notice.
+// Rule 13. Closed days change no chain and no permanence, and nor does any other rule of notice.
 pub proof fn closed_days_change_no_history(
   rules: Policy,
   notice: NoticeRule,
