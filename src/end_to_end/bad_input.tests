@@ -120,3 +120,28 @@ test "a notice that matches no contract is refused" with scenarios {
       == refused("Anouk: the notice for \"A2\" matches no contract with \"Gouda\"")
   })
 }
+
+test "a missing column is named, whatever the separator" with scenarios {
+  with_tool(() => {
+    write_file(
+      "staff",
+      "person|id|kind|start|end|exception\n1001|C1|contract|2026-03-01|2027-02-28|\n",
+    )
+    expect run_command("due policy staff --on 2027-01-08")
+      == refused("staff: the first row has no column \"employer\"")
+  })
+}
+
+test "a row that has text only in an ignored column is refused" with scenarios {
+  with_tool(() => {
+    text = """
+      person,id,kind,employer,start,end,exception,note
+      1001,C1,contract,Delft,2026-03-01,2027-02-28,,
+      ,,,,,,,ask payroll
+      """
+    write_file("staff", text + "\n")
+    outcome = run_command("due policy staff --on 2027-01-08")
+    expect outcome.exit_code == 2 and outcome.stdout.is_empty()
+    expect outcome.stderr.contains("line 3")
+  })
+}

@@ -139,3 +139,19 @@ test "due says how long to wait when no renewal is left" with scenarios {
     ])
   })
 }
+
+test "due judges each of two renewals for one person without the other" with scenarios {
+  with_tool(() => {
+    write_staff([
+      "Tess,T1,contract,Delft,2026-03-01,2027-02-28,",
+      "Tess,T2,contract,Rijswijk,2026-03-01,2027-02-28,",
+    ])
+    expect run_command("due policy staff --on 2027-01-08") == printed([
+      "Due from 2027-01-08 to 2027-03-07",
+      "2027-01-31 Tess at Delft: notice for T1 is due",
+      "2027-01-31 Tess at Rijswijk: notice for T2 is due",
+      "2027-02-28 Tess at Delft: work ends; a renewal stays temporary to 2029-02-28",
+      "2027-02-28 Tess at Rijswijk: work ends; a renewal stays temporary to 2029-02-28",
+    ])
+  })
+}

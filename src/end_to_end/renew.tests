@@ -91,3 +91,34 @@ test "renew lists losses last, by their old first days and then by employer" wit
     ])
   })
 }
+
+test "a placement in a gap can bring a later extension's permanence forward" with scenarios {
+  with_tool(() => {
+    write_staff([
+      "Eva,E1,placement,Flexwerk,2025-01-01,2025-12-31,",
+      "Eva,E2,contract,Delft,2026-01-01,2026-12-31,",
+      "Eva,E3,extension,Delft,2027-07-01,2028-12-31,",
+      "Eva,,departure,Delft,,2028-06-30,",
+    ])
+    eva = "renew policy staff --person Eva --employer Flexwerk"
+    expect run_command("{eva} --start 2027-02-01 --end 2027-04-30") == printed([
+      "Eva at Flexwerk, 2027-02-01 to 2027-04-30: stays temporary",
+      "  sets off at Delft: permanent from 2027-07-01, by the number of contracts, until leaving on 2028-06-30 (instead of from 2028-01-01)",
+    ])
+  })
+}
+
+test "a contract that begins on the day of a departure lasts one day" with scenarios {
+  with_tool(() => {
+    write_staff([
+      "Mees,M1,contract,Delft,2026-03-01,2027-02-28,",
+      "Mees,,departure,Delft,,2027-02-28,",
+    ])
+    mees = "renew policy staff --person Mees --employer Delft"
+    expect run_command("{mees} --start 2027-02-28 --end 2030-02-28") == printed([
+      "Mees at Delft, 2027-02-28 to 2030-02-28: stays temporary",
+      "  a recorded departure ends it on 2027-02-28",
+      "  sets off nothing new",
+    ])
+  })
+}

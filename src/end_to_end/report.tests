@@ -170,3 +170,86 @@ test "a stretch takes only its whole months, and all its days are used" with sce
     ])
   })
 }
+
+test "a report keeps an old chain, and the permanence that a departure ended" with scenarios {
+  with_tool(() => {
+    write_staff([
+      "Sem,S1,contract,Gouda,2019-01-01,2022-06-30,",
+      "Sem,,departure,Gouda,,2022-03-31,",
+      "Sem,S2,contract,Gouda,2025-01-01,2025-12-31,",
+      "Sem,S3,contract,Gouda,2026-09-01,2027-08-31,training",
+    ])
+    expect run_command("report policy staff --on 2027-01-08") == printed([
+      "On 2027-01-08",
+      "",
+      "Sem at Gouda: under an exception, on a contract to 2027-08-31",
+      "  chain: 1 of 3 contracts, 1186 of 1096 days",
+      "    S1 contract with Gouda, 2019-01-01 to 2022-03-31 (left early)",
+      "  chain: 1 of 3 contracts, 365 of 1095 days",
+      "    S2 contract with Gouda, 2025-01-01 to 2025-12-31",
+      "  outside any chain: S3 contract with Gouda, 2026-09-01 to 2027-08-31 (training)",
+      "  permanent from 2022-01-01, by total duration, until leaving on 2022-03-31",
+      "  notice for S3 is due by 2027-07-31",
+      "  longest temporary renewal: 2027-09-01 to 2030-08-31",
+      "    a longer one turns permanent, by total duration",
+    ])
+  })
+}
+
+test "a report says when a renewal would bring a permanence forward" with scenarios {
+  with_tool(() => {
+    write_staff([
+      "Daan,D1,placement,Flexwerk,2026-09-01,2026-10-31,",
+      "Daan,D2,placement,Flexwerk,2026-11-01,2027-01-31,",
+      "Daan,D3,contract,Gouda,2027-03-01,2030-02-28,",
+    ])
+    expect run_command("report policy staff --on 2027-01-08") == printed([
+      "On 2027-01-08",
+      "",
+      "Daan at Flexwerk: temporary, on a contract to 2027-01-31",
+      "  chain: 2 of 3 contracts, 153 of 1096 days",
+      "    D1 placement with Flexwerk, 2026-09-01 to 2026-10-31",
+      "    D2 placement with Flexwerk, 2026-11-01 to 2027-01-31",
+      "  longest temporary renewal: 2027-02-01 to 2029-08-31",
+      "    sets off at Gouda: permanent from 2027-03-01, by the number of contracts (instead of from 2029-09-01)",
+      "    a longer one turns permanent, by total duration",
+      "",
+      "Daan at Gouda: not employed",
+      "  chain: 3 of 3 contracts, 1277 of 1096 days",
+      "    D1 placement with Flexwerk, 2026-09-01 to 2026-10-31",
+      "    D2 placement with Flexwerk, 2026-11-01 to 2027-01-31",
+      "    D3 contract with Gouda, 2027-03-01 to 2030-02-28",
+      "  permanent from 2029-09-01, by total duration",
+    ])
+  })
+}
+
+test "a policy's periods may be in weeks and days" with scenarios {
+  with_tool(() => {
+    in_weeks = """
+      \{
+        "limits": \{ "contracts": 6, "duration": "78 weeks", "gaps_count": false },
+        "break": "26 weeks",
+        "notice": \{ "period": "14 days", "min_contract": "13 weeks" },
+        "employers": \{ "Flexwerk": \{} },
+        "exceptions": \{}
+      }
+      """
+    write_file("policy", in_weeks)
+    write_staff([
+      "Lotte,L1,placement,Flexwerk,2026-01-05,2026-07-05,",
+      "Lotte,L2,placement,Flexwerk,2026-08-03,2027-01-31,",
+    ])
+    expect run_command("report policy staff --on 2027-01-08") == printed([
+      "On 2027-01-08",
+      "",
+      "Lotte at Flexwerk: temporary, on a contract to 2027-01-31",
+      "  chain: 2 of 6 contracts, 364 of 546 days",
+      "    L1 placement with Flexwerk, 2026-01-05 to 2026-07-05",
+      "    L2 placement with Flexwerk, 2026-08-03 to 2027-01-31",
+      "  notice for L2 is due by 2027-01-17",
+      "  longest temporary renewal: 2027-02-01 to 2027-08-01",
+      "    a longer one turns permanent, by total duration",
+    ])
+  })
+}
