@@ -115,7 +115,7 @@ pub proof fn no_permanence_comes_unannounced(
     prove terms.any(term => term.contract.employer == employer)
     prove standings.any(each => each.employer == employer)
     if standings.first_where(each => each.employer == employer) is some(standing) {
-      prove standing.is_right(rules, terms, past.hires, days.first)
+      prove standing.is_right(rules, person.file, terms, past.hires, days.first)
       prove rulebook.are_permanences(rules.limits, past.hires, employer, standing.permanences)
       prove any each in standing.permanences { each.has(day) }
       if standing.permanences.first_where(each => each.has(day)) is some(begun) {

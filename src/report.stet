@@ -43,11 +43,10 @@ pub data Usage { days: Int, allowed: Int }
 // Returns a standing for each of the person's employers, in the order that they first hired.
 pub fn assess(rules: Policy, file: Dossier, today: Day) -> List<Standing> {
   spec served = file.terms(rules)
+  spec was = history.replay(rules, served)
   claim succeeds == file.is_valid(rules)
   claim if succeeds {
-    every standing in result {
-      standing.is_right(rules, served, history.replay(rules, served).hires, today)
-    }
+    every standing in result { standing.is_right(rules, file, served, was.hires, today) }
   }
 
   claim if succeeds {
@@ -58,11 +57,6 @@ pub fn assess(rules: Policy, file: Dossier, today: Day) -> List<Standing> {
   }
 
   claim if succeeds { result.all_distinct(standing => standing.employer) }
-  claim if succeeds {
-    every standing in result {
-      standing.has_right_end(served, file.departures) and standing.has_no_repeats()
-    }
-  }
 
   // No renewal is left out, or loses its warnings.
   claim if succeeds {
@@ -74,148 +68,47 @@ pub fn assess(rules: Policy, file: Dossier, today: Day) -> List<Standing> {
     }
   }
 
-  claim if succeeds {
-    every standing in result {
-      every due in standing.notices { file.is_notice_day(due.contract, today, due.given) }
-    }
-  }
-
-  claim if succeeds {
-    differ_only_in_given(standings(rules, served, file.departures, today), result)
-  }
+  // Rule 13's proof compares two calls by this.
+  claim if succeeds { are_built_from(rules, file, served, was, today, result) }
 
   terms = file.terms(rules)
   proof dossier.employers_are_known(rules, file, terms)
   proof dossier.ids_differ(rules, file, terms)
-  var found = standings(rules, terms, file.departures, today)
-  spec unmarked = found
-  mark_given(edit found, file, today)
-  spec hires = history.replay(rules, terms).hires
-  prove every at in 0..found.size {
-    found[at].is_right(rules, terms, hires, today)
-      and found[at].has_right_end(terms, file.departures)
-      and found[at].has_no_repeats()
-  } by {
-    stays_right(rules, terms, file.departures, hires, today, unmarked[at], found[at])
-  }
-
-  prove every standing in found {
-    rules.employers.has(standing.employer) and any was in unmarked {
-      was.employer == standing.employer and was.renewal == standing.renewal
-    }
-  }
-
-  found
-}
-
-fn mark_given(edit found: [Standing], file: Dossier, today: Day) {
-  claim differ_only_in_given(old found, found)
-  claim every standing in found {
-    every due in standing.notices { file.is_notice_day(due.contract, today, due.given) }
-  }
-
-  for edit standing in found {
-    for edit due in standing.notices { due.given = file.notice_day(due.contract, today) }
-  }
-}
-
-// This isn't shown the notices that were given, so they can't change any of its answers.
-fn standings(rules: Policy, terms: [Term], departures: [Departure], today: Day) -> List<Standing> {
-  proved require dossier.are_terms(terms, departures)
-    and terms.all_distinct(term => term.contract.id)
-  spec was = history.replay(rules, terms)
-  claim every standing in result {
-    standing.is_right(rules, terms, was.hires, today)
-      and standing.has_right_end(terms, departures)
-      and standing.has_no_repeats()
-      and standing.renewal
-        == renewal.longest_after(rules, departures, terms, was, standing.employer, today)
-  }
-
-  claim result.map(standing => standing.employer) == was.employments.keys()
-
   past = history.replay(rules, terms)
-  past.employments.map((employer, job) => {
-    advice = renewal.longest_after(rules, departures, terms, past, employer, today)
-    standing_with(rules, terms, departures, past.hires, employer, job, advice, today)
-  })
+  found =
+    past.employments.map((employer, _) => standing_with(rules, file, terms, past, employer, today))
+  proof covers_each_employer(rules, terms, past, found)
+  found
 }
 
 fn standing_with(
   rules: Policy,
+  file: Dossier,
   terms: [Term],
-  departures: [Departure],
-  hires: ProofOnly<List<Hire>>,
+  past: History,
   employer: Str,
-  job: Employment,
-  take advice: Renewal,
   today: Day,
 ) -> Standing {
-  proved require rulebook.is_history(rules, terms, hires)
-    and history.records(rules.limits, hires, employer, job)
-  proved require dossier.are_terms(terms, departures)
+  proved require dossier.are_terms(terms, file.departures)
     and terms.all_distinct(term => term.contract.id)
-  proved require renewal.is_longest(rules, terms, employer, advice)
-  claim result.employer == employer and result.is_right(rules, terms, hires, today)
-  claim result.has_right_end(terms, departures) and result.has_no_repeats()
-  claim result.renewal == old advice
+  proved require past.replays(rules, terms) and past.employments.has(employer)
+  claim result.employer == employer and result.is_right(rules, file, terms, past.hires, today)
+  claim result.renewal
+    == renewal.longest_after(rules, file.departures, terms, past, employer, today)
 
-  prove every hire in hires {
-    every link in hire.chain.links { guarantees.is_real(terms, link) }
-  } by {
-    guarantees.links_are_real(rules, terms, hires, hire)
-  }
-
-  chains = job.chains.map(each => summarize(rules.limits, terms, each))
-  prove every at in 0..chains.size { chains[at].is_of(rules.limits, terms, job.chains[at]) }
-  prove are_chains(rules.limits, terms, hires, employer, chains)
-  proof begin_on_different_days(rules, terms, hires, employer, job.permanences)
+  job = past.employments[employer]
   own = terms.filter(term => term.contract.employer == employer)
+  proof begin_on_different_days(rules, terms, past.hires, employer, job.permanences)
   Standing {
     employer,
     status: status(job, own, today),
-    chains,
+    chains: summaries(rules, terms, past.hires, employer, job),
     outside: own.filter(term => term.treatment is :outside),
     permanences: job.permanences,
-    notices: notices(rules.notice, job, own, today),
-    work_ends: end_of_work(employer, job, own, departures),
-    renewal: advice,
+    notices: notices(rules.notice, file, job, own, today),
+    work_ends: end_of_work(employer, job, own, file.departures),
+    renewal: renewal.longest_after(rules, file.departures, terms, past, employer, today),
   }
-}
-
-fn end_of_work(employer: Str, job: Employment, terms: [Term], departures: [Departure]) -> Day? {
-  last = try terms.max_by(term => term.span.last)?.span.last
-  leaves = departures.any(left => left.employer == employer and last <= left.last_day)
-  if leaves or job.permanences.any(each => each.has(last)) { none } else { last }
-}
-
-fn notices(rule: NoticeRule, job: Employment, terms: [Term], today: Day) -> List<Notice> {
-  claim are_notices(rule, job.permanences, terms, today, result)
-  claim if terms.all_distinct(term => term.contract.id) { result.all_distinct(due => due.contract) }
-
-  var found = List<Notice>()
-  for at, term in terms {
-    invariant every i in 0..at {
-      if today <= terms[i].span.last and notice.needs_notice(rule, job.permanences, terms[i]) {
-        any due in found { notice.is_notice_for(rule, terms[i], due) }
-      }
-    }
-
-    invariant every due in found {
-      any i in 0..at {
-        today <= terms[i].span.last
-          and notice.needs_notice(rule, job.permanences, terms[i])
-          and notice.is_notice_for(rule, terms[i], due)
-          and due.contract == terms[i].contract.id
-      }
-    }
-
-    if today <= term.span.last and notice.notice_for(rule, job, term) is some(due) {
-      found.push(due)
-    }
-  }
-
-  found.sorted_by(due => due.deadline)
 }
 
 fn status(job: Employment, terms: [Term], today: Day) -> Status {
@@ -235,6 +128,29 @@ fn status(job: Employment, terms: [Term], today: Day) -> Status {
   } else {
     :excepted(leading.span.last)
   }
+}
+
+fn summaries(
+  rules: Policy,
+  terms: [Term],
+  hires: ProofOnly<List<Hire>>,
+  employer: Str,
+  job: Employment,
+) -> List<ChainSummary> {
+  proved require rulebook.is_history(rules, terms, hires)
+    and history.records(rules.limits, hires, employer, job)
+  proved require every at, term in terms { term.number == at }
+  claim are_chains(rules.limits, terms, hires, employer, result)
+
+  prove every hire in hires {
+    every link in hire.chain.links { guarantees.is_real(terms, link) }
+  } by {
+    guarantees.links_are_real(rules, terms, hires, hire)
+  }
+
+  chains = job.chains.map(each => summarize(rules.limits, terms, each))
+  prove every at in 0..chains.size { chains[at].is_of(rules.limits, terms, job.chains[at]) }
+  chains
 }
 
 fn summarize(limits: Limits, terms: [Term], linked: Chain) -> ChainSummary {
@@ -262,4 +178,62 @@ fn usage(limits: Limits, linked: Chain) -> Usage? {
     days: linked.counted_days(limits.gaps_count, start, last) + 1,
     allowed: linked.allowed_days(limits, start, last),
   }
+}
+
+fn notices(
+  rule: NoticeRule,
+  file: Dossier,
+  job: Employment,
+  terms: [Term],
+  today: Day,
+) -> List<Notice> {
+  proved require terms.all_distinct(term => term.contract.id)
+  claim are_notices(rule, job.permanences, terms, today, result)
+  claim result.all_distinct(owed => owed.contract)
+  claim every owed in result { file.is_notice_day(owed.contract, today, owed.given) }
+  claim are_alike_but_for_given(deadlines(rule, job, terms, today), result)
+
+  var found = deadlines(rule, job, terms, today)
+  spec unmarked = found
+  for edit owed in found { owed.given = file.notice_day(owed.contract, today) }
+  proof notices_stay_right(rule, job.permanences, terms, today, unmarked, found)
+  found
+}
+
+// This isn't shown the notices that were given, so they can't change a deadline (rule 13).
+fn deadlines(rule: NoticeRule, job: Employment, terms: [Term], today: Day) -> List<Notice> {
+  claim are_notices(rule, job.permanences, terms, today, result)
+  claim if terms.all_distinct(term => term.contract.id) {
+    result.all_distinct(owed => owed.contract)
+  }
+
+  var found = List<Notice>()
+  for at, term in terms {
+    invariant every i in 0..at {
+      if today <= terms[i].span.last and notice.needs_notice(rule, job.permanences, terms[i]) {
+        any owed in found { notice.is_notice_for(rule, terms[i], owed) }
+      }
+    }
+
+    invariant every owed in found {
+      any i in 0..at {
+        today <= terms[i].span.last
+          and notice.needs_notice(rule, job.permanences, terms[i])
+          and notice.is_notice_for(rule, terms[i], owed)
+          and owed.contract == terms[i].contract.id
+      }
+    }
+
+    if today <= term.span.last and notice.notice_for(rule, job, term) is some(owed) {
+      found.push(owed)
+    }
+  }
+
+  found.sorted_by(owed => owed.deadline)
+}
+
+fn end_of_work(employer: Str, job: Employment, terms: [Term], departures: [Departure]) -> Day? {
+  last = try terms.max_by(term => term.span.last)?.span.last
+  leaves = departures.any(left => left.employer == employer and last <= left.last_day)
+  if leaves or job.permanences.any(each => each.has(last)) { none } else { last }
 }

@@ -1,10 +1,11 @@
 // What a right standing is, as definitions for claims to use. None of this is built.
 part of report
 
-// Whether all of a standing is as the rulebook says, for these terms and their history.
+// Whether all of a standing is as the rulebook says, for this dossier's terms and their history.
 pub spec fn Standing.is_right(
   self,
   rules: Policy,
+  file: Dossier,
   terms: [Term],
   hires: [Hire],
   today: Day,
@@ -18,15 +19,17 @@ pub spec fn Standing.is_right(
     and are_chains(rules.limits, terms, hires, @employer, @chains)
     and @outside == own.filter(term => term.treatment is :outside)
     and are_notices(rules.notice, @permanences, own, today, @notices)
+    and (every owed in @notices { file.is_notice_day(owed.contract, today, owed.given) })
+    and @has_right_end(own, file.departures)
     and renewal.is_longest(rules, terms, @employer, @renewal)
+    and @has_no_repeats()
 }
 
-// Work ends with the last of this employer's terms, unless the worker is permanent on that day, or
-// leaves on or after it.
-pub spec fn Standing.has_right_end(self, terms: [Term], departures: [Departure]) -> Bool {
+// Work ends with the last of this employer's own terms, unless the worker is permanent on that day,
+// or leaves on or after it.
+spec fn Standing.has_right_end(self, own: [Term], departures: [Departure]) -> Bool {
   opaque
 
-  own = terms.filter(term => term.contract.employer == @employer)
   every day: Day {
     (@work_ends == day)
       == (is_latest_end(own, day)
@@ -38,7 +41,7 @@ pub spec fn Standing.has_right_end(self, terms: [Term], departures: [Departure])
 pub spec fn Standing.has_no_repeats(self) -> Bool {
   opaque
 
-  @permanences.all_distinct(each => each.since) and @notices.all_distinct(due => due.contract)
+  @permanences.all_distinct(each => each.since) and @notices.all_distinct(owed => owed.contract)
 }
 
 spec fn is_status(permanences: [Permanence], terms: [Term], today: Day, given: Status) -> Bool {
@@ -116,14 +119,14 @@ spec fn are_notices(
 ) -> Bool {
   opaque
 
-  owed = terms
+  needing = terms
     .filter(term => today <= term.span.last)
     .filter(term => notice.needs_notice(rule, permanences, term))
-  (every term in owed {
-    any due in listed { notice.is_notice_for(rule, term, due) }
+  (every term in needing {
+    any owed in listed { notice.is_notice_for(rule, term, owed) }
   })
-    and (every due in listed {
-      any term in owed { notice.is_notice_for(rule, term, due) }
+    and (every owed in listed {
+      any term in needing { notice.is_notice_for(rule, term, owed) }
     })
     and every at in 1..listed.size { listed[at - 1].deadline <= listed[at].deadline }
 }
@@ -142,6 +145,16 @@ pub proof fn notices_change_nothing_else(
   }
 
   dossier.terms_ignore_notices(rules, before, before.terms(rules), after, after.terms(rules))
+  terms = before.terms(rules)
+  past = history.replay(rules, terms)
+  dossier.ids_differ(rules, before, terms)
+  if assess(rules, before, today) returns was and assess(rules, after, today) returns now {
+    prove was.size == now.size
+    prove every at in 0..was.size { was[at].differs_only_in_given(now[at]) } by {
+      prove was[at].employer == now[at].employer
+      standing_ignores_notices(rules, before, after, terms, past, was[at].employer, today)
+    }
+  }
 }
 
 spec fn differ_only_in_given(a: [Standing], b: [Standing]) -> Bool {
@@ -150,8 +163,9 @@ spec fn differ_only_in_given(a: [Standing], b: [Standing]) -> Bool {
 
 spec fn Standing.differs_only_in_given(self, other: Standing) -> Bool {
   other == Standing { ..self, notices: other.notices }
-    and other.notices.size == @notices.size
-    and every at, due in @notices {
-      other.notices[at] == Notice { ..due, given: other.notices[at].given }
-    }
+    and are_alike_but_for_given(@notices, other.notices)
+}
+
+spec fn are_alike_but_for_given(a: [Notice], b: [Notice]) -> Bool {
+  a.size == b.size and every at, owed in a { b[at] == Notice { ..owed, given: b[at].given } }
 }
