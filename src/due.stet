@@ -3,11 +3,11 @@ import ./calendar { Day, Span }
 import ./chain { Limit }
 import ./dossier { Problem }
 import ./history
+import ./identity { Person }
 import ./policy { Policy }
 import ./renewal { Effect, Renewal }
 import ./report { Standing }
 import ./rulebook
-import ./sheet { Person }
 
 pub data Item { day: Day, person: Text, employer: Text, matter: Matter }
 

@@ -8,10 +8,11 @@ import zone
 import ./calendar { Day, Period, Span }
 import ./dossier { Contract, Problem }
 import ./due
+import ./identity { Person }
 import ./policy { Policy }
 import ./renewal
 import ./report
-import ./sheet { Person }
+import ./sheet
 import ./wording
 
 // Links temporary contracts into chains, and shows when a worker becomes permanent.

@@ -6,12 +6,12 @@ import ./chain { Limits }
 import ./dossier { Contract, Departure, Dossier, GivenNotice }
 import ./due { Item, Matter }
 import ./helpers
+import ./identity { Person }
 import ./model { Model }
 import ./notice { Notice }
 import ./policy { Employer, NoticeRule, Policy }
 import ./renewal { Effect }
 import ./report { Standing }
-import ./sheet { Person }
 import ./wording
 
 // A world's times are marks, which its scale turns into days.
