@@ -4,6 +4,7 @@ import time
 import ./calendar { Span }
 import ./dossier { Contract, Departure, Dossier, GivenNotice, Kind }
 import ./identity { Person, person_key, visible }
+import ./separator
 
 pub data MissingColumn { name: Text }
 
@@ -43,8 +44,11 @@ Row is csv.Csv
 // Returns the people in the order that they first appear.
 pub fn parse(text: Str) -> List<Person> {
   var people = Map<Text, Person>()
-  var reader = csv.named_reader(text, header_separator(text))
-  if missing_columns(reader.names).first() is some(name) { fail MissingColumn { name } }
+  columns = csv.column_names<Row>()
+  var reader = csv.named_reader(text, separator.for_columns(text, columns))
+  if columns.first_where(name => not reader.names.has(name)) is some(name) {
+    fail MissingColumn { name }
+  }
 
   while reader.next() {
     // Spreadsheets export their empty rows.
@@ -59,24 +63,6 @@ pub fn parse(text: Str) -> List<Person> {
   }
 
   people.values()
-}
-
-const separators: List<csv.Separator> = [',', ';', '\t', '|']
-
-// The separator that finds the most of our columns in the first row. Later rows have no say, since
-// their notes may hold anything. If none can read that row, the guess only affects the message.
-fn header_separator(text: Str) -> csv.Separator {
-  readings = separators.filter_map(separator => {
-    var reader = csv.reader(text, separator)
-    _ = reader.next() catch _ { return none }
-    (separator, missing_columns(reader.row).size)
-  })
-
-  readings.min_by(((_, missing)) => missing)?.0 else csv.guess_separator(text)
-}
-
-fn missing_columns(names: [Text]) -> List<Text> {
-  csv.column_names<Row>().filter(name => not names.has(name))
 }
 
 // Such a row may be a contract whose kind was overwritten, which would drop it from the count.
