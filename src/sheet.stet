@@ -65,29 +65,44 @@ pub fn parse(text: Str) -> List<Person> {
   people.values()
 }
 
-// Such a row may be a contract whose kind was overwritten, which would drop it from the count.
-fn Row.looks_like_contract(self) -> Bool { @start is not none or @exception is not none }
-
 fn add_row(edit file: Dossier, row: Row) {
   if visible(row.person).is_empty() { fail Flaw.no_person }
 
-  last = row.end.day_number()
-  if row.kind == "departure" {
-    if row.looks_like_contract() { fail Flaw.overfilled_departure }
-    return file.departures.push(Departure { employer: row.employer, last_day: last })
+  if Kind.from_name(row.kind) is some(kind) {
+    file.contracts.push(row.to_contract(kind))
+  } else if row.kind == "departure" {
+    file.departures.push(row.to_departure())
+  } else if row.kind == "notice" {
+    file.notices.push(row.to_notice())
+  } else {
+    fail Flaw.unknown_kind
   }
-
-  id = visible(row.id)
-  if row.kind == "notice" {
-    if id.is_empty() { fail Flaw.no_notice_id }
-    if row.looks_like_contract() { fail Flaw.overfilled_notice }
-    return file.notices.push(GivenNotice { contract: id, employer: row.employer, day: last })
-  }
-
-  kind = Kind.from_name(row.kind) else fail Flaw.unknown_kind
-  if id.is_empty() { fail Flaw.no_id }
-  first = row.start?.day_number() else fail Flaw.no_start
-  if last < first { fail Flaw.backward }
-  span = Span { first, last }
-  file.contracts.push(Contract { id, kind, employer: row.employer, span, exception: row.exception })
 }
+
+fn Row.to_contract(self, kind: Kind) -> Contract {
+  id = visible(@id)
+  if id.is_empty() { fail Flaw.no_id }
+
+  first = @start?.day_number() else fail Flaw.no_start
+  last = @end.day_number()
+  if last < first { fail Flaw.backward }
+
+  Contract { id, kind, employer: @employer, span: Span { first, last }, exception: @exception }
+}
+
+fn Row.to_departure(self) -> Departure {
+  if @looks_like_contract() { fail Flaw.overfilled_departure }
+
+  Departure { employer: @employer, last_day: @end.day_number() }
+}
+
+fn Row.to_notice(self) -> GivenNotice {
+  id = visible(@id)
+  if id.is_empty() { fail Flaw.no_notice_id }
+  if @looks_like_contract() { fail Flaw.overfilled_notice }
+
+  GivenNotice { contract: id, employer: @employer, day: @end.day_number() }
+}
+
+// Such a row may be a contract whose kind was overwritten, which would drop it from the count.
+fn Row.looks_like_contract(self) -> Bool { @start is not none or @exception is not none }
