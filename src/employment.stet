@@ -1,4 +1,11 @@
 // All that one person has built up with one employer.
+//
+// Two questions ask about its days, and each needs its own set:
+// - How far back does a new contract's chain reach? That goes by `service_days`, while the history
+//   is being replayed and no later contract is in it yet.
+// - When could a fresh chain begin? That goes by `blocking_days`, once all of the history is in.
+//   A chain may by then hold old links that it took over only after the day in question.
+// The field `chained_then` is kept for the second question.
 import ./calendar { Day, Span }
 import ./chain { Chain, Limit, Limits, Link }
 import ./coverage { is_covered }
@@ -36,7 +43,7 @@ pub type Employment {
 
   // From each term's first day to the end of its chain as it was then. `chains` can't tell this,
   // since a chain may have taken over its earlier links long after they began.
-  pub readonly held: List<Span> = [],
+  pub readonly chained_then: List<Span> = [],
 }
   // An employment becomes permanent only once before each departure.
   claim @permanences.all_distinct(permanence => permanence.until)
@@ -67,25 +74,26 @@ pub fn Employment.links_since(self, since: Day) -> List<Link> {
   found
 }
 
-pub spec fn Employment.is_engaged_on(self, day: Day) -> Bool {
+pub spec fn Employment.is_in_service_on(self, day: Day) -> Bool {
   @is_permanent_on(day) or any kept in @chains { kept.extends_over(day) }
 }
 
 // The days that can't be part of a break: those of each chain, and those of permanent work, even
 // after its paperwork has run out.
-pub fn Employment.engagements(self) -> List<Span> {
-  claim every day: Day { is_covered(result, day) == @is_engaged_on(day) }
+pub fn Employment.service_days(self) -> List<Span> {
+  claim every day: Day { is_covered(result, day) == @is_in_service_on(day) }
 
   @chains.filter_map(kept => kept.extent()) + @permanences.map(each => each.span())
 }
 
-// The days that were engaged at the time, and not just through a chain that was taken over later.
-pub fn Employment.ties(self) -> List<Span> {
+// A contract on one of these days, or within the break after it, wouldn't begin a fresh chain.
+// Unlike the days of service, they leave out those that a chain spans only since a later hire.
+pub fn Employment.blocking_days(self) -> List<Span> {
   claim every day: Day {
-    is_covered(result, day) == (is_covered(@held, day) or @is_permanent_on(day))
+    is_covered(result, day) == (is_covered(@chained_then, day) or @is_permanent_on(day))
   }
 
-  @held + @permanences.map(each => each.span())
+  @chained_then + @permanences.map(each => each.span())
 }
 
 // Whether the chain that `term` begins with exceeds that limit on that day, during counted work.
@@ -125,8 +133,9 @@ pub spec fn Employment.takes_in(
       }
     })
     and (every day: Day {
-      is_covered(@held, day)
-        == (is_covered(was.held, day) or term.span.first <= day and current.lasts_until(day))
+      is_covered(@chained_then, day)
+        == (is_covered(was.chained_then, day)
+          or term.span.first <= day and current.lasts_until(day))
     })
     and @counted_until
       == if term.treatment is :counted {
@@ -177,7 +186,7 @@ pub fn Employment.begin(edit self, limits: Limits, term: Term, take current: Cha
   }
 
   extent = current.extent() else panic("a chain holds its own term")
-  @held.push(Span { first: term.span.first, last: extent.last })
+  @chained_then.push(Span { first: term.span.first, last: extent.last })
   @make_current(current)
 }
 

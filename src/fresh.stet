@@ -7,8 +7,8 @@ import ./guarantees
 import ./history { History }
 import ./policy { Policy }
 import ./rulebook {
-  Hire, hired_before, is_engaged, is_ground, is_held, is_history, is_open, is_permanent,
-  starting_on,
+  Hire, hired_before, is_ground, is_history, is_in_service, is_open, is_permanent, starting_on,
+  was_chained_then,
 }
 
 part proofs/fresh
@@ -47,7 +47,7 @@ pub fn first_day(rules: Policy, past: History, employer: Str, from: Day) -> Day?
     if past.replays(rules, terms) { is_first_day(rules, terms, employer, from, result) }
   }
 
-  work = ties(past, [Text(employer)] + rules.employers[employer].succeeds)
+  work = blocking_days(past, [Text(employer)] + rules.employers[employer].succeeds)
   found = rules.first_clear_day(work, from)
   prove every terms: List<Term>, hires: List<Hire>, added: Hire {
     if past.replays(rules, terms)
@@ -62,19 +62,19 @@ pub fn first_day(rules: Policy, past: History, employer: Str, from: Day) -> Day?
   found
 }
 
-spec fn has_tie(past: History, employer: Text, day: Day) -> Bool {
+spec fn is_blocking_on(past: History, employer: Text, day: Day) -> Bool {
   past.employments.get(employer) is some(job)
-    and (is_covered(job.held, day) or job.is_permanent_on(day))
+    and (is_covered(job.chained_then, day) or job.is_permanent_on(day))
 }
 
-fn ties(past: History, employers: [Text]) -> List<Span> {
+fn blocking_days(past: History, employers: [Text]) -> List<Span> {
   claim every day: Day {
-    is_covered(result, day) == any name in employers { has_tie(past, name, day) }
+    is_covered(result, day) == any name in employers { is_blocking_on(past, name, day) }
   }
 
   var found = List<Span>()
   for name in employers {
-    if past.employments.get(name) is some(job) { found += job.ties() }
+    if past.employments.get(name) is some(job) { found += job.blocking_days() }
   }
 
   found

@@ -6,7 +6,7 @@ import ./employment { Permanence }
 import ./history { History }
 import ./policy { NoticeRule, Policy }
 import ./rulebook {
-  Hire, belongs, has_linked, hired_before, is_engaged, is_history, is_open, is_permanent,
+  Hire, belongs, has_linked, hired_before, is_history, is_in_service, is_open, is_permanent,
   is_unbroken, stands_for, starting_on,
 }
 
@@ -142,7 +142,7 @@ pub proof fn long_gap_starts_afresh(
   }
 
   prove every name: Text, day: Day {
-    if last < day < resumed { not is_engaged(rules.limits, earlier, name, day) }
+    if last < day < resumed { not is_in_service(rules.limits, earlier, name, day) }
   }
 
   prove not is_unbroken(rules, earlier, starting, next.employer(), resumed - 1, next.day())

@@ -48,7 +48,7 @@ pub spec fn records(limits: Limits, hires: [Hire], employer: Text, job: Employme
       }
     })
     and (every day: Day {
-      is_covered(job.held, day) == rulebook.is_held(hires, employer, day)
+      is_covered(job.chained_then, day) == rulebook.was_chained_then(hires, employer, day)
     })
     and (job.counted_until is none or any hire in hires {
       counts_at(employer, hire) and job.counted_until == hire.term.span.last
@@ -290,7 +290,7 @@ fn History.look_back(
 
   names = direct_sources(rules, employer, starting)
   reached = names.map(name => since[name]).min() else day
-  work = @engagements(names)
+  work = @service_days(names)
   found = rules.unbroken_since(work, reached)
   proof {
     knows_the_past(rules, terms, self)
@@ -307,18 +307,18 @@ fn History.look_back(
   found
 }
 
-spec fn History.is_engaged_on(self, employer: Text, day: Day) -> Bool {
-  @employments.get(employer) is some(job) and job.is_engaged_on(day)
+spec fn History.is_in_service_on(self, employer: Text, day: Day) -> Bool {
+  @employments.get(employer) is some(job) and job.is_in_service_on(day)
 }
 
-fn History.engagements(self, employers: [Text]) -> List<Span> {
+fn History.service_days(self, employers: [Text]) -> List<Span> {
   claim every day: Day {
-    is_covered(result, day) == any name in employers { @is_engaged_on(name, day) }
+    is_covered(result, day) == any name in employers { @is_in_service_on(name, day) }
   }
 
   var found = List<Span>()
   for name in employers {
-    if @employments.get(name) is some(job) { found += job.engagements() }
+    if @employments.get(name) is some(job) { found += job.service_days() }
   }
 
   found

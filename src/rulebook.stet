@@ -138,13 +138,13 @@ pub spec fn is_open(rules: Policy, hires: [Hire], employer: Text, day: Day) -> B
 
   any last: Day {
     last < day
-      and is_engaged(rules.limits, hires, employer, last)
+      and is_in_service(rules.limits, hires, employer, last)
       and day - last - 1 <= rules.break_period.days_from(last + 1)
   }
 }
 
 // The day lies within one of this employer's chains, or is a day of permanent work there.
-pub spec fn is_engaged(limits: Limits, hires: [Hire], employer: Text, day: Day) -> Bool {
+pub spec fn is_in_service(limits: Limits, hires: [Hire], employer: Text, day: Day) -> Bool {
   opaque
 
   is_permanent(limits, hires, employer, day)
@@ -152,7 +152,7 @@ pub spec fn is_engaged(limits: Limits, hires: [Hire], employer: Text, day: Day) 
 }
 
 // The day lies within a chain that this employer already had by then.
-pub spec fn is_held(hires: [Hire], employer: Text, day: Day) -> Bool {
+pub spec fn was_chained_then(hires: [Hire], employer: Text, day: Day) -> Bool {
   opaque
 
   any hire in hires {

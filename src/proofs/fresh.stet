@@ -5,8 +5,8 @@ spec fn is_source(rules: Policy, employer: Text, name: Text) -> Bool {
   name == employer or rules.employers.get(employer) is some(hirer) and hirer.succeeds.has(name)
 }
 
-spec fn is_tied(rules: Policy, past: [Hire], name: Text, day: Day) -> Bool {
-  is_held(past, name, day) or is_permanent(rules.limits, past, name, day)
+spec fn is_blocking(rules: Policy, past: [Hire], name: Text, day: Day) -> Bool {
+  was_chained_then(past, name, day) or is_permanent(rules.limits, past, name, day)
 }
 
 proof fn alone_just_when_clear(
@@ -20,14 +20,14 @@ proof fn alone_just_when_clear(
   require past.replays(rules, terms), is_added(rules, terms, hires, added)
   require every day: Day {
     is_covered(work, day) == any name: Text {
-      is_source(rules, added.employer(), name) and has_tie(past, name, day)
+      is_source(rules, added.employer(), name) and is_blocking_on(past, name, day)
     }
   }
 
   claim (added.chain.links == [added.link()]) == rules.is_clear(work, added.day())
 
   prove every name: Text, day: Day {
-    has_tie(past, name, day) == is_tied(rules, past.hires, name, day)
+    is_blocking_on(past, name, day) == is_blocking(rules, past.hires, name, day)
   }
 
   if work.first_where(
@@ -36,11 +36,11 @@ proof fn alone_just_when_clear(
     last = min(near.last, added.day())
     prove is_covered(work, last)
     prove every name: Text {
-      if is_source(rules, added.employer(), name) and is_tied(rules, past.hires, name, last) {
+      if is_source(rules, added.employer(), name) and is_blocking(rules, past.hires, name, last) {
         added.chain.links != [added.link()]
       }
     } by {
-      recent_tie_is_joined(rules, terms, past.hires, hires, added, name, last)
+      recent_blocker_is_joined(rules, terms, past.hires, hires, added, name, last)
     }
   } else {
     prove every span: Span, last: Day {
@@ -55,16 +55,16 @@ proof fn alone_just_when_clear(
   }
 }
 
-// All the days of `work.day()..=last` that come before `day` are engaged with that hire's employer.
+// All the days of `work.day()..=last` that come before `day` are in service with its employer.
 spec fn leads_to(rules: Policy, hires: [Hire], work: Hire, last: Day, day: Day) -> Bool {
   work.day() <= last <= day and every between: Day {
     if work.day() <= between <= last and between < day {
-      is_engaged(rules.limits, hired_before(hires, day), work.employer(), between)
+      is_in_service(rules.limits, hired_before(hires, day), work.employer(), between)
     }
   }
 }
 
-proof fn recent_tie_is_joined(
+proof fn recent_blocker_is_joined(
   rules: Policy,
   terms: [Term],
   past: [Hire],
@@ -74,7 +74,7 @@ proof fn recent_tie_is_joined(
   last: Day,
 ) {
   require is_history(rules, terms, past), is_added(rules, terms, hires, added)
-  require is_source(rules, added.employer(), name), is_tied(rules, past, name, last)
+  require is_source(rules, added.employer(), name), is_blocking(rules, past, name, last)
   require last <= added.day(), not rules.resets(last, added.day())
   claim added.chain.links != [added.link()]
 
@@ -83,7 +83,7 @@ proof fn recent_tie_is_joined(
     rulebook.has_own_link(rules, terms, past, work)
   }
 
-  tie_begins_with_a_hire(rules, past, hires, name, last, added.day())
+  blocking_begins_with_a_hire(rules, past, hires, name, last, added.day())
   prove every work in past {
     if work.employer() == name and leads_to(rules, hires, work, last, added.day()) {
       added.chain.links.has(work.link()) and work.link() != added.link()
@@ -93,7 +93,7 @@ proof fn recent_tie_is_joined(
   }
 }
 
-proof fn tie_begins_with_a_hire(
+proof fn blocking_begins_with_a_hire(
   rules: Policy,
   past: [Hire],
   hires: [Hire],
@@ -101,7 +101,7 @@ proof fn tie_begins_with_a_hire(
   last: Day,
   day: Day,
 ) {
-  require is_tied(rules, past, name, last), last <= day
+  require is_blocking(rules, past, name, last), last <= day
   require every work in past {
     work.chain.links.has(work.link()) and (day <= work.day() or hires.has(work))
   }
@@ -114,7 +114,7 @@ proof fn tie_begins_with_a_hire(
   prove every work in past {
     every between: Day {
       if work.day() <= between < day and work.chain.lasts_until(between) {
-        is_engaged(rules.limits, earlier, work.employer(), between)
+        is_in_service(rules.limits, earlier, work.employer(), between)
       }
     }
   }
@@ -153,7 +153,7 @@ proof fn reaches_back(
     prove every between: Day {
       if work.day() < between <= day { is_open(rules, earlier, work.employer(), between) }
     } by {
-      prove is_engaged(rules.limits, earlier, work.employer(), min(last, between - 1))
+      prove is_in_service(rules.limits, earlier, work.employer(), min(last, between - 1))
     }
 
     rulebook.bridges_lead_back(rules, earlier, starting, added.employer(), work.day(), day, day)
@@ -162,7 +162,7 @@ proof fn reaches_back(
 
 spec fn is_long_past(rules: Policy, past: [Hire], name: Text, day: Day) -> Bool {
   every last: Day {
-    if last <= day and is_tied(rules, past, name, last) { rules.resets(last, day) }
+    if last <= day and is_blocking(rules, past, name, last) { rules.resets(last, day) }
   }
 }
 
@@ -182,7 +182,7 @@ proof fn alone_after_the_break(
 
   (all, day) = (terms + [added.term], added.day())
   guarantees.same_past(rules, terms, past, all, hires, day)
-  prove every work in past { is_held(past, work.employer(), work.day()) } by {
+  prove every work in past { was_chained_then(past, work.employer(), work.day()) } by {
     rulebook.has_own_link(rules, terms, past, work)
   }
 
@@ -200,7 +200,7 @@ proof fn alone_after_the_break(
 proof fn is_no_longer_open(rules: Policy, past: [Hire], earlier: [Hire], name: Text, day: Day) {
   require is_long_past(rules, past, name, day)
   require every work in earlier {
-    past.has(work) and work.day() < day and is_held(past, work.employer(), work.day())
+    past.has(work) and work.day() < day and was_chained_then(past, work.employer(), work.day())
   }
 
   claim not is_open(rules, earlier, name, day)

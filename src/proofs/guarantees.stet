@@ -8,7 +8,7 @@ proof fn stays_open(rules: Policy, hires: [Hire], hire: Hire, link: Link, day: D
   require link.span.first < day, not rules.resets(hire.term.span.last, day)
   claim is_open(rules, hires, hire.employer(), day)
 
-  prove is_engaged(rules.limits, hires, hire.employer(), min(hire.term.span.last, day - 1))
+  prove is_in_service(rules.limits, hires, hire.employer(), min(hire.term.span.last, day - 1))
 }
 
 proof fn reaches_its_links(

@@ -100,17 +100,23 @@ proof fn knows_the_past(rules: Policy, terms: [Term], past: History) {
   }
 
   claim every name: Text, day: Day {
-    past.is_engaged_on(name, day) == rulebook.is_engaged(rules.limits, past.hires, name, day)
+    past.is_in_service_on(name, day) == rulebook.is_in_service(rules.limits, past.hires, name, day)
   } by {
     if past.employments.get(name) is some(job) {
-      engaged_days(rules.limits, past.hires, name, job, day)
+      service_by_the_rules(rules.limits, past.hires, name, job, day)
     }
   }
 }
 
-proof fn engaged_days(limits: Limits, hires: [Hire], employer: Text, job: Employment, day: Day) {
+proof fn service_by_the_rules(
+  limits: Limits,
+  hires: [Hire],
+  employer: Text,
+  job: Employment,
+  day: Day,
+) {
   require records(limits, hires, employer, job)
-  claim job.is_engaged_on(day) == rulebook.is_engaged(limits, hires, employer, day)
+  claim job.is_in_service_on(day) == rulebook.is_in_service(limits, hires, employer, day)
 }
 
 proof fn bridges_by_the_rules(
@@ -124,7 +130,7 @@ proof fn bridges_by_the_rules(
   require every name: Text { names.has(name) == draws_on(rules, starting, employer, name) }
   require every day: Day {
     is_covered(work, day)
-      == any name in names { rulebook.is_engaged(rules.limits, hires, name, day) }
+      == any name in names { rulebook.is_in_service(rules.limits, hires, name, day) }
   }
 
   claim every day: Day {
