@@ -1,11 +1,4 @@
 // All that one person has built up with one employer.
-//
-// Two questions ask about its days, and each needs its own set:
-// - How far back does a new contract's chain reach? That goes by `service_days`, while the history
-//   is being replayed and no later contract is in it yet.
-// - When could a fresh chain begin? That goes by `blocking_days`, once all of the history is in.
-//   A chain may by then hold old links that it took over only after the day in question.
-// The field `chained_then` is kept for the second question.
 import ./calendar { Day, Span }
 import ./chain { Chain, Limit, Limits, Link }
 import ./coverage { is_covered }
@@ -74,26 +67,31 @@ pub fn Employment.links_since(self, since: Day) -> List<Link> {
   found
 }
 
-pub spec fn Employment.is_in_service_on(self, day: Day) -> Bool {
-  @is_permanent_on(day) or any kept in @chains { kept.extends_over(day) }
-}
-
-// The days that can't be part of a break: those of each chain, and those of permanent work, even
+// Each question about breaks has its own set of days. Both have the days of permanent work, even
 // after its paperwork has run out.
-pub fn Employment.service_days(self) -> List<Span> {
-  claim every day: Day { is_covered(result, day) == @is_in_service_on(day) }
+pub type DaySet =
+  // How far back does a new contract's chain reach? These days can't be part of a break: all that
+  // each chain spans. They're for a replay that has just got to that contract.
+  | service
+  // When could a fresh chain begin? Not on these days, or within the break after one. They're for a
+  // finished replay, so they come from `chained_then`, which later hires don't stretch back.
+  | blocking
 
-  @chains.filter_map(kept => kept.extent()) + @permanences.map(each => each.span())
+pub spec fn Employment.has_day(self, set: DaySet, day: Day) -> Bool {
+  @is_permanent_on(day) or match set {
+    :service => any kept in @chains { kept.extends_over(day) }
+    :blocking => is_covered(@chained_then, day)
+  }
 }
 
-// A contract on one of these days, or within the break after it, wouldn't begin a fresh chain.
-// Unlike the days of service, they leave out those that a chain spans only since a later hire.
-pub fn Employment.blocking_days(self) -> List<Span> {
-  claim every day: Day {
-    is_covered(result, day) == (is_covered(@chained_then, day) or @is_permanent_on(day))
-  }
+pub fn Employment.days(self, set: DaySet) -> List<Span> {
+  claim every day: Day { is_covered(result, day) == @has_day(set, day) }
 
-  @chained_then + @permanences.map(each => each.span())
+  permanent = @permanences.map(each => each.span())
+  match set {
+    :service => @chains.filter_map(kept => kept.extent()) + permanent
+    :blocking => @chained_then + permanent
+  }
 }
 
 // Whether the chain that `term` begins with exceeds that limit on that day, during counted work.

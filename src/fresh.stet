@@ -47,7 +47,7 @@ pub fn first_day(rules: Policy, past: History, employer: Str, from: Day) -> Day?
     if past.replays(rules, terms) { is_first_day(rules, terms, employer, from, result) }
   }
 
-  work = blocking_days(past, [Text(employer)] + rules.employers[employer].succeeds)
+  work = past.days(:blocking, [Text(employer)] + rules.employers[employer].succeeds)
   found = rules.first_clear_day(work, from)
   prove every terms: List<Term>, hires: List<Hire>, added: Hire {
     if past.replays(rules, terms)
@@ -57,24 +57,6 @@ pub fn first_day(rules: Policy, past: History, employer: Str, from: Day) -> Day?
     }
   } by {
     alone_just_when_clear(rules, terms, past, hires, added, work)
-  }
-
-  found
-}
-
-spec fn is_blocking_on(past: History, employer: Text, day: Day) -> Bool {
-  past.employments.get(employer) is some(job)
-    and (is_covered(job.chained_then, day) or job.is_permanent_on(day))
-}
-
-fn blocking_days(past: History, employers: [Text]) -> List<Span> {
-  claim every day: Day {
-    is_covered(result, day) == any name in employers { is_blocking_on(past, name, day) }
-  }
-
-  var found = List<Span>()
-  for name in employers {
-    if past.employments.get(name) is some(job) { found += job.blocking_days() }
   }
 
   found

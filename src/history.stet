@@ -3,7 +3,7 @@ import ./calendar { Day, Span }
 import ./chain { Chain, Limits, Link }
 import ./coverage { is_covered }
 import ./dossier { Term, departures_agree }
-import ./employment { Employment, Permanence }
+import ./employment { DaySet, Employment, Permanence }
 import ./policy { Policy }
 import ./rulebook {
   Hire, are_permanences, belongs, counts_at, draws_on, hired_before, inherits, is_bridged,
@@ -290,7 +290,7 @@ fn History.look_back(
 
   names = direct_sources(rules, employer, starting)
   reached = names.map(name => since[name]).min() else day
-  work = @service_days(names)
+  work = @days(:service, names)
   found = rules.unbroken_since(work, reached)
   proof {
     knows_the_past(rules, terms, self)
@@ -307,18 +307,19 @@ fn History.look_back(
   found
 }
 
-spec fn History.is_in_service_on(self, employer: Text, day: Day) -> Bool {
-  @employments.get(employer) is some(job) and job.is_in_service_on(day)
+pub spec fn History.has_day(self, set: DaySet, employer: Text, day: Day) -> Bool {
+  @employments.get(employer) is some(job) and job.has_day(set, day)
 }
 
-fn History.service_days(self, employers: [Text]) -> List<Span> {
+// The days that are in this set with any of these employers.
+pub fn History.days(self, set: DaySet, employers: [Text]) -> List<Span> {
   claim every day: Day {
-    is_covered(result, day) == any name in employers { @is_in_service_on(name, day) }
+    is_covered(result, day) == any name in employers { @has_day(set, name, day) }
   }
 
   var found = List<Span>()
   for name in employers {
-    if @employments.get(name) is some(job) { found += job.service_days() }
+    if @employments.get(name) is some(job) { found += job.days(set) }
   }
 
   found

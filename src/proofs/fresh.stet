@@ -20,14 +20,14 @@ proof fn alone_just_when_clear(
   require past.replays(rules, terms), is_added(rules, terms, hires, added)
   require every day: Day {
     is_covered(work, day) == any name: Text {
-      is_source(rules, added.employer(), name) and is_blocking_on(past, name, day)
+      is_source(rules, added.employer(), name) and past.has_day(:blocking, name, day)
     }
   }
 
   claim (added.chain.links == [added.link()]) == rules.is_clear(work, added.day())
 
   prove every name: Text, day: Day {
-    is_blocking_on(past, name, day) == is_blocking(rules, past.hires, name, day)
+    past.has_day(:blocking, name, day) == is_blocking(rules, past.hires, name, day)
   }
 
   if work.first_where(

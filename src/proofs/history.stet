@@ -100,7 +100,7 @@ proof fn knows_the_past(rules: Policy, terms: [Term], past: History) {
   }
 
   claim every name: Text, day: Day {
-    past.is_in_service_on(name, day) == rulebook.is_in_service(rules.limits, past.hires, name, day)
+    past.has_day(:service, name, day) == rulebook.is_in_service(rules.limits, past.hires, name, day)
   } by {
     if past.employments.get(name) is some(job) {
       service_by_the_rules(rules.limits, past.hires, name, job, day)
@@ -116,7 +116,7 @@ proof fn service_by_the_rules(
   day: Day,
 ) {
   require records(limits, hires, employer, job)
-  claim job.is_in_service_on(day) == rulebook.is_in_service(limits, hires, employer, day)
+  claim job.has_day(:service, day) == rulebook.is_in_service(limits, hires, employer, day)
 }
 
 proof fn bridges_by_the_rules(
