@@ -229,7 +229,7 @@ fn History.last_breaks(
   starting: [Term],
   terms: ProofOnly<List<Term>>,
 ) -> Map<Text, Day> {
-  proved require @follows(rules, terms) and rulebook.is_closed(rules, starting, names)
+  proved require @follows(rules, terms) and rulebook.is_self_contained(rules, starting, names)
   claim rulebook.are_settled(rules, @hires, starting, names, result, day)
 
   var since = Map.of(names, name => (name, day))

@@ -38,9 +38,9 @@ fn end_of(length: Period, first: Int) -> Int {
 
 // Walks on until the date has come round, or has been skipped.
 fn end_of_months(count: Int, first: Int) -> Int {
-  due = (count, Int(time.Date.from_day_number(first).day))
-  var day = first, months = 0, date = due.1
-  while (months, date) < due {
+  goal = (count, Int(time.Date.from_day_number(first).day))
+  var day = first, months = 0, date = goal.1
+  while (months, date) < goal {
     day += 1
     date = time.Date.from_day_number(day).day
     if date == 1 { months += 1 }
@@ -185,8 +185,8 @@ fn Model.hire(self, edit office: Map<Text, Books>, today: Int) {
     edit books = office[name]
     books.chains.retain(earlier => not chain.has_all(earlier))
     books.chains.push(chain)
-    due = [@runs_out(chain, today), @fixed_day(name, books, today)]
-    books.runs_out = due.filter_map(day => day).min()
+    candidates = [@runs_out(chain, today), @fixed_day(name, books, today)]
+    books.runs_out = candidates.filter_map(day => day).min()
   }
 }
 

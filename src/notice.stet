@@ -24,51 +24,52 @@ pub spec fn leaves_period(rule: NoticeRule, agreed: Span, next: Day) -> Bool {
 
 // Rule 7. No later notice is in time. Any by the deadline is, unless even the first day is too
 // late.
-pub spec fn is_deadline(rule: NoticeRule, agreed: Span, due: Day) -> Bool {
+pub spec fn is_deadline(rule: NoticeRule, agreed: Span, day: Day) -> Bool {
   opaque
 
-  agreed.has(due) and every next: Day {
-    if next - 1 > due {
+  agreed.has(day) and every next: Day {
+    if next - 1 > day {
       not leaves_period(rule, agreed, next)
     } else {
-      due == agreed.first or leaves_period(rule, agreed, next)
+      day == agreed.first or leaves_period(rule, agreed, next)
     }
   }
 }
 
-// Rule 14. `due` is the contract's last open day up to `from`, or is `from` if there's no such day.
-pub spec fn is_moved(rule: NoticeRule, agreed: Span, from: Day, due: Day) -> Bool {
+// Rule 14. `moved` is the contract's last open day up to `from`, or is `from` if there's no such
+// day.
+pub spec fn is_moved(rule: NoticeRule, agreed: Span, from: Day, moved: Day) -> Bool {
   opaque
 
   if any day: Day { agreed.first <= day <= from and not rule.is_closed(day) } {
-    agreed.first <= due <= from and not rule.is_closed(due) and every day: Day {
-      if due < day <= from { rule.is_closed(day) }
+    agreed.first <= moved <= from and not rule.is_closed(moved) and every day: Day {
+      if moved < day <= from { rule.is_closed(day) }
     }
   } else {
-    due == from
+    moved == from
   }
 }
 
-pub spec fn is_notice_for(rule: NoticeRule, term: Term, due: Notice) -> Bool {
+pub spec fn is_notice_for(rule: NoticeRule, term: Term, owed: Notice) -> Bool {
   opaque
 
-  due.contract == term.contract.id
-    and is_deadline(rule, term.contract.span, due.late_after)
-    and is_moved(rule, term.contract.span, due.late_after, due.deadline)
+  owed.contract == term.contract.id
+    and is_deadline(rule, term.contract.span, owed.late_after)
+    and is_moved(rule, term.contract.span, owed.late_after, owed.deadline)
 }
 
 // Rules 7 and 14. A deadline moves only from a closed day to an open one in its contract, and
 // nobody who keeps to it is late.
-pub proof fn moving_does_no_harm(rule: NoticeRule, term: Term, due: Notice) {
-  require is_notice_for(rule, term, due)
+pub proof fn moving_does_no_harm(rule: NoticeRule, term: Term, owed: Notice) {
+  require is_notice_for(rule, term, owed)
 
   spec agreed = term.contract.span
-  claim agreed.has(due.deadline)
-  claim due.deadline == due.late_after
-    or rule.is_closed(due.late_after) and not rule.is_closed(due.deadline)
-  claim if due.given is some(day) and day <= due.deadline { due.days_late() == 0 }
-  claim due.late_after == agreed.first and due.deadline == agreed.first or every next: Day {
-    if next - 1 <= due.deadline { leaves_period(rule, agreed, next) }
+  claim agreed.has(owed.deadline)
+  claim owed.deadline == owed.late_after
+    or rule.is_closed(owed.late_after) and not rule.is_closed(owed.deadline)
+  claim if owed.given is some(day) and day <= owed.deadline { owed.days_late() == 0 }
+  claim owed.late_after == agreed.first and owed.deadline == agreed.first or every next: Day {
+    if next - 1 <= owed.deadline { leaves_period(rule, agreed, next) }
   }
 }
 
@@ -86,8 +87,8 @@ pub spec fn needs_notice(rule: NoticeRule, permanences: [Permanence], term: Term
 pub fn notice_for(rule: NoticeRule, job: Employment, term: Term) -> Notice? {
   claim never panics
   claim (result is not none) == needs_notice(rule, job.permanences, term)
-  claim if result is some(due) {
-    is_notice_for(rule, term, due) and due.contract == term.contract.id
+  claim if result is some(owed) {
+    is_notice_for(rule, term, owed) and owed.contract == term.contract.id
   }
 
   agreed = term.contract.span
@@ -113,7 +114,7 @@ fn move_to_open_day(rule: NoticeRule, agreed: Span, from: Day) -> Day {
 
 // The last day that has the whole notice period after it, or the first day if there's no such day.
 fn deadline(rule: NoticeRule, agreed: Span) -> Day? {
-  claim if result is some(due) { is_deadline(rule, agreed, due) }
+  claim if result is some(day) { is_deadline(rule, agreed, day) }
 
   prove every next: Day {
     leaves_period(rule, agreed, next)

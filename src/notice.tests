@@ -2,29 +2,30 @@ import ./helpers { day, office, papers, period, span }
 import ./history
 
 // The deadline for the first contract, which is with Delft.
-fn due(lines: [Str]) -> Day? {
+fn first_deadline(lines: [Str]) -> Day? {
   terms = papers(lines).terms(office())
   job = history.replay(office(), terms).employments["Delft"]
   notice_for(office().notice, job, terms[0])?.deadline
 }
 
 test "notice is due a month before the end" {
-  expect due(["Delft 2024-01-01 2024-12-31"]) == day("2024-11-30")
-  expect due(["Delft 2024-01-01 2024-12-31 training"]) == day("2024-11-30")
-  expect due(["Delft 2024-01-01 2025-02-28"]) == day("2025-01-31")
-  expect due(["Delft 2024-01-01 2025-03-30"]) == day("2025-02-27")
-  expect due(["Delft 9999-01-01 9999-12-31"]) == day("9999-11-30")
+  expect first_deadline(["Delft 2024-01-01 2024-12-31"]) == day("2024-11-30")
+  expect first_deadline(["Delft 2024-01-01 2024-12-31 training"]) == day("2024-11-30")
+  expect first_deadline(["Delft 2024-01-01 2025-02-28"]) == day("2025-01-31")
+  expect first_deadline(["Delft 2024-01-01 2025-03-30"]) == day("2025-02-27")
+  expect first_deadline(["Delft 9999-01-01 9999-12-31"]) == day("9999-11-30")
 }
 
 test "a contract of under six months needs none" {
-  expect due(["Delft 2024-01-01 2024-06-30"]) == day("2024-05-31")
-  expect due(["Delft 2024-01-01 2024-06-29"]) is none
+  expect first_deadline(["Delft 2024-01-01 2024-06-30"]) == day("2024-05-31")
+  expect first_deadline(["Delft 2024-01-01 2024-06-29"]) is none
 }
 
 test "nor does one that won't run out" {
-  expect due(["Delft 2024-01-01 2027-01-01"]) is none
-  expect due(["Delft 2024-01-01 2024-12-31", "Delft left 2024-12-30"]) is none
-  expect due(["Delft 2024-01-01 2024-12-31", "Delft left 2024-12-31"]) == day("2024-11-30")
+  expect first_deadline(["Delft 2024-01-01 2027-01-01"]) is none
+  expect first_deadline(["Delft 2024-01-01 2024-12-31", "Delft left 2024-12-30"]) is none
+  expect first_deadline(["Delft 2024-01-01 2024-12-31", "Delft left 2024-12-31"])
+    == day("2024-11-30")
 }
 
 test "a contract that's shorter than the notice period needs notice at once" {

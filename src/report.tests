@@ -27,7 +27,7 @@ test "the status follows a career from day to day" {
 }
 
 test "a notice is listed until its contract ends" {
-  expect delft("2021-03-31", career).notices.map(due => due.contract) == ["c1", "c2"]
+  expect delft("2021-03-31", career).notices.map(owed => owed.contract) == ["c1", "c2"]
   expect delft("2021-04-01", career).notices
     == [Notice { contract: "c2", deadline: day("2022-11-30"), late_after: day("2022-11-30") }]
 }
@@ -43,7 +43,7 @@ test "a contract's earliest notice counts, from its own day on" {
 
 test "notice may be given before its contract begins, and keeps its place" {
   listed = delft("2020-12-31", career + ["Delft told c2 2020-06-01"]).notices
-  expect listed.map(due => due.contract) == ["c1", "c2"]
+  expect listed.map(owed => owed.contract) == ["c1", "c2"]
   expect listed[0].given is none
   expect listed[1].given == day("2020-06-01") and listed[1].days_late() == 0
 }

@@ -219,7 +219,8 @@ pub spec fn draws_on(rules: Policy, starting: [Term], hirer: Text, source: Text)
   is_hiring(starting, hirer) and source == hirer or takes_over(rules, starting, hirer, source)
 }
 
-pub spec fn is_closed(rules: Policy, starting: [Term], names: [Text]) -> Bool {
+// None of that day's takeovers leads out of this group of employers.
+pub spec fn is_self_contained(rules: Policy, starting: [Term], names: [Text]) -> Bool {
   every name in names {
     every source: Text {
       if takes_over(rules, starting, name, source) { names.has(source) }
@@ -228,11 +229,11 @@ pub spec fn is_closed(rules: Policy, starting: [Term], names: [Text]) -> Bool {
 }
 
 // Whether `source` is the employer itself, or is reached from it by that day's takeovers. That is,
-// every group which has the employer, and which no takeover leads out of, has `source` too.
+// every self-contained group that has the employer has `source` too.
 pub spec fn inherits(rules: Policy, starting: [Term], employer: Text, source: Text) -> Bool {
   opaque
 
   every names: List<Text> {
-    if names.has(employer) and is_closed(rules, starting, names) { names.has(source) }
+    if names.has(employer) and is_self_contained(rules, starting, names) { names.has(source) }
   }
 }

@@ -238,7 +238,7 @@ proof fn nothing_else_belongs(rules: Policy, terms: [Term], hires: [Hire], added
   policy.predecessors_are_known(rules, employer)
   names = [employer] + rules.employers.keys().filter(name => is_source(rules, employer, name))
   prove every name: Text { names.has(name) == is_source(rules, employer, name) }
-  prove rulebook.is_closed(rules, starting, names)
+  prove rulebook.is_self_contained(rules, starting, names)
   prove every name: Text {
     if rulebook.inherits(rules, starting, employer, name) { names.has(name) }
   }

@@ -208,7 +208,9 @@ pub proof fn leads_in_turn(
   employer: Text,
   reached: Day,
 ) {
-  require is_closed(rules, starting, names), names.has(employer), since.get(employer) == reached
+  require is_self_contained(rules, starting, names),
+    names.has(employer),
+    since.get(employer) == reached
   require every name: Text, source: Text {
     if names.has(name) and takes_over(rules, starting, name, source) {
       since.get(name) is some(first) and since.get(source) is some(other) and first <= other
@@ -218,7 +220,7 @@ pub proof fn leads_in_turn(
   claim leads_its_sources(rules, starting, names, since, employer, reached)
 
   behind = names.filter(name => since.get(name) is some(first) and reached <= first)
-  prove behind.has(employer) and is_closed(rules, starting, behind)
+  prove behind.has(employer) and is_self_contained(rules, starting, behind)
 }
 
 pub proof fn settles_on_the_breaks(
