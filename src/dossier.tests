@@ -1,11 +1,11 @@
-import ./helpers { day, office, papers, span }
+import ./helpers { day, example_policy, papers, span }
 
 test "terms are in the order that they begin, and treated as the policy says" {
   terms = papers([
     "Delft 2025-01-01 2025-12-31",
     "Delft 2023-01-01 2023-12-31 training",
     "Delft 2024-01-01 2024-12-31 study",
-  ]).terms(office())
+  ]).terms(example_policy())
   expect terms.map(term => "{term.number} {term.contract.id} {term.treatment.name}")
     == ["0 c2 outside", "1 c3 pause", "2 c1 counted"]
 }
@@ -17,7 +17,7 @@ test "a departure cuts short only that employer's running contracts" {
     "Delft left 2024-11-30",
     "Delft left 2024-03-31",
     "Delft 2024-04-01 2024-06-30",
-  ]).terms(office())
+  ]).terms(example_policy())
   expect terms[0].span == span("2024-01-01", "2024-03-31")
   expect terms[1].span == span("2024-01-01", "2024-12-31") and terms[1].departure is none
   expect terms[2].span == span("2024-04-01", "2024-06-30")
@@ -25,24 +25,27 @@ test "a departure cuts short only that employer's running contracts" {
 }
 
 test "names that the policy doesn't know are refused" {
-  expect papers(["delft 2024-01-01 2024-12-31"]).terms(office()) fails :unknown_employer("delft")
-  expect papers(["Delft 2024-01-01 2024-12-31 bbl"]).terms(office()) fails :unknown_exception("bbl")
+  expect papers(["delft 2024-01-01 2024-12-31"]).terms(example_policy()) fails :unknown_employer(
+    "delft"
+  )
+  expect papers(["Delft 2024-01-01 2024-12-31 bbl"])
+    .terms(example_policy()) fails :unknown_exception("bbl")
 }
 
 test "paperwork that's doubled or has a piece missing is refused" {
   var file = papers(["Delft 2024-01-01 2024-12-31", "Gouda 2025-01-01 2025-12-31"])
   file.contracts[1].kind = :extension
-  expect file.terms(office()) fails :extends_nothing("c2")
+  expect file.terms(example_policy()) fails :extends_nothing("c2")
 
   file.contracts[1].employer = each("Delft", "Rijswijk")
-  expect file.terms(office()).size == 2
+  expect file.terms(example_policy()).size == 2
 
   file.contracts[1].id = "c1"
-  expect file.terms(office()) fails :repeated_id("c1")
+  expect file.terms(example_policy()) fails :repeated_id("c1")
 
   early =
     papers(["Delft 2024-01-01 2024-12-31", each("Delft left 2023-12-31", "Gouda left 2024-06-30")])
-  expect early.terms(office()) fails :never_hired(_)
+  expect early.terms(example_policy()) fails :never_hired(_)
 }
 
 // The worker leaves Delft on 2024-06-15, and the last of these lines is an extension.
@@ -61,25 +64,25 @@ test "an extension after a departure needs a rehire strictly between the two day
     "Gouda 2024-06-16 2024-06-30",
   )
   expect extended_after_leaving([no_rehire, extension])
-    .terms(office()) fails :extends_after_leaving("c3", _)
+    .terms(example_policy()) fails :extends_after_leaving("c3", _)
 }
 
 test "a contract of any kind, with the employer or a predecessor, is such a rehire" {
   rehire = each("Delft 2024-06-30 2024-06-30 training", "Flexwerk 2024-06-16 2024-06-16")
   var file = extended_after_leaving([rehire, "Delft 2024-07-01 2024-12-31"])
   file.contracts[1].kind = each(:contract, :placement)
-  expect file.terms(office()).size == 3
+  expect file.terms(example_policy()).size == 3
 
   file.contracts[1].kind = :extension
   file.contracts[1].employer = "Rijswijk"
-  expect file.terms(office()).size == 3
+  expect file.terms(example_policy()).size == 3
 
   file.contracts[1].employer = "Delft"
-  expect file.terms(office()) fails :extends_after_leaving("c2", _)
+  expect file.terms(example_policy()) fails :extends_after_leaving("c2", _)
 }
 
 test "an extension that begins on the day of leaving is cut short, and not refused" {
-  terms = extended_after_leaving(["Delft 2024-06-15 2024-12-31"]).terms(office())
+  terms = extended_after_leaving(["Delft 2024-06-15 2024-12-31"]).terms(example_policy())
   expect terms[1].span == span("2024-06-15", "2024-06-15")
 }
 
@@ -91,15 +94,16 @@ test "a refusal names the latest departure before the extension" {
     "Delft 2024-07-01 2024-12-31",
   ])
   latest = file.departures[1]
-  expect file.terms(office()) fails :extends_after_leaving("c3", left) and left == latest
+  expect file.terms(example_policy()) fails :extends_after_leaving("c3", left) and left == latest
 }
 
 test "a notice has to match a contract in both id and employer, and may have any date" {
   hired: List<Str> = ["Delft 2024-01-01 2024-12-31", "Gouda 2024-01-01 2024-01-31"]
   told = each("Delft told c1 2023-01-01", "Delft told c1 2030-01-01", "Gouda told c2 2024-01-15")
-  expect papers(hired + [told, told]).terms(office()) == papers(hired).terms(office())
+  expect papers(hired + [told, told]).terms(example_policy())
+    == papers(hired).terms(example_policy())
 
   file =
     papers(hired + [told, "{each("Gouda told c1", "Delft told c3", "Ede told c1")} 2024-06-01"])
-  expect file.terms(office()) fails :stray_notice(stray) and stray == file.notices[1]
+  expect file.terms(example_policy()) fails :stray_notice(stray) and stray == file.notices[1]
 }

@@ -1,7 +1,7 @@
-import ./helpers { day, office, papers, span }
+import ./helpers { day, example_policy, papers, span }
 
 fn matters(first: Str, last: Str, lines: [Str]) -> List<(Day, Matter)> {
-  list(office(), [Person { name: "Eva", file: papers(lines) }], span(first, last))
+  list(example_policy(), [Person { name: "Eva", file: papers(lines) }], span(first, last))
     .map(item => (item.day, item.matter))
 }
 

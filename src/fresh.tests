@@ -1,7 +1,12 @@
-import ./helpers { day, office, papers }
+import ./helpers { day, example_policy, papers }
 
 fn fresh_day(employer: Str, from: Str, lines: [Str]) -> Day? {
-  first_day(office(), history.replay(office(), papers(lines).terms(office())), employer, day(from))
+  first_day(
+    example_policy(),
+    history.replay(example_policy(), papers(lines).terms(example_policy())),
+    employer,
+    day(from),
+  )
 }
 
 // The worker has a contract with this employer to 2027-01-31, and these too.

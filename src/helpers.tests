@@ -17,9 +17,9 @@ pub fn chars_where(is_wanted: fn(Char) -> Bool) -> List<Char> {
   List.filled_by(0x10000, code => u32(code)).filter_map(code => Char.of(code)).filter(is_wanted)
 }
 
-const example_policy: [u8] = embed "../examples/policy.json"
+const policy_file: [u8] = embed "../examples/policy.json"
 
-pub fn policy_text() -> Text { example_policy.utf8_lossy() }
+pub fn policy_text() -> Text { policy_file.utf8_lossy() }
 
 // The same, with more fields in its `notice`.
 pub fn policy_text_with(fields: Str) -> Text {
@@ -27,7 +27,7 @@ pub fn policy_text_with(fields: Str) -> Text {
 }
 
 // It allows 3 contracts in 36 months, with a break of 6 months.
-pub fn office() -> Policy { Policy.parse(policy_text()) }
+pub fn example_policy() -> Policy { Policy.parse(policy_text()) }
 
 // Each line is "EMPLOYER FIRST LAST [EXCEPTION]", "EMPLOYER left LAST" or "EMPLOYER told ID DAY".
 // Ids are c1, c2 and so on.

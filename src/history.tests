@@ -1,7 +1,7 @@
-import ./helpers { office, papers }
+import ./helpers { example_policy, papers }
 
 // The employer's chains, such as "c1 c2 | c3", and then each permanence.
-fn outcome(employer: Str, lines: [Str]) -> Text { outcome_under(office(), employer, lines) }
+fn outcome(employer: Str, lines: [Str]) -> Text { outcome_under(example_policy(), employer, lines) }
 
 fn outcome_under(rules: Policy, employer: Str, lines: [Str]) -> Text {
   terms = papers(lines).terms(rules)
@@ -109,7 +109,7 @@ test "contracts that begin on the same day see each other" {
 }
 
 test "a predecessor that hires on the same day passes on just what it takes over" {
-  var rules = office()
+  var rules = example_policy()
   rules.employers["Rijswijk"].succeeds = ["Gouda"]  // Gouda succeeds only Flexwerk.
   both: List<Str> = ["Gouda 2024-01-01 2024-01-31 study", "Rijswijk 2024-01-01 2024-01-31"]
   placed = "Flexwerk 2022-01-01 2022-12-31"

@@ -1,6 +1,6 @@
 // Runs the real main on a simulated machine, for the tests in end_to_end/.
 import server/scenarios { CommandResult, write_file }
-import ./helpers { day, office, policy_text }
+import ./helpers { day, example_policy, policy_text }
 
 const example_contracts: [u8] = embed "../examples/contracts.csv"
 
@@ -41,6 +41,6 @@ test "a damaged sheet is refused or reported on, without a panic" (position: u16
 
   people = sheet.parse(input.utf8_lossy()) catch _ { return }
   options = Report { on: calendar.date(day("2027-01-08")), person: none }
-  lines = run_report(office(), people, options) catch _ { return }
+  lines = run_report(example_policy(), people, options) catch _ { return }
   expect lines[0] == "On 2027-01-08"
 }

@@ -162,7 +162,7 @@ fn Model.reach_back(self, edit found: Members, group: [Books], today: Int) {
   }
 }
 
-fn Model.hire(self, edit office: Map<Text, Books>, today: Int) {
+fn Model.hire(self, edit all_books: Map<Text, Books>, today: Int) {
   var joined = Map<Text, Members>()
   for at, contract in @file.contracts {
     if contract.span.first != today or @treatment(contract) is :outside { continue }
@@ -175,14 +175,14 @@ fn Model.hire(self, edit office: Map<Text, Books>, today: Int) {
     for name, edit chain in joined {
       group = @rules.employers[name].succeeds + [name]
       for source in group { chain.add_all(was.get(source) else Set()) }
-      @reach_back(edit chain, group.map(source => office[source]), today)
+      @reach_back(edit chain, group.map(source => all_books[source]), today)
     }
 
     if joined == was { break }
   }
 
   for name, chain in joined {
-    edit books = office[name]
+    edit books = all_books[name]
     books.chains.retain(earlier => not chain.has_all(earlier))
     books.chains.push(chain)
     candidates = [@runs_out(chain, today), @fixed_day(name, books, today)]
@@ -215,13 +215,13 @@ fn Model.work(self, employer: Str, edit books: Books, today: Int) {
 
 // Returns the books of each of the policy's employers, once all the paperwork has run out.
 pub fn Model.live(self) -> Map<Text, Books> {
-  var office = Map.of(@rules.employers.keys(), name => (name, Books {}))
+  var all_books = Map.of(@rules.employers.keys(), name => (name, Books {}))
   for today in @first_day()..=@last_day() {
-    @hire(edit office, today)
-    for name, edit books in office { @work(name, edit books, today) }
+    @hire(edit all_books, today)
+    for name, edit books in all_books { @work(name, edit books, today) }
   }
 
-  office
+  all_books
 }
 
 pub fn Model.status(self, employer: Str, books: Books, today: Int) -> Status {

@@ -1,11 +1,11 @@
-import ./helpers { day, office, papers, period, span }
+import ./helpers { day, example_policy, papers, period, span }
 import ./history
 
 // The deadline for the first contract, which is with Delft.
 fn first_deadline(lines: [Str]) -> Day? {
-  terms = papers(lines).terms(office())
-  job = history.replay(office(), terms).employments["Delft"]
-  notice_for(office().notice, job, terms[0])?.deadline
+  terms = papers(lines).terms(example_policy())
+  job = history.replay(example_policy(), terms).employments["Delft"]
+  notice_for(example_policy().notice, job, terms[0])?.deadline
 }
 
 test "notice is due a month before the end" {

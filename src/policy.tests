@@ -1,14 +1,14 @@
-import ./helpers { day, office, period, policy_text, policy_text_with }
+import ./helpers { day, example_policy, period, policy_text, policy_text_with }
 
 test "a gap of exactly the break doesn't reset a chain, and one more day does" {
-  expect not office().resets(day("2023-12-31"), day("2024-07-01"))
-  expect office().resets(day("2023-12-31"), day("2024-07-02"))
-  expect not office().resets(day("2023-02-28"), day("2023-09-01"))
-  expect office().resets(day("2023-02-28"), day("2023-09-02"))
+  expect not example_policy().resets(day("2023-12-31"), day("2024-07-01"))
+  expect example_policy().resets(day("2023-12-31"), day("2024-07-02"))
+  expect not example_policy().resets(day("2023-02-28"), day("2023-09-01"))
+  expect example_policy().resets(day("2023-02-28"), day("2023-09-02"))
 }
 
 test "with no break allowed, only a real gap resets a chain" {
-  strict = Policy { ..office(), break_period: period(each("0 days", "0 months")) }
+  strict = Policy { ..example_policy(), break_period: period(each("0 days", "0 months")) }
   expect not strict.resets(day("2024-01-30"), day(each("2024-01-01", "2024-01-30", "2024-01-31")))
   expect strict.resets(day("2024-01-30"), day("2024-02-01"))
 }

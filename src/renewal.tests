@@ -1,7 +1,7 @@
-import ./helpers { day, office, papers, span }
+import ./helpers { day, example_policy, papers, span }
 
 fn advice(today: Str, lines: [Str]) -> Renewal {
-  longest(office(), papers(lines), "Delft", day(today))
+  longest(example_policy(), papers(lines), "Delft", day(today))
 }
 
 fn up_to(first: Str, last: Str) -> Renewal {
@@ -10,7 +10,7 @@ fn up_to(first: Str, last: Str) -> Renewal {
 
 fn sign(lines: [Str], first: Str, last: Str) -> Forecast {
   proposed = Contract { id: "new", employer: "Delft", span: span(first, last) }
-  forecast(office(), papers(lines), proposed)
+  forecast(example_policy(), papers(lines), proposed)
 }
 
 fn set_off(lines: [Str], first: Str, last: Str) -> List<Effect> { sign(lines, first, last).effects }
@@ -74,7 +74,7 @@ test "a renewal begins after every recorded departure" {
 
 test "an employer can ask before its first contract" {
   expect advice("2024-01-01", two_years[..1]) == up_to("2024-01-01", "2025-12-31")
-  expect longest(office(), Dossier {}, "Ede", 0) fails :unknown_employer("Ede")
+  expect longest(example_policy(), Dossier {}, "Ede", 0) fails :unknown_employer("Ede")
 }
 
 test "a contract for a permanent worker sets off nothing, and isn't temporary either" {

@@ -1,10 +1,10 @@
 import random { Rng }
 import ./calendar { Period, Span }
 import ./dossier { Contract }
-import ./helpers { day, office, papers }
+import ./helpers { day, example_policy, papers }
 
 fn delft(today: Str, lines: [Str]) -> Standing {
-  assess(office(), papers(lines), day(today)).first_where(each => each.employer == "Delft")
+  assess(example_policy(), papers(lines), day(today)).first_where(each => each.employer == "Delft")
     else panic("Delft is an employer")
 }
 
@@ -74,7 +74,9 @@ test "a permanence stands, though a later stretch gives the limit more days" {
   expect before.status == :permanent(day("2024-02-20")) and after.status == before.status
 }
 
-test "an empty dossier has no standings" { expect assess(office(), Dossier {}, 0).is_empty() }
+test "an empty dossier has no standings" {
+  expect assess(example_policy(), Dossier {}, 0).is_empty()
+}
 
 fn Dossier.hire(edit self, first: Day, last: Day, exception: Text? = none) {
   span = Span { first, last }
@@ -102,7 +104,7 @@ test "whole months that add up to the limit stay temporary, and one more day doe
   seed: u32,
   gaps_count: Bool,
 ) {
-  var rng = random.new(seed), rules = office()
+  var rng = random.new(seed), rules = example_policy()
   rules.limits.gaps_count = gaps_count
   for _ in 0..20 {
     var file = whole_months_career(edit rng, gaps_count)

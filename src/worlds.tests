@@ -134,13 +134,13 @@ fn crowded_job(edit rng: Rng) -> Job {
 fn pick<T: Copy>(edit rng: Rng, choices: [T]) -> T { choices[rng.below(choices.size)] }
 
 fn check_standings(slow: Model, today: Day) {
-  office = slow.live()
+  all_books = slow.live()
   contracts = slow.file.contracts
   standings = report.assess(slow.rules, slow.file, today)
   expect standings.map(each => each.employer).sorted()
     == Set.of(contracts.map(each => each.employer)).keys().sorted()
   for standing in standings {
-    books = office[standing.employer]
+    books = all_books[standing.employer]
     expect standing.permanences == books.permanences
     expect standing.status == slow.status(standing.employer, books, today)
     expect standing.chains.map(chain => chain.terms.map(term => term.contract.id).sorted())
@@ -211,10 +211,10 @@ test "a pause that's taken over late doesn't delay the permanence that a contrac
     "Rijswijk 2024-03-01 2024-03-31",
   ])
   today = helpers.day("2026-01-01")
-  rijswijk = report.assess(helpers.office(), file, today)[0]
+  rijswijk = report.assess(helpers.example_policy(), file, today)[0]
   expect rijswijk.status == :permanent(today)
   expect rijswijk.chains[0].duration == report.Usage { days: 1002, allowed: 1093 }
-  check_standings(Model { rules: helpers.office(), file }, today)
+  check_standings(Model { rules: helpers.example_policy(), file }, today)
 }
 
 fn offer(employer: Str, first: Day, last: Day) -> Contract {
@@ -507,23 +507,23 @@ fn matters_on(
 
 test "the list is what a walk through the days, the people and their employers finds" (seed: u32) {
   var rng = random.new(seed)
-  office = crowded_world(edit rng)
-  (rules, mark) = (office.rules_with_closed_days(edit rng), rng.below(30))
-  days = Span { first: office.day(mark), last: office.day(mark + rng.below(25)) }
+  world = crowded_world(edit rng)
+  (rules, mark) = (world.rules_with_closed_days(edit rng), rng.below(30))
+  days = Span { first: world.day(mark), last: world.day(mark + rng.below(25)) }
   people = ["Wim", "Anouk", "Kim"].map(name => Person {
     name,
-    file: World { ..crowded_world(edit rng), scale: office.scale }.papers_with_notices(edit rng),
+    file: World { ..crowded_world(edit rng), scale: world.scale }.papers_with_notices(edit rng),
   })
 
-  var diary = List.filled(days.last - office.day(0) + 1, List<Item>())
+  var diary = List.filled(days.last - world.day(0) + 1, List<Item>())
   for person in people {
     slow = Model { rules, file: person.file }
-    books = slow.live()
+    all_books = slow.live()
     for standing in report.assess(rules, person.file, days.first) {
       employer = standing.employer
       for at, edit page in diary {
-        day = office.day(0) + at
-        page += matters_on(slow, books[employer], standing, days.first, day)
+        day = world.day(0) + at
+        page += matters_on(slow, all_books[employer], standing, days.first, day)
           .map(matter => Item { day, person: person.name, employer, matter })
       }
     }
