@@ -66,7 +66,7 @@ pub spec fn Dossier.is_valid(self, rules: Policy) -> Bool {
   @contracts.all_distinct(each => each.id)
     and (every contract in @contracts { @accepts(rules, contract) })
     and (every contract in @contracts {
-      every left in @departures { not @cancels(rules, left, contract) }
+      every left in @departures { not @lacks_rehire(rules, left, contract) }
     })
     and (every given in @notices {
       any each in @contracts {
@@ -90,7 +90,7 @@ spec fn Dossier.accepts(self, rules: Policy, contract: Contract) -> Bool {
 }
 
 // The contract is an extension that begins after this departure, with no rehire in between.
-spec fn Dossier.cancels(self, rules: Policy, left: Departure, contract: Contract) -> Bool {
+spec fn Dossier.lacks_rehire(self, rules: Policy, left: Departure, contract: Contract) -> Bool {
   contract.kind is :extension
     and left.employer == contract.employer
     and left.last_day < contract.span.first
@@ -204,7 +204,7 @@ pub fn Dossier.terms(self, rules: Policy) -> List<Term> {
 
   // The sheet can't tell an extension that was signed before a departure from a rehire.
   for contract in in_order {
-    if @canceling_departure(rules, contract) is some(left) {
+    if @departure_without_rehire(rules, contract) is some(left) {
       fail Problem.extends_after_leaving(contract.id, left)
     }
   }
@@ -272,27 +272,39 @@ fn Dossier.next_departure(self, employer: Str, from: Day) -> Day? {
 }
 
 // Returns the latest departure before an extension, unless the worker was rehired in between.
-fn Dossier.canceling_departure(self, rules: Policy, contract: Contract) -> Departure? {
-  claim if result is some(left) { @departures.has(left) and @cancels(rules, left, contract) }
+fn Dossier.departure_without_rehire(self, rules: Policy, contract: Contract) -> Departure? {
+  claim if result is some(left) {
+    @departures.has(left) and @lacks_rehire(rules, left, contract)
+  }
+
   claim if result is none {
-    every left in @departures { not @cancels(rules, left, contract) }
+    every left in @departures { not @lacks_rehire(rules, left, contract) }
   }
 
   if contract.kind is not :extension { return none }
   latest = try @departures
     .filter(left => left.employer == contract.employer and left.last_day < contract.span.first)
     .max_by(left => left.last_day)
-  if @has_original(rules, contract, after: latest.last_day) { none } else { latest }
+  if @is_rehired(rules, latest, contract) { none } else { latest }
 }
 
-// Whether there's an earlier contract to extend. With `after`, it has to begin later than that day.
-fn Dossier.has_original(self, rules: Policy, extension: Contract, after: Day? = none) -> Bool {
+// Whether there's an earlier contract to extend.
+fn Dossier.has_original(self, rules: Policy, extension: Contract) -> Bool {
+  predecessors = rules.employers[extension.employer].succeeds
+  @contracts.any(earlier => extension.can_extend(earlier, predecessors))
+}
+
+// Whether a contract that the extension could extend began after this departure.
+fn Dossier.is_rehired(self, rules: Policy, left: Departure, extension: Contract) -> Bool {
   predecessors = rules.employers[extension.employer].succeeds
   @contracts.any(
-    earlier => earlier.span.first < extension.span.first
-      and (after is not some(day) or day < earlier.span.first)
-      and (earlier.employer == extension.employer or predecessors.has(earlier.employer))
+    rehire => left.last_day < rehire.span.first and extension.can_extend(rehire, predecessors)
   )
+}
+
+fn Contract.can_extend(self, earlier: Contract, predecessors: [Text]) -> Bool {
+  earlier.span.first < @span.first
+    and (earlier.employer == @employer or predecessors.has(earlier.employer))
 }
 
 proof fn place_is_rank(in_order: [Contract], at: Int) {
