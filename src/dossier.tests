@@ -107,3 +107,34 @@ test "a notice has to match a contract in both id and employer, and may have any
     papers(hired + [told, "{each("Gouda told c1", "Delft told c3", "Ede told c1")} 2024-06-01"])
   expect file.terms(example_policy()) fails :stray_notice(stray) and stray == file.notices[1]
 }
+
+test "of several problems, a contract's own is named first, and a stray notice last" {
+  var file = extended_after_leaving([
+    "Gouda left 2024-12-31",
+    "Gouda told c1 2024-06-01",
+    "Ede 2023-06-01 2023-06-30 bbl",
+    "Flexwerk 2023-01-01 2023-01-31",
+    "Delft 2024-07-01 2024-12-31",
+  ])
+  file.contracts[1].id = "c3"
+  file.contracts[1].kind = :extension
+  file.contracts[2].kind = :extension
+  rules = example_policy()
+
+  // The contract that begins first is looked at first, wherever its row is.
+  expect file.terms(rules) fails :extends_nothing("c3")
+  file.contracts[2].kind = :placement
+  expect file.terms(rules) fails :unknown_employer("Ede")
+  file.contracts[1].employer = "Rijswijk"
+  expect file.terms(rules) fails :unknown_exception("bbl")
+  file.contracts[1].exception = none
+  expect file.terms(rules) fails :repeated_id("c3")
+  file.contracts[1].id = "c2"
+  expect file.terms(rules) fails :extends_nothing("c2")
+  file.contracts[1].kind = :contract
+  expect file.terms(rules) fails :never_hired(_)
+  file.departures.truncate(1)
+  expect file.terms(rules) fails :extends_after_leaving("c4", _)
+  file.contracts[3].kind = :contract
+  expect file.terms(rules) fails :stray_notice(_)
+}
