@@ -170,67 +170,30 @@ pub fn Dossier.terms(self, rules: Policy) -> List<Term> {
   claim if succeeds { @has_terms(rules, result) }
   claim if succeeds { departures_agree(result) }
 
-  var terms = List<Term>(), ids = Set<Text>()
   in_order = @contracts.sorted_by(each => (each.span.first, each.id[..]))
-  prove in_order.all_distinct(each => each.id) == @contracts.all_distinct(each => each.id)
-  for number, contract in in_order {
-    invariant terms.map(term => term.contract) == in_order[..number]
-    invariant every at, term in terms { term.number == at and @serves(rules, term) }
-    invariant every at in 0..number { @accepts(rules, in_order[at]) and ids.has(in_order[at].id) }
-    invariant every id in ids {
-      any at in 0..number { in_order[at].id == id }
-    }
-
-    invariant in_order[..number].all_distinct(each => each.id)
-
-    terms.push(@term(rules, number, contract))
-
-    // A row that was entered twice, or a lost original, would make the count wrong.
-    if not ids.add(contract.id) { fail Problem.repeated_id(contract.id) }
-    if contract.kind is :extension and not @has_original(rules, contract) {
-      fail Problem.extends_nothing(contract.id)
-    }
-  }
-
-  for at, left in @departures {
-    invariant every i in 0..at { @contracts.any(each => @departures[i].ends(each)) }
-
-    if not @contracts.any(
-      each => each.employer == left.employer and each.span.first <= left.last_day
-    ) {
-      fail Problem.never_hired(left)
-    }
-  }
-
-  // The sheet can't tell an extension that was signed before a departure from a rehire.
-  for contract in in_order {
-    if @departure_without_rehire(rules, contract) is some(left) {
-      fail Problem.extends_after_leaving(contract.id, left)
-    }
-  }
-
-  if @notices.first_where(given => not @contracts.any(each => given.is_for(each))) is some(stray) {
-    fail Problem.stray_notice(stray)
-  }
+  @check(rules, in_order)
 
   prove every at in 0..in_order.size { at == @rank(in_order[at]) } by {
     place_is_rank(in_order, at)
+  }
+
+  var terms = List<Term>()
+  for number, contract in in_order {
+    invariant terms.map(term => term.contract) == in_order[..number]
+    invariant every at, term in terms { term.number == at and @serves(rules, term) }
+
+    terms.push(@term(rules, number, contract))
   }
 
   terms
 }
 
 fn Dossier.term(self, rules: Policy, number: Size, contract: Contract) -> Term {
-  claim succeeds
-    == (rules.employers.has(contract.employer) and contract.treatment(rules) is not none)
-  claim if succeeds {
-    result.number == number and result.contract == contract and @serves(rules, result)
-  }
-
-  if not rules.employers.has(contract.employer) { fail Problem.unknown_employer(contract.employer) }
+  proved require contract.treatment(rules) is not none
+  claim result.number == number and result.contract == contract and @serves(rules, result)
 
   treatment: Treatment = match contract.exception {
-    some(name) => rules.exceptions.get(name) else fail Problem.unknown_exception(name)
+    some(name) => rules.exceptions[name]
     none => :counted
   }
 
@@ -239,36 +202,88 @@ fn Dossier.term(self, rules: Policy, number: Size, contract: Contract) -> Term {
   Term { number, contract, treatment, span: Span { first: contract.span.first, last }, departure }
 }
 
-// By each day up to `today`, the worker had been told just if a notice is dated no later.
-pub spec fn Dossier.is_notice_day(self, id: Text, today: Day, found: Day?) -> Bool {
-  opaque
-
-  every day: Day {
-    (found is some(told) and told <= day)
-      == any given in @notices { given.contract == id and given.day <= min(day, today) }
-  }
-}
-
-// The day of this contract's earliest notice, unless that's after `today`.
-pub fn Dossier.notice_day(self, id: Str, today: Day) -> Day? {
-  claim never panics
-  claim @is_notice_day(id, today, result)
-
-  @notices
-    .filter(given => given.contract == id and given.day <= today)
-    .map(given => given.day)
-    .min()
-}
-
-fn GivenNotice.is_for(self, contract: Contract) -> Bool {
-  @contract == contract.id and @employer == contract.employer
-}
-
 fn Dossier.next_departure(self, employer: Str, from: Day) -> Day? {
   @departures
     .filter(left => left.employer == employer and left.last_day >= from)
     .map(left => left.last_day)
     .min()
+}
+
+// Fails with the first problem that it finds. `in_order` is the contracts, earliest first.
+fn Dossier.check(self, rules: Policy, in_order: [Contract]) {
+  proved require is_permutation(in_order, @contracts)
+  claim succeeds == @is_valid(rules)
+
+  prove in_order.all_distinct(each => each.id) == @contracts.all_distinct(each => each.id)
+  @check_contracts(rules, in_order)
+  @check_departures()
+  @check_rehires(rules, in_order)
+  @check_notices()
+}
+
+fn Dossier.check_contracts(self, rules: Policy, in_order: [Contract]) {
+  claim succeeds
+    == (in_order.all_distinct(each => each.id)
+      and every contract in in_order { @accepts(rules, contract) })
+
+  var ids = Set<Text>()
+  for done, contract in in_order {
+    invariant every at in 0..done { @accepts(rules, in_order[at]) and ids.has(in_order[at].id) }
+    invariant every id in ids {
+      any at in 0..done { in_order[at].id == id }
+    }
+
+    invariant in_order[..done].all_distinct(each => each.id)
+
+    if not rules.employers.has(contract.employer) {
+      fail Problem.unknown_employer(contract.employer)
+    }
+
+    if contract.exception is some(name) and not rules.exceptions.has(name) {
+      fail Problem.unknown_exception(name)
+    }
+
+    // A row that was entered twice, or a lost original, would make the count wrong.
+    if not ids.add(contract.id) { fail Problem.repeated_id(contract.id) }
+    if contract.kind is :extension and not @has_original(rules, contract) {
+      fail Problem.extends_nothing(contract.id)
+    }
+  }
+}
+
+fn Dossier.check_departures(self) {
+  claim succeeds == every left in @departures { @contracts.any(each => left.ends(each)) }
+
+  for left in @departures {
+    if not @contracts.any(
+      each => each.employer == left.employer and each.span.first <= left.last_day
+    ) {
+      fail Problem.never_hired(left)
+    }
+  }
+}
+
+// The sheet can't tell an extension that was signed before a departure from a rehire.
+fn Dossier.check_rehires(self, rules: Policy, in_order: [Contract]) {
+  claim succeeds == every contract in in_order {
+    every left in @departures { not @lacks_rehire(rules, left, contract) }
+  }
+
+  for contract in in_order {
+    if @departure_without_rehire(rules, contract) is some(left) {
+      fail Problem.extends_after_leaving(contract.id, left)
+    }
+  }
+}
+
+fn Dossier.check_notices(self) {
+  if @notices.first_where(given => not @contracts.any(each => given.is_for(each))) is some(stray) {
+    fail Problem.stray_notice(stray)
+  }
+}
+
+fn GivenNotice.is_for(self, contract: Contract) -> Bool {
+  @contract == contract.id and @employer == contract.employer
 }
 
 // Returns the latest departure before an extension, unless the worker was rehired in between.
@@ -305,6 +320,27 @@ fn Dossier.is_rehired(self, rules: Policy, left: Departure, extension: Contract)
 fn Contract.can_extend(self, earlier: Contract, predecessors: [Text]) -> Bool {
   earlier.span.first < @span.first
     and (earlier.employer == @employer or predecessors.has(earlier.employer))
+}
+
+// By each day up to `today`, the worker had been told just if a notice is dated no later.
+pub spec fn Dossier.is_notice_day(self, id: Text, today: Day, found: Day?) -> Bool {
+  opaque
+
+  every day: Day {
+    (found is some(told) and told <= day)
+      == any given in @notices { given.contract == id and given.day <= min(day, today) }
+  }
+}
+
+// The day of this contract's earliest notice, unless that's after `today`.
+pub fn Dossier.notice_day(self, id: Str, today: Day) -> Day? {
+  claim never panics
+  claim @is_notice_day(id, today, result)
+
+  @notices
+    .filter(given => given.contract == id and given.day <= today)
+    .map(given => given.day)
+    .min()
 }
 
 proof fn place_is_rank(in_order: [Contract], at: Int) {
