@@ -145,7 +145,6 @@ pub spec fn Employment.takes_in(
 
 // Takes in a term with this employer, along with the chain that it's part of on its first day.
 pub fn Employment.begin(edit self, limits: Limits, term: Term, take current: Chain) {
-  claim @chains.last() == old current
   claim @takes_in(old self, limits, term, old current)
 
   // No paperwork takes away a day of permanence.

@@ -1,13 +1,6 @@
 // What the rulebook's words depend on.
 part of rulebook
 
-pub proof fn inherits_alike(rules: Policy, a: [Term], b: [Term]) {
-  require every name: Text { is_hiring(a, name) == is_hiring(b, name) }
-  claim every employer: Text, source: Text {
-    inherits(rules, a, employer, source) == inherits(rules, b, employer, source)
-  }
-}
-
 pub proof fn inherits_in_turn(rules: Policy, starting: [Term], employer: Text, between: Text) {
   claim inherits(rules, starting, between, between)
   claim every source: Text {
