@@ -214,7 +214,6 @@ fn Dossier.check(self, rules: Policy, in_order: [Contract]) {
   proved require is_permutation(in_order, @contracts)
   claim succeeds == @is_valid(rules)
 
-  prove in_order.all_distinct(each => each.id) == @contracts.all_distinct(each => each.id)
   @check_contracts(rules, in_order)
   @check_departures()
   @check_rehires(rules, in_order)
@@ -374,8 +373,6 @@ pub proof fn terms_ignore_notices(
   require a.has_terms(rules, of_a), b.has_terms(rules, of_b)
   require a.contracts == b.contracts, a.departures == b.departures
   claim of_a == of_b
-
-  prove of_a.size == of_b.size
 
   // A term's place is its contract's rank, which is the same in both.
   prove every at in 0..of_a.size { of_a[at].contract == of_b[at].contract }

@@ -112,11 +112,8 @@ pub proof fn no_permanence_comes_unannounced(
       and past.is_permanent_on(employer, day)
       and not past.is_permanent_on(employer, days.first) {
     prove past.replays(rules, terms)
-    prove terms.any(term => term.contract.employer == employer)
     prove standings.any(each => each.employer == employer)
     if standings.first_where(each => each.employer == employer) is some(standing) {
-      prove standing.is_right(rules, person.file, terms, past.hires, days.first)
-      prove rulebook.are_permanences(rules.limits, past.hires, employer, standing.permanences)
       prove any each in standing.permanences { each.has(day) }
       if standing.permanences.first_where(each => each.has(day)) is some(begun) {
         matter = Matter.turns_permanent(begun.limit)
@@ -155,8 +152,6 @@ fn person_items(rules: Policy, person: Person, days: Span) -> List<Item> {
     invariant every item: Item {
       items.has(item) == any i in 0..at { falls_due(person.name, standings[i], days, item) }
     }
-
-    invariant items.all_distinct(item => item)
 
     items += standing_items(person.name, standing, days)
   }

@@ -416,6 +416,7 @@ pub proof fn links_are_real(rules: Policy, terms: [Term], hires: [Hire], hire: H
     links_are_real(rules, terms, hires, each)
   }
 
+  // So whatever is taken over from an earlier chain is real too.
   prove every name: Text, link: Link {
     if has_linked(earlier, name, link) { is_real(terms, link) and link.span.first < hire.day() }
   }
@@ -428,6 +429,7 @@ pub proof fn links_are_real(rules: Policy, terms: [Term], hires: [Hire], hire: H
     }
   }
 
+  // There's no third way into the chain.
   prove every link in hire.chain.links {
     any name: Text {
       rulebook.starts(starting_on(terms, hire.day()), name, link) or has_linked(earlier, name, link)

@@ -82,6 +82,8 @@ pub fn replay(rules: Policy, terms: [Term]) -> History {
   for at, starting in days {
     invariant past.follows(rules, terms)  // The days so far keep the rules.
     invariant every i in 0..at { all_hired(days[i], past.hires) }
+
+    // Each day comes after every hire so far.
     invariant at == days.size or every hire in past.hires { hire.day() < days[at][0].span.first }
 
     past.begin_day(rules, starting, proof_only(terms))

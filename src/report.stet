@@ -172,8 +172,6 @@ fn usage(limits: Limits, linked: Chain) -> Usage? {
 
   start = try linked.start()
   last = try linked.links.filter(link => link.is_counted).map(link => link.span.last).max()
-  prove linked.tally(limits.gaps_count, start, last + 1)
-    == linked.tally(limits.gaps_count, start, last) + 1
   Usage {
     days: linked.counted_days(limits.gaps_count, start, last) + 1,
     allowed: linked.allowed_days(limits, start, last),

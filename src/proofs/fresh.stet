@@ -34,7 +34,6 @@ proof fn alone_just_when_clear(
     span => span.first <= added.day() and not rules.resets(span.last, added.day())
   ) is some(near) {
     last = min(near.last, added.day())
-    prove is_covered(work, last)
     prove every name: Text {
       if is_source(rules, added.employer(), name) and is_blocking(rules, past.hires, name, last) {
         added.chain.links != [added.link()]

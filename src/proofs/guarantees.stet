@@ -49,7 +49,6 @@ proof fn ends_at_next_departure(rules: Policy, run: Replayed, employer: Text, li
   }
 
   prove rulebook.is_ground(rules.limits, run.past.hires, employer, listed)
-  prove every hire in run.past.hires { run.terms.has(hire.term) }
 }
 
 proof fn same_early_grounds(rules: Policy, a: [Hire], b: [Hire], employer: Text, cutoff: Int) {
